@@ -1,0 +1,30 @@
+// These tests break each rule in `State.rules` on purpose. The routes never do, so nothing else
+// would notice if a rule were weakened or removed.
+
+// A school with one person in each role, whose id is the role's name.
+fn school() -> State {
+  var state = State {}
+  for role in Role.all {
+    state.people.put(role.name, Person { name: role.name, role })
+  }
+
+  state
+}
+
+// Returns everyone whom the rules let make this edit.
+fn who_may(make_edit: fn(edit State)) -> List<Text> {
+  before = school()
+  var after = copy before
+  make_edit(edit after)
+  everyone: List<Text> = ["admin", "student", "tutor", "technician", "adviser", ""]
+  everyone.filter(id => {
+    var tx = saved_state.fake_tx(id, Moment.epoch(), role: if id == "admin" { 1 } else { 0 })
+    saved_state.run_rules(before, after, edit tx)
+    tx.broken_rule is none
+  })
+}
+
+test "only the administrator changes people" {
+  richer = Person { name: "student", role: :student, late_days: 9 }
+  expect who_may(state => state.people.put("student", richer)) == ["admin"]
+}
