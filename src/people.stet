@@ -6,7 +6,8 @@ import server/http { Created, Reply, Request, Response, Staff }
 import server/members
 import server/password_reset
 import server/verbs { Verbs }
-import ./state { Allowance, database, Person, Role }
+import ./placement { Allowance }
+import ./state { database, Person, Role }
 
 pub fn add_routes(edit router: http.Router<Text>) { router.write("POST /people", invite) }
 

@@ -1,10 +1,9 @@
 // The stored data, and the rules that every change to it has to pass.
 import server/saved_state { Tx }
 import server/store
+import ./placement { Allowance }
 
 pub type Role = student | tutor | technician | adviser
-
-pub type Allowance = Int where 0 <= it <= 100
 
 // Everyone but the administrator has one of these. A name and a role never change.
 pub data Person { name: Text, role: Role, late_days: Allowance = 0 }
