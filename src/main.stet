@@ -12,10 +12,12 @@ import server/saved_state
 import ./accounts
 import ./people
 import ./state { admin_role, database }
+import ./workshops
 
 fn add_routes(edit router: http.Router<Text>) {
   accounts.add_routes(edit router)
   people.add_routes(edit router)
+  workshops.add_routes(edit router)
   router.health("/healthz", () => true)
 }
 

@@ -21,3 +21,30 @@ pub fn invite(admin: TestClient, name: Str, role: Str) -> User {
   expect join(invited.text_at("code"), name) == 204
   User { id: invited.text_at("id"), client: log_in(name) }
 }
+
+pub data School {
+  admin: TestClient,
+  tutor: TestClient,
+  technician: TestClient,
+  adviser: TestClient,
+}
+
+pub fn open_school() -> School {
+  admin = log_in("admin")
+  School {
+    admin,
+    tutor: invite(admin, "tutor", "tutor").client,
+    technician: invite(admin, "technician", "technician").client,
+    adviser: invite(admin, "adviser", "adviser").client,
+  }
+}
+
+pub fn School.student(self, name: Str) -> User { invite(@admin, name, "student") }
+
+pub fn School.add_workshop(self, name: Str) -> Text {
+  @technician.post("/workshops", json.object().put("name", name).finish()).text_at("id")
+}
+
+pub fn School.close(self, workshop: Str, date: Str) {
+  expect @technician.put("/workshops/{workshop}/closures/{date}", "").status() == 204
+}

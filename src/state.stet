@@ -1,4 +1,6 @@
 // The stored data, and the rules that every change to it has to pass.
+import time
+import unicode
 import server/saved_state { Tx }
 import server/store
 import ./placement { Allowance }
@@ -9,11 +11,30 @@ pub type Role = student | tutor | technician | adviser
 pub data Person { name: Text, role: Role, late_days: Allowance = 0 }
   where role is :student or late_days == 0
 
+pub type Name = Text where not it.is_blank() and it.size <= 200
+
+pub data Workshop { name: Name }
+
+pub data WorkshopIndexes { name: store.Index<Text> }
+
+pub WorkshopIndexes is store.Indexes<Text, Workshop> {
+  fn add_keys(edit self, _id: Text, workshop: Workshop) {
+    @name.add_unique(unicode.name_key(workshop.name))
+  }
+}
+
+// Its key says it all: this workshop was closed on this date.
+pub data Closure {}
+
 pub type State {
   pub people: store.Table<Text, Person> = store.Table(),  // by member id
+  pub workshops: store.Table<Text, Workshop, store.InMemory, WorkshopIndexes> = store.Table(),
+  pub closures: store.Table<(Text, time.Date), Closure> = store.Table(),
 }
 
 pub State is store.Tables
+
+pub fn State.role_of(self, id: Str) -> Role? { @people.get(id)?.role }
 
 pub const database = saved_state.Database<State>.new()
 
@@ -25,12 +46,25 @@ pub State is saved_state.Stored {
 
   fn rules(before: State, after: State, edit tx: Tx) {
     // A new table won't compile until it's listed here.
-    State { people } = after
+    State { people, workshops, closures } = after
+    role = before.role_of(tx.user_id)
 
     by_admin = tx.role >= admin_role
     tx.guard_rule(
       "only the administrator changes people",
       people.all_changes(before.people, (_, _, _) => by_admin),
+    )
+
+    tx.guard_rule(
+      "only technicians change workshops and closures",
+      workshops.all_changes(before.workshops, (_, _, _) => role == :technician)
+        and closures.all_changes(before.closures, (_, _, _) => role == :technician),
+    )
+
+    tx.guard_rule(
+      "a workshop has at most 2,000 closed days",
+      closures.all_changes(before.closures, ((id, _), _, _) => closures.count_under(id) <= 2_000),
+      message: "That workshop has too many closed days.",
     )
   }
 }

@@ -28,3 +28,19 @@ test "only the administrator changes people" {
   richer = Person { name: "student", role: :student, late_days: 9 }
   expect who_may(state => state.people.put("student", richer)) == ["admin"]
 }
+
+fn nth_day(n: Int) -> time.Date { time.Date.from_day_number(20_000 + n) }
+
+test "only technicians change workshops and closures" {
+  expect who_may(state => state.workshops.put("kiln", Workshop { name: "Kiln" })) == ["technician"]
+  expect who_may(state => state.closures.put(("kiln", nth_day(0)), Closure {})) == ["technician"]
+}
+
+fn close_days(edit state: State, count: Int) {
+  for n in 0..count { state.closures.put(("kiln", nth_day(n)), Closure {}) }
+}
+
+test "a workshop has at most 2,000 closed days" {
+  expect who_may(state => close_days(edit state, 2_000)) == ["technician"]
+  expect who_may(state => close_days(edit state, 2_001)).is_empty()
+}
