@@ -2,10 +2,11 @@
 import error
 import ./state { Role, State }
 
-pub type Action = keep_workshops
+pub type Action = keep_workshops | keep_projects
 
 table may(role: Role, action: Action) -> Bool {
   :technician | :keep_workshops => true
+  :tutor      | :keep_projects  => true
   _           | _               => false
 }
 

@@ -11,6 +11,7 @@ import server/members
 import server/saved_state
 import ./accounts
 import ./people
+import ./projects
 import ./state { admin_role, database }
 import ./workshops
 
@@ -18,6 +19,7 @@ fn add_routes(edit router: http.Router<Text>) {
   accounts.add_routes(edit router)
   people.add_routes(edit router)
   workshops.add_routes(edit router)
+  projects.add_routes(edit router)
   router.health("/healthz", () => true)
 }
 

@@ -48,3 +48,19 @@ pub fn School.add_workshop(self, name: Str) -> Text {
 pub fn School.close(self, workshop: Str, date: Str) {
   expect @technician.put("/workshops/{workshop}/closures/{date}", "").status() == 204
 }
+
+pub fn School.add_project(
+  self,
+  due: Str,
+  weight: Int,
+  penalties: [Int],
+  workshops: [Text] = [],
+) -> Text {
+  body = json.object()
+    .put("title", "Study")
+    .put("due", due)
+    .put("weight", weight)
+    .put("penalties", penalties)
+    .put("workshops", workshops)
+  @tutor.post("/projects", body.finish()).text_at("id")
+}

@@ -1,8 +1,11 @@
 // The stored data, and the rules that every change to it has to pass.
+import json { Json }
 import time
 import unicode
 import server/saved_state { Tx }
 import server/store
+import ./calendar { SchoolTime }
+import ./marks { Penalties, Weight }
 import ./placement { Allowance }
 
 pub type Role = student | tutor | technician | adviser
@@ -26,10 +29,30 @@ pub WorkshopIndexes is store.Indexes<Text, Workshop> {
 // Its key says it all: this workshop was closed on this date.
 pub data Closure {}
 
+pub type WorkshopIds = List<Text> where it.size <= 10
+
+// Everyone in the school may see all of a project, so it's sent just as it's stored.
+pub data Project is Json {
+  title: Name,
+  due: SchoolTime,
+  weight: Weight,
+  penalties: Penalties,
+  workshops: WorkshopIds = [],  // the ones that it needs
+}
+
+pub data ProjectIndexes { workshop: store.Index<Text> }
+
+pub ProjectIndexes is store.Indexes<Text, Project> {
+  fn add_keys(edit self, _id: Text, project: Project) {
+    for id in project.workshops { @workshop.add(id) }
+  }
+}
+
 pub type State {
   pub people: store.Table<Text, Person> = store.Table(),  // by member id
   pub workshops: store.Table<Text, Workshop, store.InMemory, WorkshopIndexes> = store.Table(),
   pub closures: store.Table<(Text, time.Date), Closure> = store.Table(),
+  pub projects: store.Table<Text, Project, store.InMemory, ProjectIndexes> = store.Table(),
 }
 
 pub State is store.Tables
@@ -46,7 +69,7 @@ pub State is saved_state.Stored {
 
   fn rules(before: State, after: State, edit tx: Tx) {
     // A new table won't compile until it's listed here.
-    State { people, workshops, closures } = after
+    State { people, workshops, closures, projects } = after
     role = before.role_of(tx.user_id)
 
     by_admin = tx.role >= admin_role
@@ -65,6 +88,20 @@ pub State is saved_state.Stored {
       "a workshop has at most 2,000 closed days",
       closures.all_changes(before.closures, ((id, _), _, _) => closures.count_under(id) <= 2_000),
       message: "That workshop has too many closed days.",
+    )
+
+    tx.guard_rule(
+      "only tutors change projects",
+      projects.all_changes(before.projects, (_, _, _) => role == :tutor),
+    )
+
+    // Its closures would go with it, and those days would count as late again.
+    tx.guard_rule(
+      "a workshop stays while a project needs it",
+      workshops.all_changes(before.workshops, (id, _, _) => {
+        workshops.has(id) or projects.count_by(it => it.workshop, id) == 0
+      }),
+      message: "A project needs that workshop.",
     )
   }
 }

@@ -8,6 +8,10 @@ fn school() -> State {
     state.people.put(role.name, Person { name: role.name, role })
   }
 
+  state.workshops.put("foundry", Workshop { name: "Foundry" })
+  due = SchoolTime { date: nth_day(0), time: time.time_of_day(Moment.epoch()) }
+  bronze = Project { title: "Bronze", due, weight: 20, penalties: [5], workshops: ["foundry"] }
+  state.projects.put("bronze", bronze)
   state
 }
 
@@ -43,4 +47,12 @@ fn close_days(edit state: State, count: Int) {
 test "a workshop has at most 2,000 closed days" {
   expect who_may(state => close_days(edit state, 2_000)) == ["technician"]
   expect who_may(state => close_days(edit state, 2_001)).is_empty()
+}
+
+test "only tutors change projects" {
+  expect who_may(state => _ = state.projects.update("bronze", it => it.weight = 30)) == ["tutor"]
+}
+
+test "a workshop stays while a project needs it" {
+  expect who_may(state => state.workshops.remove("foundry")).is_empty()
 }
