@@ -2,12 +2,13 @@
 import error
 import ./state { Role, State }
 
-pub type Action = keep_workshops | keep_projects
+pub type Action = keep_workshops | keep_projects | keep_work | see_work
 
 table may(role: Role, action: Action) -> Bool {
-  :technician | :keep_workshops => true
-  :tutor      | :keep_projects  => true
-  _           | _               => false
+  :technician        | :keep_workshops              => true
+  :tutor             | :keep_projects or :keep_work => true
+  :tutor or :adviser | :see_work                    => true
+  _                  | _                            => false
 }
 
 pub fn permit(state: State, user_id: Str, action: Action) {

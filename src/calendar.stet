@@ -1,5 +1,8 @@
 // Dates and times as the school's own clocks show them.
+import settings
 import time
+import zone
+import ./lateness { day_length, Time }
 
 // A year outside this century is a slip of the keyboard.
 pub type SchoolDate = time.Date where 2000 <= it.year <= 2099
@@ -22,4 +25,17 @@ pub SchoolTime is FromText {
       time: try time.TimeOfDay.parse(try rest),
     }
   }
+}
+
+pub fn SchoolTime.ms(self) -> Time {
+  claim result / day_length == @date.day_number()
+
+  @date.day_number() * day_length + @time.ms_since_midnight()
+}
+
+// The time on the school's clock, in the zone that main gives.
+pub fn now() -> SchoolTime {
+  local = settings.Given<zone.Zone>.get().to_local(Clock.now())
+  date = SchoolDate.of(local.date) else panic("this machine's clock is in another century")
+  SchoolTime { date, time: local.time }
 }

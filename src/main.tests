@@ -1,4 +1,7 @@
-// These tests run the real server on a simulated network, disk and clock.
+// These tests run the real server on a simulated network, disk and clock, which starts on
+// Monday 2027-03-01 just after 09:00 UTC.
+import json
+import tasks
 import server/scenarios { anonymous, day, kill, start, wait }
 import ./school { invite, join, log_in, open_school, school_settings }
 
@@ -103,5 +106,82 @@ test "a project that makes no sense is refused" with scenarios {
     ] {
       expect school.tutor.patch("/projects/{id}", mistake).status() == 400
     }
+  })
+}
+
+test "work is late only while all of its project's workshops are open" with scenarios {
+  with_server(() => {
+    school = open_school()
+    (kiln, glaze, press) =
+      (school.add_workshop("Kiln"), school.add_workshop("Glaze"), school.add_workshop("Press"))
+    project = school.add_project("2027-02-01T16:00", 20, [5], [kiln, glaze])
+    school.hand_in(school.set_work(project, [school.student("ann").id]), "2027-02-05T10:00")
+    for (workshop, date, days_late) in [
+      (press, "2027-02-02", 4),  // The project doesn't need the press.
+      (kiln, "2027-02-02", 3),
+      (glaze, "2027-02-02", 3),  // A day only comes off once.
+      (glaze, "2027-02-04", 2),
+    ] {
+      school.close(workshop, date)
+      expect school.tutor.get("/projects/{project}/work").int_at("items.0.days_late") == days_late
+    }
+  })
+}
+
+test "work that makes no sense is refused, and a mistake can be taken back" with scenarios {
+  with_server(() => {
+    school = open_school()
+    (ann, tom) = (school.student("ann"), invite(school.admin, "tom", "tutor"))
+    project = school.add_project("2027-02-01T16:00", 20, [5])
+    work = school.set_work(project, [ann.id])
+    for students in [`[]`, `["none"]`, json.encode([tom.id]), json.encode([ann.id, ann.id])] {
+      expect school.tutor.patch(work, `{"students":` + students + "}").status() == 400
+    }
+
+    expect school.tutor.patch(work, `{"mark":60}`).status() == 400
+    expect school.tutor.patch(work, `{"handed_in":"2027-03-01T10:00"}`).status() == 400
+    school.hand_in(work, "2027-03-01T09:00")
+    expect school.tutor.patch(work, `{"mark":101}`).status() == 400
+    expect ann.client.patch(work, `{"mark":100}`).status() == 403
+    school.mark(work, 60)
+    expect school.tutor.patch(work, `{"handed_in":null}`).status() == 400
+    expect school.tutor.patch(work, `{"handed_in":null,"mark":null}`).json_at("days_late") == "null"
+
+    expect school.tutor.delete("/projects/{project}").status() == 409
+    expect school.tutor.delete(work).status() == 204
+    expect school.tutor.delete("/projects/{project}").status() == 204
+  })
+}
+
+test "the present is on the school's clock" with scenarios {
+  with_server(() => {
+    start(["SCHOOL_ZONE=Asia/Tokyo"])
+    school = open_school()
+    project = school.add_project("2027-02-01T16:00", 20, [5])
+    work = school.set_work(project, [school.student("ann").id])
+    school.hand_in(work, "2027-03-01T18:00")
+    expect school.tutor.patch(work, `{"handed_in":"2027-03-01T19:00"}`).status() == 400
+  })
+}
+
+test "two tutors at once can't put a student in two groups, or undo each other" with scenarios {
+  with_server(() => {
+    school = open_school()
+    tutors = [school.tutor, invite(school.admin, "tom", "tutor").client]
+    path = "/projects/{school.add_project("2027-02-01T16:00", 20, [5])}/work"
+    entry = json.object()
+      .put("students", [school.student("ann").id])
+      .put("handed_in", "2027-02-01T12:00")
+      .finish()
+    edits = [`{"mark":60}`, `{"handed_in":"2027-02-02T12:00"}`]
+    simulate(only: [], () => {
+      expect tasks.map_index(2, i => tutors[i].post(path, entry).status()).sorted() == [201, 409]
+      id = school.tutor.get(path).text_at("items.0.id")
+      expect tasks.map_index(2, i => tutors[i].patch("{path}/{id}", edits[i]).status())
+        == [200, 200]
+    })
+
+    saved = school.tutor.get(path)
+    expect saved.json_at("items.0.mark") == "60.00" and saved.int_at("items.0.days_late") == 1
   })
 }

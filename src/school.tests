@@ -64,3 +64,17 @@ pub fn School.add_project(
     .put("workshops", workshops)
   @tutor.post("/projects", body.finish()).text_at("id")
 }
+
+// Returns the path of the new work.
+pub fn School.set_work(self, project: Str, students: [Text]) -> Text {
+  added = @tutor.post("/projects/{project}/work", json.object().put("students", students).finish())
+  "/projects/{project}/work/{added.text_at("id")}"
+}
+
+pub fn School.hand_in(self, work: Str, at: Str) {
+  expect @tutor.patch(work, json.object().put("handed_in", at).finish()).status() == 200
+}
+
+pub fn School.mark(self, work: Str, mark: Int) {
+  expect @tutor.patch(work, json.object().put("mark", mark).finish()).status() == 200
+}

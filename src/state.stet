@@ -5,7 +5,7 @@ import unicode
 import server/saved_state { Tx }
 import server/store
 import ./calendar { SchoolTime }
-import ./marks { Penalties, Weight }
+import ./marks { Mark, Penalties, Weight }
 import ./placement { Allowance }
 
 pub type Role = student | tutor | technician | adviser
@@ -48,16 +48,46 @@ pub ProjectIndexes is store.Indexes<Text, Project> {
   }
 }
 
+pub type StudentIds = List<Text> where 1 <= it.size <= 200
+
+// One student's or one group's work for a project. The mark is the tutor's, before any penalty.
+pub data Work { students: StudentIds, handed_in: SchoolTime? = none, mark: Mark? = none }
+  where mark is none or handed_in is not none
+
+pub data WorkIndexes { student: store.Index<Text>, student_and_project: store.Index<(Text, Text)> }
+
+pub WorkIndexes is store.Indexes<(Text, Text), Work> {
+  fn add_keys(edit self, key: (Text, Text), work: Work) {
+    for id in work.students {
+      @student.add(id)
+      @student_and_project.add_unique((id, key.0))
+    }
+  }
+}
+
 pub type State {
   pub people: store.Table<Text, Person> = store.Table(),  // by member id
   pub workshops: store.Table<Text, Workshop, store.InMemory, WorkshopIndexes> = store.Table(),
   pub closures: store.Table<(Text, time.Date), Closure> = store.Table(),
   pub projects: store.Table<Text, Project, store.InMemory, ProjectIndexes> = store.Table(),
+
+  // By project, and then its own id.
+  pub work: store.Table<(Text, Text), Work, store.InMemory, WorkIndexes> = store.Table(),
 }
 
 pub State is store.Tables
 
 pub fn State.role_of(self, id: Str) -> Role? { @people.get(id)?.role }
+
+// The days on which any of the project's workshops was closed.
+pub fn State.closed_days(self, project: Project) -> Set<Int> {
+  var days = Set<Int>()
+  for workshop in project.workshops {
+    for (_, date) in @closures.all().under(workshop).keys() { days.add(date.day_number()) }
+  }
+
+  days
+}
 
 pub const database = saved_state.Database<State>.new()
 
@@ -69,7 +99,7 @@ pub State is saved_state.Stored {
 
   fn rules(before: State, after: State, edit tx: Tx) {
     // A new table won't compile until it's listed here.
-    State { people, workshops, closures, projects } = after
+    State { people, workshops, closures, projects, work } = after
     role = before.role_of(tx.user_id)
 
     by_admin = tx.role >= admin_role
@@ -91,8 +121,9 @@ pub State is saved_state.Stored {
     )
 
     tx.guard_rule(
-      "only tutors change projects",
-      projects.all_changes(before.projects, (_, _, _) => role == :tutor),
+      "only tutors change projects and work",
+      projects.all_changes(before.projects, (_, _, _) => role == :tutor)
+        and work.all_changes(before.work, (_, _, _) => role == :tutor),
     )
 
     // Its closures would go with it, and those days would count as late again.
@@ -102,6 +133,27 @@ pub State is saved_state.Stored {
         workshops.has(id) or projects.count_by(it => it.workshop, id) == 0
       }),
       message: "A project needs that workshop.",
+    )
+
+    tx.guard_rule(
+      "a project stays while it has work",
+      projects.all_changes(
+        before.projects,
+        (id, _, _) => projects.has(id) or work.count_under(id) == 0,
+      ),
+      message: "That project has work, which has to be deleted first.",
+    )
+
+    tx.guard_rule(
+      "a student has work in at most 200 projects",
+      work.all_new_values(
+        before.work,
+        row => row.students,
+        students => {
+          students.all(id => work.count_by(it => it.student, id) <= 200)
+        },
+      ),
+      message: "A student has too many projects.",
     )
   }
 }

@@ -12,6 +12,7 @@ fn school() -> State {
   due = SchoolTime { date: nth_day(0), time: time.time_of_day(Moment.epoch()) }
   bronze = Project { title: "Bronze", due, weight: 20, penalties: [5], workshops: ["foundry"] }
   state.projects.put("bronze", bronze)
+  state.work.put(("bronze", "1"), Work { students: ["student"] })
   state
 }
 
@@ -49,10 +50,26 @@ test "a workshop has at most 2,000 closed days" {
   expect who_may(state => close_days(edit state, 2_001)).is_empty()
 }
 
-test "only tutors change projects" {
+test "only tutors change projects and work" {
+  expect who_may(state => state.work.remove(("bronze", "1"))) == ["tutor"]
   expect who_may(state => _ = state.projects.update("bronze", it => it.weight = 30)) == ["tutor"]
 }
 
 test "a workshop stays while a project needs it" {
   expect who_may(state => state.workshops.remove("foundry")).is_empty()
+}
+
+test "a project stays while it has work" {
+  expect who_may(state => state.projects.remove("bronze")).is_empty()
+}
+
+fn set_more_work(edit state: State, count: Int) {
+  for n in 0..count {
+    state.work.put(("project {n}", "1"), Work { students: ["student"] })
+  }
+}
+
+test "a student has work in at most 200 projects" {
+  expect who_may(state => set_more_work(edit state, 199)) == ["tutor"]
+  expect who_may(state => set_more_work(edit state, 200)).is_empty()
 }
