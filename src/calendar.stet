@@ -39,3 +39,5 @@ pub fn now() -> SchoolTime {
   date = SchoolDate.of(local.date) else panic("this machine's clock is in another century")
   SchoolTime { date, time: local.time }
 }
+
+pub fn shown(at: Time) -> zone.LocalTime { zone.Zone.new_utc().to_local(Moment.from_ms(at)) }

@@ -15,6 +15,7 @@ import ./accounts
 import ./people
 import ./projects
 import ./state { admin_role, database }
+import ./students
 import ./work
 import ./workshops
 
@@ -24,6 +25,7 @@ fn add_routes(edit router: http.Router<Text>) {
   workshops.add_routes(edit router)
   projects.add_routes(edit router)
   work.add_routes(edit router)
+  students.add_routes(edit router)
   router.health("/healthz", () => true)
 }
 

@@ -1,6 +1,6 @@
 // Helpers that set up a school on the real server, with a simulated network, disk and clock.
 import json
-import server/scenarios { TestClient, anonymous, as_user }
+import server/scenarios { Reply, TestClient, anonymous, as_user }
 
 pub const school_settings: List<Text> = ["ADMIN_NAME=admin", "ADMIN_PASSWORD=admin password"]
 
@@ -77,4 +77,15 @@ pub fn School.hand_in(self, work: Str, at: Str) {
 
 pub fn School.mark(self, work: Str, mark: Int) {
   expect @tutor.patch(work, json.object().put("mark", mark).finish()).status() == 200
+}
+
+pub fn User.standing(self) -> Reply { @client.get("/students/{@id}/standing") }
+
+// The late days that the student spends on each project, in the order that they are due.
+pub fn User.placement(self) -> List<Int> {
+  standing = @standing()
+  List.filled_by(
+    Size(standing.int_at("projects.size")),
+    at => standing.int_at("projects.{at}.late_days_spent"),
+  )
 }
