@@ -1,8 +1,9 @@
 // Who may do what. Handlers ask these functions, and don't test the caller themselves.
 import error
 import server/http { SignedIn }
+import server/private_rows { Reader }
 import ./placement { Allowance }
-import ./state { Role, State }
+import ./state { Extension, Role, State }
 
 pub type Action = keep_workshops | keep_projects | keep_work | see_work | advise
 
@@ -21,15 +22,23 @@ pub fn permit(state: State, user_id: Str, action: Action) {
 }
 
 // A student whose own affairs the caller may see.
-pub check Student { pub readonly id: Text, pub readonly allowance: Allowance }
+pub check Student { pub readonly id: Text, pub readonly allowance: Allowance, reader: Reader }
 
 pub fn student(state: State, caller: SignedIn<Text>, id: Str) -> Student {
   claim if succeeds {
-    result.id == id and (caller.id == id or state.people.row(caller.id)?.role == :adviser)
+    caller.id == id or state.people.row(caller.id)?.role == :adviser
   }
+
+  claim if succeeds { result.id == id and result.reader.owner == id }
+  claim if succeeds { state.people.row(id)?.late_days == result.allowance }
 
   if caller.id != id { permit(state, caller.id, :advise) }
   person = error.found(state.people.get(id))
   if person.role is not :student { fail error.not_found() }
-  Student { id, allowance: person.late_days }
+  Student { id, allowance: person.late_days, reader: private_rows.read_as(id) }
+}
+
+pub fn Student.extension(self, state: State, project: Str) -> Extension? {
+  stored = try state.extensions.get((@id, project))
+  stored.read(@reader) else panic("an extension belongs to the student whom it's for")
 }

@@ -10,14 +10,21 @@ import server/auth
 import server/config
 import server/http
 import server/members
+import server/private_rows
 import server/saved_state
+import ./access
 import ./accounts
+import ./extensions
 import ./people
 import ./projects
 import ./state { admin_role, database }
 import ./students
 import ./work
 import ./workshops
+
+// An extension's days and reason can only be read by way of `access.student`, whose claims say who
+// gets through. This doesn't hide that a row exists, so main.tests checks that nothing shows it.
+claim never uses private_rows.read_as except [access.student]
 
 fn add_routes(edit router: http.Router<Text>) {
   accounts.add_routes(edit router)
@@ -26,6 +33,7 @@ fn add_routes(edit router: http.Router<Text>) {
   projects.add_routes(edit router)
   work.add_routes(edit router)
   students.add_routes(edit router)
+  extensions.add_routes(edit router)
   router.health("/healthz", () => true)
 }
 

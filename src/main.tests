@@ -3,6 +3,7 @@
 import json
 import tasks
 import server/scenarios { anonymous, day, kill, start, wait }
+import server/two_worlds
 import ./school { invite, join, log_in, open_school, school_settings }
 
 fn with_server(scene: fn()) { scenarios.run(main, settings: school_settings, scene) }
@@ -251,5 +252,63 @@ test "only a student and the advisers see that student's standing" with scenario
     for client in [bo.client, school.tutor, school.technician, school.admin] {
       expect client.get(path).status() == 403
     }
+  })
+}
+
+test "an extension moves one student's deadline, and frees their late days" with scenarios {
+  with_server(() => {
+    school = open_school()
+    (ann, bo) = (school.student("ann"), school.student("bo"))
+    project = school.add_project("2027-02-01T16:00", 10, [5])
+    mural = school.set_work(project, [ann.id, bo.id])
+    school.hand_in(mural, "2027-02-04T12:00")
+    school.mark(mural, 70)
+
+    extensions = "/students/{ann.id}/extensions"
+    path = "{extensions}/{project}"
+    for client in [ann.client, school.tutor, school.admin] {
+      expect client.put(path, `{"days":2}`).status() == 403
+    }
+
+    expect school.adviser.put(path, `{"days":0}`).status() == 400
+    expect school.adviser.put("{extensions}/none", `{"days":2}`).status() == 404
+    expect school.adviser.put(path, `{"days":2,"reason":"flu"}`).status() == 204
+    expect ann.placement() == [1] and bo.placement() == [3]
+    expect ann.standing().text_at("projects.0.due") == "2027-02-03T16:00:00"
+    expect ann.client.get(extensions).text_at("items.0.reason") == "flu"
+
+    expect ann.client.delete(path).status() == 403
+    expect school.adviser.delete(path).status() == 204
+    expect ann.placement() == [3]
+
+    expect school.adviser.put(path, `{"days":365}`).status() == 204
+    expect ann.placement() == [0]
+    expect school.tutor.delete(mural).status() == 204
+    expect school.tutor.delete("/projects/{project}").status() == 204
+    expect ann.client.get(extensions).int_at("items.size") == 0
+  })
+}
+
+// This runs in two worlds, and Ann gets her extension in only one. Then the outsiders try every
+// route, and the test fails if they're sent anything different.
+test "no teammate, tutor, technician or administrator can tell that Ann has an extension"
+    with scenarios {
+  set_time_limit(10m)
+  two_worlds.run(with_server, worlds => {
+    school = open_school()
+    (ann, bo) = (school.student("ann"), school.student("bo"))
+    project = school.add_project("2027-02-01T16:00", 10, [5], [school.add_workshop("Kiln")])
+    mural = school.set_work(project, [ann.id, bo.id])
+    school.hand_in(mural, "2027-02-10T12:00")
+    school.mark(mural, 70)
+    _ = worlds.secretly(
+      owner: school.adviser,
+      outsiders: [bo.client, school.tutor, school.technician, school.admin, anonymous()],
+      () => school.adviser.put(
+        "/students/{ann.id}/extensions/{project}",
+        `{"days":2,"reason":"flu"}`,
+      ),
+    )
+    worlds.also_get(["/students/{ann.id}/standing", "/students/{bo.id}/standing"])
   })
 }

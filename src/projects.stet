@@ -73,6 +73,12 @@ fn delete(caller: SignedIn<Text>, request: Request, project: Str) -> Response {
     access.permit(state, tx.user_id, :keep_projects)
     _ = error.found(state.projects.get(project))
     state.projects.remove(project)
+
+    // Refusing because of an extension would tell the tutor that there is one.
+    for key in state.extensions.all_with_key(it => it.project, project).keys() {
+      state.extensions.remove(key)
+    }
+
     http.empty(204)
   })
 }

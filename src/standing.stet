@@ -16,7 +16,8 @@ pub data Assignment {
   title: Text,
   weight: Weight,
   penalties: Penalties,
-  due: zone.LocalTime,
+  due: zone.LocalTime,  // with any extension
+  extension_days: Int,
   handed_in: SchoolTime?,
   days_late: Days,
   mark: Mark?,

@@ -2,6 +2,7 @@
 import json { Json }
 import time
 import unicode
+import server/private_rows { Private }
 import server/saved_state { Tx }
 import server/store
 import ./calendar { SchoolTime }
@@ -65,6 +66,17 @@ pub WorkIndexes is store.Indexes<(Text, Text), Work> {
   }
 }
 
+pub type ExtensionDays = Int where 1 <= it <= 365
+pub type Reason = Text where it.size <= 2_000
+
+pub data Extension { days: ExtensionDays, reason: Reason = "" }
+
+pub data ExtensionIndexes { project: store.Index<Text> }
+
+pub ExtensionIndexes is store.Indexes<(Text, Text), Private<Extension>> {
+  fn add_keys(edit self, key: (Text, Text), _row: Private<Extension>) { @project.add(key.1) }
+}
+
 pub type State {
   pub people: store.Table<Text, Person> = store.Table(),  // by member id
   pub workshops: store.Table<Text, Workshop, store.InMemory, WorkshopIndexes> = store.Table(),
@@ -73,6 +85,10 @@ pub type State {
 
   // By project, and then its own id.
   pub work: store.Table<(Text, Text), Work, store.InMemory, WorkIndexes> = store.Table(),
+
+  // By student and project. Only access.stet can look inside one.
+  pub extensions: store.Table<(Text, Text), Private<Extension>, store.InMemory, ExtensionIndexes> =
+    store.Table(),
 }
 
 pub State is store.Tables
@@ -99,7 +115,7 @@ pub State is saved_state.Stored {
 
   fn rules(before: State, after: State, edit tx: Tx) {
     // A new table won't compile until it's listed here.
-    State { people, workshops, closures, projects, work } = after
+    State { people, workshops, closures, projects, work, extensions } = after
     role = before.role_of(tx.user_id)
 
     by_admin = tx.role >= admin_role
@@ -154,6 +170,21 @@ pub State is saved_state.Stored {
         },
       ),
       message: "A student has too many projects.",
+    )
+
+    tx.guard_rule(
+      "only advisers change extensions, though one goes when its project does",
+      extensions.all_changes(before.extensions, ((_, project), _, new) => {
+        role == :adviser or (new is none and not projects.has(project))
+      }),
+    )
+
+    // Its owner decides who can read it.
+    tx.guard_rule(
+      "an extension belongs to the student whom it's for",
+      extensions.all_changes(before.extensions, ((student, _), _, new) => {
+        new is none or new?.owner == student
+      }),
     )
   }
 }

@@ -13,6 +13,8 @@ fn school() -> State {
   bronze = Project { title: "Bronze", due, weight: 20, penalties: [5], workshops: ["foundry"] }
   state.projects.put("bronze", bronze)
   state.work.put(("bronze", "1"), Work { students: ["student"] })
+  state.projects.put("print", Project { title: "Print", due, weight: 20, penalties: [5] })
+  state.extensions.put(("student", "print"), Private("student", Extension { days: 1 }))
   state
 }
 
@@ -72,4 +74,25 @@ fn set_more_work(edit state: State, count: Int) {
 test "a student has work in at most 200 projects" {
   expect who_may(state => set_more_work(edit state, 199)) == ["tutor"]
   expect who_may(state => set_more_work(edit state, 200)).is_empty()
+}
+
+fn extend(edit state: State, owner: Str) {
+  state.extensions.put(("student", "bronze"), Private(owner, Extension { days: 2 }))
+}
+
+test "only advisers change extensions, though one goes when its project does" {
+  expect who_may(state => state.extensions.put(("student", "print"), Private("student", Extension {
+    days: 9,
+  }))) == ["adviser"]
+
+  expect who_may(state => state.extensions.remove(("student", "print"))) == ["adviser"]
+  expect who_may(state => {
+    state.extensions.remove(("student", "print"))
+    state.projects.remove("print")
+  }) == ["tutor"]
+}
+
+test "an extension belongs to the student whom it's for" {
+  expect who_may(state => extend(edit state, "student")) == ["adviser"]
+  expect who_may(state => extend(edit state, "tutor")).is_empty()
 }

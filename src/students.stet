@@ -3,7 +3,7 @@ import server/http { Request, SignedIn }
 import server/verbs { Verbs }
 import ./access { Student }
 import ./calendar
-import ./lateness { Time }
+import ./lateness { day_length, Time }
 import ./standing { Assignment, Standing }
 import ./state { database, State }
 
@@ -24,13 +24,15 @@ fn assignments_of(state: State, student: Student, now: Time) -> List<Assignment>
   rows = state.work.all_with_key(it => it.student, student.id).to_list()
   assignments = rows.map((((id, _), work)) => {
     project = state.projects.get(id) else panic("a project stays while it has work")
-    due = project.due.ms()
+    extension_days: Int = student.extension(state, id)?.days else 0
+    due = project.due.ms() + extension_days * day_length
     Assignment {
       project: id,
       title: project.title,
       weight: project.weight,
       penalties: project.penalties,
       due: calendar.shown(due),
+      extension_days,
       handed_in: work.handed_in,
       days_late: lateness.days_late(due, work.handed_in?.ms() else now, state.closed_days(project)),
       mark: work.mark,

@@ -1,0 +1,62 @@
+// Extensions, which advisers grant. Each moves one project's deadline for one student, and only
+// that student and the advisers know of it.
+import error
+import json { Json }
+import server/http { Request, Response, SignedIn }
+import server/private_rows { Private }
+import server/verbs { Verbs }
+import ./access
+import ./paging { Listing, Wanted }
+import ./state { database, Extension, ExtensionDays, Reason }
+
+pub fn add_routes(edit router: http.Router<Text>) {
+  router.read("GET /students/:student/extensions", list)
+  router.write("PUT /students/:student/extensions/:project", grant)
+  router.write("DELETE /students/:student/extensions/:project", withdraw)
+}
+
+data NewExtension is Json { days: ExtensionDays, reason: Reason = "" }
+data ExtensionView is Json { project: Text, days: Int, reason: Text }
+
+fn list(
+  caller: SignedIn<Text>,
+  request: Request,
+  student: Str,
+  wanted: Wanted,
+) -> Listing<ExtensionView> {
+  database.read(request, state => {
+    found = access.student(state, caller, student)
+    rows = state.extensions.all().under(found.id)
+    paging.listing(rows.page(wanted.from, wanted.limit, ((_, project), _) => {
+      extension = try found.extension(state, project)
+      ExtensionView { project, days: extension.days, reason: extension.reason }
+    }))
+  })
+}
+
+// This replaces any earlier extension. The student needn't have work for the project yet.
+fn grant(
+  caller: SignedIn<Text>,
+  request: Request,
+  student: Str,
+  project: Str,
+  new: NewExtension,
+) -> Response {
+  database.write(request, caller, (state, tx) => {
+    access.permit(state, tx.user_id, :advise)
+    found = access.student(state, caller, student)
+    _ = error.found(state.projects.get(project))
+    extension = Extension { days: new.days, reason: new.reason }
+    state.extensions.put((found.id, project), Private(found.id, extension))
+    http.empty(204)
+  })
+}
+
+fn withdraw(caller: SignedIn<Text>, request: Request, student: Str, project: Str) -> Response {
+  database.write(request, caller, (state, tx) => {
+    access.permit(state, tx.user_id, :advise)
+    _ = error.found(state.extensions.get((student, project)))
+    state.extensions.remove((student, project))
+    http.empty(204)
+  })
+}
