@@ -89,3 +89,7 @@ pub fn User.placement(self) -> List<Int> {
     at => standing.int_at("projects.{at}.late_days_spent"),
   )
 }
+
+pub fn User.another_day(self, project: Str, query: Str = "") -> Reply {
+  @client.get("/students/{@id}/projects/{project}/another-day{query}")
+}

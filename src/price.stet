@@ -1,0 +1,76 @@
+// What it costs a student to be later with one piece of work.
+import ./lateness { Days }
+import ./marks { Marked, penalty_for, Penalties, Total, worth }
+import ./placement {
+  Allowance, best_placement, is_allowed, is_sound, is_unbeaten, Placement, total_with,
+}
+
+// The best placement without the delay, the best with it, and the fall in the total between them.
+pub data Price { before: Placement, after: Placement, cost: Total }
+
+pub spec fn is_best(works: [Marked], allowance: Int, placement: Placement) -> Bool {
+  is_sound(works, allowance, placement) and is_unbeaten(works, allowance, placement)
+}
+
+// The days are placed afresh, so the cost may be that of taking a day away from one of `others`.
+pub fn price_of_delay(
+  others: [Marked],
+  work: Marked,
+  days_late: Days,
+  allowance: Allowance,
+) -> Price {
+  require days_late >= work.days_late
+  claim is_best(others + [work], allowance, result.before)
+  claim is_best(others + [Marked { ..work, days_late }], allowance, result.after)
+  claim result.cost.units == result.before.total.units - result.after.total.units
+
+  // Being later never pays, and it's free while there are days left to cover it.
+  claim result.cost >= 0
+  claim if result.before.spent + days_late - work.days_late <= allowance { result.cost == 0 }
+
+  before = best_placement(others + [work], allowance)
+  after = best_placement(others + [Marked { ..work, days_late }], allowance)
+
+  // Each placement is a rival to the other: `after` as it is, and `before` with the delay covered.
+  proof delay_never_gains(others, work, days_late, after.days)
+  proof delay_can_be_covered(others, work, days_late, allowance, before.days)
+  prove is_allowed(others + [work], allowance, after.days)
+  Price { before, after, cost: before.total - after.total }
+}
+
+proof fn delay_never_gains(others: [Marked], work: Marked, days_late: Days, days: [Int]) {
+  require days_late >= work.days_late, days.size == others.size + 1
+  claim total_with(others + [Marked { ..work, days_late }], days)
+    <= total_with(others + [work], days)
+
+  spent = days[others.size]
+  penalty_grows(work.penalties, work.days_late - spent, days_late - spent)
+  prove worth(Marked { ..work, days_late }, spent) <= worth(work, spent)
+}
+
+proof fn delay_can_be_covered(
+  others: [Marked],
+  work: Marked,
+  days_late: Days,
+  allowance: Int,
+  days: [Int],
+) {
+  require days_late >= work.days_late, is_allowed(others + [work], allowance, days)
+
+  spec delayed = others + [Marked { ..work, days_late }]
+  spec covered = days[..others.size] + [days[others.size] + days_late - work.days_late]
+  claim total_with(delayed, covered) == total_with(others + [work], days)
+  claim if days.sum() + days_late - work.days_late <= allowance {
+    is_allowed(delayed, allowance, covered)
+  }
+
+  prove days.sum() == days[..others.size].sum() + days[others.size]
+}
+
+proof fn penalty_grows(penalties: Penalties, fewer: Int, more: Int) {
+  require fewer <= more
+  decreases more - fewer
+  claim penalty_for(penalties, fewer) <= penalty_for(penalties, more)
+
+  if fewer < more { penalty_grows(penalties, fewer, more - 1) }
+}
