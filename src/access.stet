@@ -3,14 +3,14 @@ import error
 import server/http { SignedIn }
 import server/private_rows { Reader }
 import ./placement { Allowance }
-import ./state { Extension, Role, State }
+import ./state { admin_role, Extension, Role, State }
 
-pub type Action = keep_workshops | keep_projects | keep_work | see_work | advise
+pub type Action = keep_workshops | keep_projects | keep_work | see_work | see_people | advise
 
 table may(role: Role, action: Action) -> Bool {
   :technician        | :keep_workshops              => true
   :tutor             | :keep_projects or :keep_work => true
-  :tutor or :adviser | :see_work                    => true
+  :tutor or :adviser | :see_work or :see_people     => true
   :adviser           | :advise                      => true
   _                  | _                            => false
 }
@@ -19,6 +19,10 @@ pub fn permit(state: State, user_id: Str, action: Action) {
   if not (state.role_of(user_id) is some(role) and may(role, action)) {
     fail error.forbidden("your role doesn't allow that", code: "not_allowed")
   }
+}
+
+pub fn permit_seeing_people(state: State, caller: SignedIn<Text>) {
+  if caller.role < admin_role { permit(state, caller.id, :see_people) }
 }
 
 // A student whose own affairs the caller may see.

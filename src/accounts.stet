@@ -1,10 +1,13 @@
-// Accepting an invitation, and logging in and out. Nobody joins without an invitation.
+// Accepting an invitation, logging in and out, and changing a password. Nobody joins without an
+// invitation.
+import json { Json }
 import server/account
 import server/http { Anyone, NoLimit, Request, Response, SignedIn }
 import server/members
 import server/password_reset
+import server/saved_state { Draft }
 import server/verbs { Verbs }
-import ./state { database }
+import ./state { database, State }
 
 pub fn add_routes(edit router: http.Router<Text>) {
   router.write("POST /logout", log_out)
@@ -13,6 +16,7 @@ pub fn add_routes(edit router: http.Router<Text>) {
   router.with(members.slow, group => {
     group.write("POST /join", join)
     group.write("POST /login", log_in)
+    group.write("POST /password", change_password)
   })
 }
 
@@ -22,7 +26,24 @@ fn join(_: Anyone<NoLimit>, request: Request) -> Response {
 }
 
 fn log_in(_: Anyone<NoLimit>, request: Request) -> Response {
-  members.log_in_by_name(request, database)
+  login = members.Login(account.text_in(request, "name"), account.password_in(request))
+  members.log_in(request, login, database, (Draft { state, .. }, member) => welcome(state, member))
+}
+
+// Every session ends, and the reply has the token of a new one.
+fn change_password(caller: SignedIn<Text>, request: Request) -> Response {
+  (current, new) = (account.password_in(request), account.password_in(request, "new_password"))
+  members.new_password(request, caller, current, new, database, (Draft { state, .. }, member) => {
+    welcome(state, member)
+  })
+}
+
+data Session is Json { id: Text, name: Text, role: Text }
+
+// The library adds the token to this.
+fn welcome(state: State, member: members.Member) -> Response {
+  role = if state.role_of(member.id) is some(known) { known.name } else { "administrator" }
+  http.json_of(200, Session { id: member.id, name: member.name, role })
 }
 
 fn log_out(caller: SignedIn<Text>, request: Request) -> Response {

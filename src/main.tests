@@ -309,6 +309,8 @@ test "no teammate, tutor, technician or administrator can tell that Ann has an e
         `{"days":2,"reason":"flu"}`,
       ),
     )
+    _ = school.admin.patch("/people/{ann.id}", `{"late_days":4}`)
+    _ = bo.client.post("/password", "password=a+wrong+guess&new_password=a+better+one", :form)
     worlds.also_get(["/students/{ann.id}/standing", "/students/{bo.id}/standing"])
   })
 }
@@ -357,5 +359,62 @@ test "another day is counted from the student's own deadline, and is free if it'
     expect ann.another_day(project, "?days=0").status() == 400
     expect bo.another_day(project).status() == 404
     expect bo.client.get("/students/{ann.id}/projects/{project}/another-day").status() == 403
+  })
+}
+
+test "the administrator changes a student's allowance, and their days move" with scenarios {
+  with_server(() => {
+    school = open_school()
+    ann = school.student("ann")
+    drawing = school.set_work(school.add_project("2027-02-01T16:00", 10, [5]), [ann.id])
+    school.hand_in(drawing, "2027-02-05T12:00")
+    school.mark(drawing, 70)
+    expect ann.client.patch("/people/{ann.id}", `{"late_days":9}`).status() == 403
+    expect school.admin.patch("/people/{ann.id}", `{"late_days":2}`).status() == 200
+    expect ann.placement() == [2]
+
+    for client in [school.admin, school.tutor, school.adviser] {
+      expect client.get("/people").int_at("items.3.late_days") == 2
+    }
+
+    for client in [ann.client, school.technician] { expect client.get("/people").status() == 403 }
+    tutor_id = school.admin.get("/people").text_at("items.0.id")
+    expect school.admin.patch("/people/{tutor_id}", `{"late_days":2}`).status() == 400
+  })
+}
+
+test "a student who leaves is signed out, and their group keeps its mark" with scenarios {
+  with_server(() => {
+    school = open_school()
+    (ann, bo) = (school.student("ann"), school.student("bo"))
+    group = school.add_project("2027-02-01T16:00", 10, [5])
+    solo = school.add_project("2027-02-08T16:00", 10, [5])
+    mural = school.set_work(group, [ann.id, bo.id])
+    school.hand_in(mural, "2027-02-04T12:00")
+    school.mark(mural, 70)
+    _ = school.set_work(solo, [ann.id])
+    expect school.adviser.put("/students/{ann.id}/extensions/{solo}", `{"days":2}`).status() == 204
+
+    bos_standing = bo.standing().body
+    expect school.admin.delete("/people/{ann.id}").status() == 204
+    expect ann.standing().status() == 401 and bo.standing().body == bos_standing
+    expect school.tutor.get("/projects/{group}/work").json_at("items.0.students")
+      == json.encode([bo.id])
+    expect school.tutor.get("/projects/{solo}/work").int_at("items.size") == 0
+  })
+}
+
+test "a password can be changed, or replaced by a new invitation" with scenarios {
+  with_server(() => {
+    admin = log_in("admin")
+    ann = invite(admin, "ann", "student")
+    changed = ann.client.post("/password", "password=ann+password&new_password=a+better+one", :form)
+    expect changed.text_at("role") == "student" and changed.text_at("id") == ann.id
+    expect ann.standing().status() == 401
+
+    code = admin.post("/people/{ann.id}/invitation", "").text_at("code")
+    expect anonymous().post("/login", "name=ann&password=a+better+one", :form).status() == 401
+    expect join(code, "ann") == 204
+    expect log_in("ann").get("/students/{ann.id}/standing").status() == 200
   })
 }

@@ -105,6 +105,25 @@ pub fn State.closed_days(self, project: Project) -> Set<Int> {
   days
 }
 
+// A student's extensions and solo work go with them, and their groups keep the rest.
+pub fn State.remove_person(edit self, id: Str) {
+  @people.remove(id)
+  _ = @extensions.remove_range(:under(id))
+  for (key, work) in @work.all_with_key(it => it.student, id).to_list() {
+    match StudentIds.of(work.students.filter(student => student != id)) {
+      some(students) => @work.put(key, Work { ..work, students })
+      none => @work.remove(key)
+    }
+  }
+}
+
+// Whether all that happened to a piece of work is that it lost students who have left the school.
+fn State.only_lost_leavers(self, was: Work?, now: Work?) -> Bool {
+  work = was else return false
+  staying = StudentIds.of(work.students.filter(id => @people.has(id)))
+  now == staying.map(students => Work { ..work, students })
+}
+
 pub const database = saved_state.Database<State>.new()
 
 // The administrator's role in the library's accounts. It gives none of the school's own roles.
@@ -137,9 +156,11 @@ pub State is saved_state.Stored {
     )
 
     tx.guard_rule(
-      "only tutors change projects and work",
+      "only tutors change projects and work, except that a leaver is taken off",
       projects.all_changes(before.projects, (_, _, _) => role == :tutor)
-        and work.all_changes(before.work, (_, _, _) => role == :tutor),
+        and work.all_changes(before.work, (_, was, now) => {
+          role == :tutor or after.only_lost_leavers(was, now)
+        }),
     )
 
     // Its closures would go with it, and those days would count as late again.
@@ -173,9 +194,9 @@ pub State is saved_state.Stored {
     )
 
     tx.guard_rule(
-      "only advisers change extensions, though one goes when its project does",
-      extensions.all_changes(before.extensions, ((_, project), _, new) => {
-        role == :adviser or (new is none and not projects.has(project))
+      "only advisers change extensions, though one goes with its project or its student",
+      extensions.all_changes(before.extensions, ((student, project), _, new) => {
+        role == :adviser or (new is none and not (projects.has(project) and people.has(student)))
       }),
     )
 

@@ -80,7 +80,7 @@ fn extend(edit state: State, owner: Str) {
   state.extensions.put(("student", "bronze"), Private(owner, Extension { days: 2 }))
 }
 
-test "only advisers change extensions, though one goes when its project does" {
+test "only advisers change extensions, though one goes with its project or its student" {
   expect who_may(state => state.extensions.put(("student", "print"), Private("student", Extension {
     days: 9,
   }))) == ["adviser"]
@@ -95,4 +95,12 @@ test "only advisers change extensions, though one goes when its project does" {
 test "an extension belongs to the student whom it's for" {
   expect who_may(state => extend(edit state, "student")) == ["adviser"]
   expect who_may(state => extend(edit state, "tutor")).is_empty()
+}
+
+test "removing a student takes them off their work, and lets nothing else about it change" {
+  expect who_may(state => state.remove_person("student")) == ["admin"]
+  expect who_may(state => {
+    state.remove_person("student")
+    state.work.put(("bronze", "1"), Work { students: ["tutor"] })
+  }).is_empty()
 }
