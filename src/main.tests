@@ -2,9 +2,11 @@
 // Monday 2027-03-01 just after 09:00 UTC.
 import json
 import tasks
-import server/scenarios { anonymous, day, kill, start, wait }
+import server/access_test { Customer }
+import server/request_search
+import server/scenarios { Reply, TestClient, anonymous, day, kill, start, wait }
 import server/two_worlds
-import ./school { invite, join, log_in, open_school, school_settings }
+import ./school { invite, join, log_in, open_school, School, school_settings }
 
 fn with_server(scene: fn()) { scenarios.run(main, settings: school_settings, scene) }
 
@@ -301,16 +303,20 @@ test "no teammate, tutor, technician or administrator can tell that Ann has an e
     mural = school.set_work(project, [ann.id, bo.id])
     school.hand_in(mural, "2027-02-10T12:00")
     school.mark(mural, 70)
+    outsiders = [bo.client, school.tutor, school.technician, school.admin, anonymous()]
     _ = worlds.secretly(
       owner: school.adviser,
-      outsiders: [bo.client, school.tutor, school.technician, school.admin, anonymous()],
+      outsiders,
       () => school.adviser.put(
         "/students/{ann.id}/extensions/{project}",
         `{"days":2,"reason":"flu"}`,
       ),
     )
     _ = school.admin.patch("/people/{ann.id}", `{"late_days":4}`)
-    _ = bo.client.post("/password", "password=a+wrong+guess&new_password=a+better+one", :form)
+    for client in outsiders {
+      _ = client.post("/password", `{"password":"a wrong guess","new_password":"a better one"}`)
+    }
+
     worlds.also_get(["/students/{ann.id}/standing", "/students/{bo.id}/standing"])
   })
 }
@@ -416,5 +422,97 @@ test "a password can be changed, or replaced by a new invitation" with scenarios
     expect anonymous().post("/login", "name=ann&password=a+better+one", :form).status() == 401
     expect join(code, "ann") == 204
     expect log_in("ann").get("/students/{ann.id}/standing").status() == 200
+  })
+}
+
+// This runs many times, each with a different crash, power loss or disk fault inside `simulate`.
+test "whatever fails, an acknowledged mark is kept, and a retry doesn't enter it twice"
+    with scenarios {
+  with_server(() => {
+    school = open_school()
+    ann = school.student("ann")
+    projects = List.filled_by(2, _ => school.add_project("2027-02-01T16:00", 10, [5]))
+    replies = simulate(() => tasks.map(projects, id => enter_marked_work(school.tutor, id, ann.id)))
+    for at, reply in replies {
+      if reply.end is :status(201) { expect ann.standing().contains(projects[at]) }
+    }
+
+    for id in projects {
+      expect enter_marked_work(school.tutor, id, ann.id).status() == 201
+    }
+
+    expect ann.placement() == [3, 2]
+  })
+}
+
+fn enter_marked_work(tutor: TestClient, project: Str, student: Str) -> Reply {
+  entry =
+    json.object().put("students", [student]).put("handed_in", "2027-02-04T12:00").put("mark", 70)
+  tutor.with_header("idempotency-key", project).post("/projects/{project}/work", entry.finish())
+}
+
+// A student with late work in a project, a closure and an extension, and the staff who entered
+// them.
+fn set_up_student(name: Str) -> Customer {
+  admin = log_in("admin")
+  school = School {
+    admin,
+    tutor: invite(admin, "{name}-tutor", "tutor").client,
+    technician: invite(admin, "{name}-technician", "technician").client,
+    adviser: invite(admin, "{name}-adviser", "adviser").client,
+  }
+
+  (student, teammate) = (school.student(name), school.student("{name}-teammate"))
+  passwords = "password={name}-teammate+password&new_password=a+better+one"
+  expect teammate.client.post("/password", passwords, :form).status() == 200
+
+  // Everyone may see a workshop's name, so it mustn't have the student's in it.
+  kiln = school.add_workshop("Kiln {name[0]}")
+  school.close(kiln, "2027-02-02")
+  project = school.add_project("2027-02-01T16:00", 10, [5], [kiln])
+  entry = json.object()
+    .put("students", [student.id, teammate.id])
+    .put("handed_in", "2027-02-10T12:00")
+    .put("mark", 70)
+    .finish()
+  work = school.tutor.post("/projects/{project}/work", entry).text_at("id")
+  expect school.tutor.patch("/projects/{project}/work/{work}", entry).status() == 200
+  extension = json.object().put("days", 1).put("reason", "{name} has flu").finish()
+  expect school.adviser.put("/students/{student.id}/extensions/{project}", extension).status()
+    == 204
+  expect student.another_day(project).status() == 200
+  Customer {
+    people: [student.client],
+    staff: [school.admin, school.adviser, school.tutor, school.technician],
+    staff_only: [
+      "/people/*",
+      "/projects/:project/work/*",
+      "POST PUT PATCH DELETE /projects/*",
+      "POST PUT DELETE /workshops/*",
+      "PUT DELETE /students/*",
+    ],
+  }
+}
+
+// This fails if one student can see or change another's data, or use a route that's for staff.
+// It knows a leak by a name, and a quote has only numbers, so a scene above tests who may ask for
+// one.
+test "each route keeps students apart" with scenarios {
+  set_time_limit(10m)
+  access_test.run(with_server, set_up_student, [
+    :shared_input("POST /join", "code"),
+    :shared_reply("GET /projects"),
+    :shared("GET /projects/:project"),
+    :shared("GET /workshops/*"),
+  ])
+}
+
+// This sends thousands of generated requests, and fails if one breaks a rule in state.stet, causes
+// a panic or gets a 500.
+test "no sequence of requests breaks a rule" (seed: request_search.Seed) with scenarios {
+  set_time_limit(3m)
+  request_search.run(with_server, seed, name => {
+    customer = set_up_student(name)
+    Customer { people: customer.staff + customer.people }
   })
 }
