@@ -1,12 +1,19 @@
-// A check of the built server, for what a simulation can't show: real sockets, files and speed.
+// Gives one student the largest year that the limits allow, on the built server.
 // It runs in an empty folder, with the program's path in PROGRAM and its address in URL.
 import exec
 import json { Json }
 import settings
+import tasks
+import time
 import web
 
 data Session is Json { token: Text }
 data Invited is Json { id: Text, code: Text }
+data Added is Json { id: Text }
+
+type Total = Decimal(6)
+data Standing is Json { total: Total, late_days_left: Int }
+data Quote is Json { cost: Total }
 
 const password = "a long password"
 
@@ -35,19 +42,86 @@ fn log_in(url: Url, name: Str) -> web.Client {
   client
 }
 
+fn invite(admin: web.Client, name: Str, role: Str) -> Invited {
+  admin.post_json<Invited>("/people", json.object().put("name", name).put("role", role).finish())
+}
+
+fn join(url: Url, name: Str, invited: Invited) -> web.Client {
+  joining = json.object().put("code", invited.code).put("password", password).finish()
+  _ = web.Client { site: web.site(url) }.post("/join", :json(joining))
+  log_in(url, name)
+}
+
+// Adds a workshop that was closed on 2,000 days of the years 2000 to 2016.
+fn add_workshop(technician: web.Client, number: Int) -> Text {
+  id = technician.post_json<Added>(
+    "/workshops",
+    json.object().put("name", "Shop {number}").finish(),
+  ).id
+  first = time.Date { year: 2000, month: 1, day: 1 }.day_number()
+  _ = tasks.map_index(20, batch => {
+    for n in batch * 100..(batch + 1) * 100 {
+      date = time.Date.from_day_number(first + 3 * n + number % 2)
+      _ = technician.request("/workshops/{id}/closures/{date}", web.Request { method: "PUT" })
+    }
+  })
+
+  id
+}
+
+// Adds a project whose work is so late that it loses one hundredth of a mark for each of 5,497
+// days: the 9,497 of the years 2000 to 2025, less the 4,000 on which a workshop was closed.
+fn add_late_project(tutor: web.Client, workshops: [Text], students: [Text]) -> Text {
+  hundredth: Total = 0.01
+  project = json.object()
+    .put("title", "a".repeat(200))
+    .put("due", "2000-01-01T00:00")
+    .put("weight", 100)
+    .put("penalties", List.filled(100, hundredth))
+    .put("workshops", workshops)
+  id = tutor.post_json<Added>("/projects", project.finish()).id
+  work =
+    json.object().put("students", students).put("handed_in", "2026-01-01T00:00").put("mark", 100)
+  _ = tutor.post_json<Added>("/projects/{id}/work", work.finish())
+  id
+}
+
+fn timed<T: Owned, E>(what: Str, ask: fn() -> T fails E) -> T {
+  began = Clock.monotonic()
+  answer = ask()
+  Console.print("{what}: {Clock.monotonic() - began}")
+  answer
+}
+
 fn main() {
   url = settings.url("URL") else panic("URL isn't set")
   var server = start()
   admin = log_in(url, "admin")
-  ann = json.object().put("name", "ann").put("role", "student").finish()
-  code = admin.post_json<Invited>("/people", ann).code
+  tutor = join(url, "tom", invite(admin, "tom", "tutor"))
+  technician = join(url, "tess", invite(admin, "tess", "technician"))
+  group = tasks.map_index(200, n => invite(admin, "student{n}", "student"))
+  (student, id) = (join(url, "student0", group[0]), group[0].id)
+  allowance = json.object().put("late_days", 100).finish()
+  _ = admin.request("/people/{id}", web.Request { method: "PATCH", body: :json(allowance) })
+  workshops = timed("20,000 closures", () => tasks.map_index(10, n => add_workshop(technician, n)))
+  var projects = List<Text>()
+  for _ in 0..200 {
+    projects.push(add_late_project(tutor, workshops, group.map(it => it.id)))
+  }
 
-  // The invitation is really on the disk.
+  // It's all really on the disk.
   _ = exec.stop(server, :kill, 0s)
   server = start()
-  joining = json.object().put("code", code).put("password", password).finish()
-  _ = web.Client { site: web.site(url) }.post("/join", :json(joining))
-  _ = log_in(url, "ann")
 
+  // Each project keeps 45.03 marks, and the late days win back one mark between them.
+  standing = timed("standing", () => student.get_json<Standing>("/students/{id}/standing"))
+  if standing != Standing { total: 9_007, late_days_left: 0 } { panic("the standing is wrong") }
+  quote = timed("another day", () => {
+    student.get_json<Quote>("/students/{id}/projects/{projects[0]}/another-day?days=365")
+  })
+
+  if quote.cost != 3.65 { panic("the price is wrong") }
+  _ = timed("a tutor's list", () => tutor.get("/projects/{projects[0]}/work?limit=200"))
+  _ = timed("removal", () => admin.request("/people/{id}", web.Request { method: "DELETE" }))
   if exec.stop(server, :term, 10s) is not :exited(0) { panic("the server didn't stop cleanly") }
 }
