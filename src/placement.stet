@@ -148,26 +148,28 @@ spec fn is_best_share(
 // placing the rest of the budget in the best way.
 proof fn is_matched(works: [Marked], earlier: [Placement], budget: Int, other: [Int]) {
   require works.size > 0, 0 <= budget < earlier.size, are_best(works[..works.size - 1], earlier)
+  require is_allowed(works, budget, other)
 
   spec last = works.size - 1
-  claim if is_allowed(works, budget, other) {
-    days = min(other[last], works[last].days_late)
-    0 <= days <= budget
-      and not beats(
-        total_with(works, other),
-        other.sum(),
-        earlier[budget - days].total.units + worth(works[last], days),
-        earlier[budget - days].spent + days,
-      )
-  }
+  spec days = min(other[last], works[last].days_late)
+  claim 0 <= days <= budget
+  claim not beats(
+    total_with(works, other),
+    other.sum(),
+    earlier[budget - days].total.units + worth(works[last], days),
+    earlier[budget - days].spent + days,
+  )
 
-  if is_allowed(works, budget, other) {
-    days = min(other[last], works[last].days_late)
-    prove other.sum() == other[..last].sum() + other[last]
-    prove other[last] >= 0
-    prove other[..last].sum() >= 0
-    prove is_allowed(works[..last], budget - days, other[..last])
-    prove is_unbeaten(works[..last], budget - days, earlier[budget - days])
-    prove worth(works[last], days) == worth(works[last], other[last])
-  }
+  prove other.sum() == other[..last].sum() + other[last]
+  prove other[last] >= 0
+  prove other[..last].sum() >= 0
+  does_not_beat(works[..last], budget - days, earlier[budget - days], other[..last])
+  prove worth(works[last], days) == worth(works[last], other[last])
+  prove total_with(works, other)
+    == total_with(works[..last], other[..last]) + worth(works[last], days)
+}
+
+proof fn does_not_beat(works: [Marked], budget: Int, best: Placement, other: [Int]) {
+  require is_unbeaten(works, budget, best), is_allowed(works, budget, other)
+  claim not beats(total_with(works, other), other.sum(), best.total.units, best.spent)
 }

@@ -97,12 +97,39 @@ pub fn State.role_of(self, id: Str) -> Role? { @people.get(id)?.role }
 
 // The days on which any of the project's workshops was closed.
 pub fn State.closed_days(self, project: Project) -> Set<Int> {
+  claim every workshop in project.workshops { @has_all_closures(workshop, result) }
+
   var days = Set<Int>()
-  for workshop in project.workshops {
-    for (_, date) in @closures.all().under(workshop).keys() { days.add(date.day_number()) }
+  for at, workshop in project.workshops {
+    invariant every done in 0..at { @has_all_closures(project.workshops[done], days) }
+
+    spec earlier = days
+    days.extend(@closure_days(workshop))
+    prove every day: Int {
+      if earlier.has(day) { days.has(day) }
+    }
   }
 
   days
+}
+
+fn State.closure_days(self, workshop: Text) -> List<Int> {
+  claim every date: time.Date {
+    if @closures.row((workshop, date)) is not none { result.has(date.day_number()) }
+  }
+
+  keys = @closures.all().under(workshop).keys()
+  prove every date: time.Date {
+    if @closures.row((workshop, date)) is not none { keys.has((workshop, date)) }
+  }
+
+  keys.map(key => key.1.day_number())
+}
+
+spec fn State.has_all_closures(self, workshop: Text, days: Set<Int>) -> Bool {
+  every date: time.Date {
+    if @closures.row((workshop, date)) is not none { days.has(date.day_number()) }
+  }
 }
 
 // A student's extensions and solo work go with them, and their groups keep the rest.
