@@ -13,8 +13,12 @@ import ./standing { Assignment, Standing }
 import ./state { database, Project, State }
 
 pub fn add_routes(edit router: http.Router<Text>) {
-  router.read("GET /students/:student/standing", show_standing)
-  router.read("GET /students/:student/projects/:project/another-day", price_another_day)
+  // The largest year that the limits allow takes over half a second, which a busy server would cut
+  // off.
+  router.with(http.Options { slow: :finish }, group => {
+    group.read("GET /students/:student/standing", show_standing)
+    group.read("GET /students/:student/projects/:project/another-day", price_another_day)
+  })
 }
 
 fn show_standing(caller: SignedIn<Text>, request: Request, student: Str) -> Standing {
