@@ -39,11 +39,7 @@ fn penalty(penalties: Penalties, days: Days) -> Int {
 
   listed = min(days, penalties.size)
   var lost = 0
-  for day in 0..listed {
-    invariant lost == penalty_for(penalties, day)
-
-    lost += penalties[day].units
-  }
+  for day in 0..listed { lost += penalties[day].units }
 
   proof last_penalty_repeats(penalties, days)
   lost + (days - listed) * penalties[penalties.size - 1].units

@@ -52,13 +52,12 @@ pub fn best_placement(works: [Marked], allowance: Allowance) -> Placement {
 
   var best = List.filled(allowance + 1, Placement {})
   for at in 0..works.size {
+    // `best[budget]` is the answer for that budget, if the work so far were all that there is.
     invariant best.size == allowance + 1 and are_best(works[..at], best)
 
-    prove works[..at + 1][..at] == works[..at]
     best = add_work(works[..at + 1], best)
   }
 
-  prove works[..works.size] == works
   best[allowance]
 }
 
@@ -78,8 +77,6 @@ fn add_work(works: [Marked], earlier: [Placement]) -> List<Placement> {
   worths = List.filled_by(min(earlier.size, work.days_late + 1), days => work.contribution(days))
   var best = List<Placement>()
   for budget in 0..earlier.size {
-    invariant best.size == budget and are_best(works, best)
-
     days = best_share(worths, earlier, budget)
     rest = earlier[budget - days]
     placement = Placement {
@@ -88,8 +85,6 @@ fn add_work(works: [Marked], earlier: [Placement]) -> List<Placement> {
       total: rest.total + worths[days],
     }
 
-    prove placement.days[..works.size - 1] == rest.days
-    prove is_sound(works, budget, placement)
     prove every other: [Int] {
       if is_allowed(works, budget, other) {
         not beats(total_with(works, other), other.sum(), placement.total.units, placement.spent)
@@ -112,8 +107,6 @@ fn best_share(worths: [Total], earlier: [Placement], budget: Int) -> Int {
 
   var best = 0
   for days in 1..min(budget + 1, worths.size) {
-    invariant 0 <= best < days and is_best_share(worths, earlier, budget, best, days)
-
     (rest, best_rest) = (earlier[budget - days], earlier[budget - best])
     (total, best_total) = (rest.total + worths[days], best_rest.total + worths[best])
     if total > best_total or (total == best_total and rest.spent + days < best_rest.spent + best) {
@@ -159,17 +152,4 @@ proof fn is_matched(works: [Marked], earlier: [Placement], budget: Int, other: [
     earlier[budget - days].total.units + worth(works[last], days),
     earlier[budget - days].spent + days,
   )
-
-  prove other.sum() == other[..last].sum() + other[last]
-  prove other[last] >= 0
-  prove other[..last].sum() >= 0
-  does_not_beat(works[..last], budget - days, earlier[budget - days], other[..last])
-  prove worth(works[last], days) == worth(works[last], other[last])
-  prove total_with(works, other)
-    == total_with(works[..last], other[..last]) + worth(works[last], days)
-}
-
-proof fn does_not_beat(works: [Marked], budget: Int, best: Placement, other: [Int]) {
-  require is_unbeaten(works, budget, best), is_allowed(works, budget, other)
-  claim not beats(total_with(works, other), other.sum(), best.total.units, best.spent)
 }

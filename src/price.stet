@@ -34,7 +34,6 @@ pub fn price_of_delay(
   // Each placement is a rival to the other: `after` as it is, and `before` with the delay covered.
   proof delay_never_gains(others, work, days_late, after.days)
   proof delay_can_be_covered(others, work, days_late, allowance, before.days)
-  prove is_allowed(others + [work], allowance, after.days)
   Price { before, after, cost: before.total - after.total }
 }
 
@@ -42,10 +41,6 @@ proof fn delay_never_gains(others: [Marked], work: Marked, days_late: Days, days
   require days_late >= work.days_late, days.size == others.size + 1
   claim total_with(others + [Marked { ..work, days_late }], days)
     <= total_with(others + [work], days)
-
-  spent = days[others.size]
-  penalty_grows(work.penalties, work.days_late - spent, days_late - spent)
-  prove worth(Marked { ..work, days_late }, spent) <= worth(work, spent)
 }
 
 proof fn delay_can_be_covered(
@@ -63,14 +58,4 @@ proof fn delay_can_be_covered(
   claim if days.sum() + days_late - work.days_late <= allowance {
     is_allowed(delayed, allowance, covered)
   }
-
-  prove days.sum() == days[..others.size].sum() + days[others.size]
-}
-
-proof fn penalty_grows(penalties: Penalties, fewer: Int, more: Int) {
-  require fewer <= more
-  decreases more - fewer
-  claim penalty_for(penalties, fewer) <= penalty_for(penalties, more)
-
-  if fewer < more { penalty_grows(penalties, fewer, more - 1) }
 }

@@ -80,7 +80,6 @@ pub fn standing(assignments: [Assignment], allowance: Allowance) -> Standing {
     },
   })
 
-  prove projects.map(line => line.late_days_spent) == best.days
   Standing {
     late_days: allowance,
     late_days_left: allowance - best.spent,

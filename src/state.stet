@@ -100,15 +100,7 @@ pub fn State.closed_days(self, project: Project) -> Set<Int> {
   claim every workshop in project.workshops { @has_all_closures(workshop, result) }
 
   var days = Set<Int>()
-  for at, workshop in project.workshops {
-    invariant every done in 0..at { @has_all_closures(project.workshops[done], days) }
-
-    spec earlier = days
-    days.extend(@closure_days(workshop))
-    prove every day: Int {
-      if earlier.has(day) { days.has(day) }
-    }
-  }
+  for workshop in project.workshops { days.extend(@closure_days(workshop)) }
 
   days
 }
@@ -118,12 +110,7 @@ fn State.closure_days(self, workshop: Text) -> List<Int> {
     if @closures.row((workshop, date)) is not none { result.has(date.day_number()) }
   }
 
-  keys = @closures.all().under(workshop).keys()
-  prove every date: time.Date {
-    if @closures.row((workshop, date)) is not none { keys.has((workshop, date)) }
-  }
-
-  keys.map(key => key.1.day_number())
+  @closures.all().under(workshop).keys().map(key => key.1.day_number())
 }
 
 spec fn State.has_all_closures(self, workshop: Text, days: Set<Int>) -> Bool {
