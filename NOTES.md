@@ -8,7 +8,8 @@
    others'.
 2. **Who may see a private extension?** Taken as the student and every adviser. A student's total
    and late days would give an extension away, so tutors can't see those either, and final marks
-   have to be collected by an adviser.
+   have to be collected by an adviser. The administrator can't see them, but is trusted: they hand
+   out the invitation codes, so they could make an adviser's account or take over a student's.
 3. **How is part of a day counted?** The clock stops for the whole of each closed day, and the time
    that's left is rounded up to whole days. So with a deadline of 16:00, the rest of that day is
    late even if the next day is closed. Weekends count unless they're recorded as closed.
@@ -27,3 +28,21 @@
    marks.
 6. Only tutors change projects, hand-ins and marks, only technicians record closures, and only
    advisers grant extensions.
+
+## Other rules
+
+- Only marked work gets late days. They move again whenever anything changes, so none is ever final.
+- Of the placements with the highest total, the one that spends the fewest days is used. If that
+  still ties, the work that was due first gets the days.
+- Work that's never handed in has no mark, and adds nothing to the total or to `weight_marked`.
+- Weights needn't add up to 100, since students may take different projects.
+- A student sees a mark as soon as it's entered.
+- A mark needs a hand-in time, and a hand-in time can't be in the future. A closure can.
+- A student has at most one piece of work in each project.
+- A clock change makes nobody later or earlier, since every day on the school's clock is 24 hours.
+- An extension is in calendar days, so a closure inside it doesn't lengthen it. It can be granted
+  before the student has work for the project, and it moves with the project's deadline.
+- A project can't be deleted while it has work, nor a workshop while a project needs it. Deleting a
+  project deletes its extensions without a word, and deleting a workshop deletes its closures.
+- Removing a student deletes their extensions and solo work. Their groups keep theirs.
+- A person's name and role never change. Names, and workshops' names, are unique whatever their case.

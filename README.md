@@ -1,4 +1,109 @@
 # Studio Late Days
 
-An HTTP service that spends each art student's late days where they save the most marks. SPEC.md is
-the brief, and NOTES.md has the rules.
+An HTTP service that spends each art student's late days where they save the most marks. Tutors enter
+projects, hand-in times and marks, technicians record the days when a workshop was closed, and
+advisers grant private extensions. A student sees their best placement, worked out afresh from the
+latest marks, and can ask what another day would cost.
+
+SPEC.md is the brief. NOTES.md has the open questions about it, and the finer rules.
+
+## Running it
+
+    stet build
+    ADMIN_NAME=admin ADMIN_PASSWORD='a long password' SCHOOL_ZONE=Europe/London tmp/main
+
+It listens on 127.0.0.1:8080 (`HOST`, `PORT`), and keeps its data in data/ (`DATA`). Times are
+written as the school's clock shows them, with no offset. `SCHOOL_ZONE` says what time it is now on
+that clock, and is UTC if it isn't set.
+
+In another shell:
+
+```sh
+api() { curl -s -X "$2" "127.0.0.1:8080$3" -H "Authorization: Bearer $1" ${4:+--json "$4"}; }
+field() { python3 -c "import json, sys; print(json.load(sys.stdin)['$1'])"; }
+log_in() { curl -s 127.0.0.1:8080/login -d "name=$1&password=a+long+password"; }
+enrol() {
+  code=$(api $admin POST /people '{"name":"'$1'","role":"'$2'"}' | field code)
+  curl -s 127.0.0.1:8080/join -d "code=$code&password=a+long+password"
+  log_in $1 | field token
+}
+
+admin=$(log_in admin | field token)
+tutor=$(enrol tom tutor); technician=$(enrol tess technician); ann=$(enrol ann student)
+ann_id=$(log_in ann | field id)
+
+kiln=$(api $technician POST /workshops '{"name":"Kiln"}' | field id)
+api $technician PUT /workshops/$kiln/closures/2026-11-03
+pots=$(api $tutor POST /projects '{"title":"Pots","due":"2026-11-02T16:00","weight":40,
+  "penalties":[5],"workshops":["'$kiln'"]}' | field id)
+api $tutor POST /projects/$pots/work \
+  '{"students":["'$ann_id'"],"handed_in":"2026-11-08T12:00","mark":60}'
+
+api $ann GET /students/$ann_id/standing                    # 5 days late, all covered: total 24
+api $ann GET /students/$ann_id/projects/$pots/another-day  # a sixth would cost 2
+```
+
+## Routes
+
+| Route | Who | Body, or what it's for |
+|-|-|-|
+| `POST /join` | anyone with a code | `code`, `password`. A code works once, within a week |
+| `POST /login`, `POST /logout` | anyone | `name`, `password`. The reply has `id`, `role` and `token` |
+| `POST /password` | anyone signed in | `password`, `new_password` |
+| `GET /people` | administrator, tutor, adviser | |
+| `POST /people` | administrator | `name`, `role` (student, tutor, technician or adviser), `late_days` (5). The reply has a `code` to hand over |
+| `PATCH`, `DELETE /people/:id` | administrator | `late_days` |
+| `POST /people/:id/invitation` | administrator | A new code, for a forgotten password |
+| `GET /workshops`, `/workshops/:id/closures` | anyone signed in | |
+| `POST /workshops`, `DELETE /workshops/:id` | technician | `name` |
+| `PUT`, `DELETE /workshops/:id/closures/:date` | technician | Closes or reopens it for that day |
+| `GET /projects`, `/projects/:id` | anyone signed in | |
+| `POST /projects`, `PATCH`, `DELETE /projects/:id` | tutor | `title`, `due`, `weight`, `penalties`, `workshops` |
+| `GET /projects/:id/work` | tutor, adviser | Its `days_late` allows for closures, but not extensions |
+| `POST /projects/:id/work`, `PATCH`, `DELETE /projects/:id/work/:id` | tutor | `students` (several for a group), `handed_in`, `mark`. A null clears either of the last two |
+| `GET /students/:id/standing` | that student, adviser | Each project's lateness, late days and final mark, and the total |
+| `GET /students/:id/projects/:id/another-day` | that student, adviser | `?days=` (1) and `?mark=` |
+| `GET /students/:id/extensions` | that student, adviser | |
+| `PUT`, `DELETE /students/:id/extensions/:project` | adviser | `days`, `reason` |
+
+A list has `items` and `next`, which is the `?from=` of the following page. `?limit=` is up to 200.
+
+- **Marks** are out of 100, and **weights** are percentages, each with up to two decimal places. The
+  total is the sum of each final mark times its weight, and is never rounded.
+- **Penalties** are the marks lost for the first late day, the second and so on, and the last one
+  repeats. So `[5]` is five a day, `[10, 0]` is a flat ten, and `[5, 5, 100]` leaves nothing after two
+  days. A late day makes the work one day less late, and a mark never falls below 0.
+- **Another day** is 24 hours after the hand-in, or after now if there's none yet, or after the
+  student's deadline if that's later. Its `cost` is the fall in the total once the late days have
+  been placed again. It uses `?mark=`, or else the tutor's mark, or else 100. Other unmarked work
+  isn't counted, so `other_late_work_unmarked` warns when some of it may yet want the days.
+- **Limits:** 100 late days and 200 projects for a student, 200 students in a group, 10 workshops and
+  100 penalties for a project, 2,000 closed days for a workshop, 365 days for an extension or a
+  delay, and the years 2000 to 2099. With all of the counts at their limits, a standing takes about
+  0.6 seconds.
+
+## What's proved, and what's only tested
+
+Proved, for every input:
+
+- Given a student's marks, lateness and allowance, no other placement gives a higher total than the
+  one in their standing, or the same total for fewer days. The days shown are whole, are within that
+  one allowance, and give the final marks and the total that are shown.
+- Lateness is the time after the deadline that's on open days, rounded up to whole days. Time on a
+  closed day adds nothing, and no recorded closure of a project's workshops is left out of its closed
+  days. More closures or a later deadline never make anyone later.
+- Given the lateness with and without a delay, its price is the difference between the two best
+  totals. It's never negative, and it's 0 while the student has the days left to cover it.
+- An extension's days and reason can only be read for a request by that student or an adviser. This
+  trusts the library's sign-in and store.
+
+Checked on every change, as the server runs: that only the right role changes people, workshops,
+closures, projects, work and extensions, and that nobody is in two groups for one project.
+
+Only tested:
+
+- Gathering the right work, deadline, extension and closures for a student, and choosing the times
+  and the mark for another day. The server's totals and prices are compared with a slow model that
+  tries every placement, for two students who share group projects.
+- Who may read marks and standings, and that no reply to anyone else shows that an extension exists.
+- That what was acknowledged survives crashes and disk faults, and that two tutors can write at once.
