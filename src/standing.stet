@@ -27,6 +27,11 @@ pub Assignment is Json { writes_null = true }
 
 // Work that has no mark yet is worth nothing so far, and has no use for a late day.
 pub fn Assignment.so_far(self) -> Marked {
+  // `standing`'s claims go through this function, so they need it to lose nothing.
+  claim result.weight == @weight and result.penalties == @penalties
+  claim result.mark == (@mark else 0)
+  claim if @mark is not none { result.days_late == @days_late }
+
   match @mark {
     some(mark) => Marked { weight: @weight, mark, penalties: @penalties, days_late: @days_late }
     none => Marked { weight: @weight, mark: 0, penalties: @penalties, days_late: 0 }
@@ -61,9 +66,12 @@ pub fn standing(assignments: [Assignment], allowance: Allowance) -> Standing {
     }
   }
 
+  // Each project is shown as it is, with the final mark that its days give it.
+  claim every at, line in result.projects { line.assignment.value == assignments[at] }
   claim every at, line in result.projects {
     line.late_days_spent <= assignments[at].days_late and match line.final_mark {
-      some(mark) => mark.units == mark_left(marked[at], line.late_days_spent)
+      some(mark) => assignments[at].mark is not none
+        and mark.units == mark_left(marked[at], line.late_days_spent)
       none => assignments[at].mark is none and line.late_days_spent == 0
     }
   }
