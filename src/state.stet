@@ -95,9 +95,20 @@ pub State is store.Tables
 
 pub fn State.role_of(self, id: Str) -> Role? { @people.get(id)?.role }
 
-// The days on which any of the project's workshops was closed.
+// Whether a technician has recorded that one of these workshops was closed on this day.
+pub spec fn State.was_closed(self, workshops: [Text], day: Int) -> Bool {
+  any workshop in workshops { @has_closure(workshop, day) }
+}
+
+spec fn State.has_closure(self, workshop: Text, day: Int) -> Bool {
+  any date: time.Date {
+    date.day_number() == day and @closures.row((workshop, date)) is not none
+  }
+}
+
+// The days on which any of the project's workshops was closed, and no others.
 pub fn State.closed_days(self, project: Project) -> Set<Int> {
-  claim every workshop in project.workshops { @has_all_closures(workshop, result) }
+  claim every day: Int { result.has(day) == @was_closed(project.workshops, day) }
 
   var days = Set<Int>()
   for workshop in project.workshops { days.extend(@closure_days(workshop)) }
@@ -106,17 +117,9 @@ pub fn State.closed_days(self, project: Project) -> Set<Int> {
 }
 
 fn State.closure_days(self, workshop: Text) -> List<Int> {
-  claim every date: time.Date {
-    if @closures.row((workshop, date)) is not none { result.has(date.day_number()) }
-  }
+  claim every day: Int { result.has(day) == @has_closure(workshop, day) }
 
   @closures.all().under(workshop).keys().map(key => key.1.day_number())
-}
-
-spec fn State.has_all_closures(self, workshop: Text, days: Set<Int>) -> Bool {
-  every date: time.Date {
-    if @closures.row((workshop, date)) is not none { days.has(date.day_number()) }
-  }
 }
 
 // A student's extensions and solo work go with them, and their groups keep the rest.
