@@ -33,7 +33,9 @@
 
 - Only marked work gets late days. They move again whenever anything changes, so none is ever final.
 - Of the placements with the highest total, the one that spends the fewest days is used. If that
-  still ties, the work that was due first gets the days.
+  still ties, the work that was due first gets as many of the days as it can, then the next, and so
+  on. That's by the student's own deadlines, with their extensions. Of two projects that are due at
+  the same time, the one that was entered first counts as due first.
 - Work that's never handed in has no mark, and adds nothing to the total or to `weight_marked`.
 - Weights needn't add up to 100, since students may take different projects.
 - A student sees a mark as soon as it's entered.

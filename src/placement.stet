@@ -20,8 +20,7 @@ pub spec fn total_with(works: [Marked], days: [Int]) -> Int {
   decreases works.size
 
   if works.is_empty() or days.size != works.size { return 0 }
-  last = works.size - 1
-  total_with(works[..last], days[..last]) + worth(works[last], days[last])
+  worth(works[0], days[0]) + total_with(works[1..], days[1..])
 }
 
 // The placement is allowed, adds up, and spends no day on work that isn't that late.
@@ -45,17 +44,37 @@ spec fn beats(total: Int, spent: Int, rival_total: Int, rival_spent: Int) -> Boo
   total > rival_total or (total == rival_total and spent < rival_spent)
 }
 
-// If placements tie, the days go to the work that's earlier in the list.
+// Of all the placements that get this total for this many days, `days` favours the earlier work.
+pub spec fn wins_ties(works: [Marked], budget: Int, days: [Int]) -> Bool {
+  every other: [Int] {
+    if is_allowed(works, budget, other)
+        and total_with(works, other) == total_with(works, days)
+        and other.sum() == days.sum() {
+      favours_earlier(days, other)
+    }
+  }
+}
+
+// If the two differ, `days` spends more on the first piece of work where they do.
+spec fn favours_earlier(days: [Int], other: [Int]) -> Bool {
+  decreases days.size
+
+  if days.is_empty() or other.is_empty() { return true }
+  days[0] > other[0] or (days[0] == other[0] and favours_earlier(days[1..], other[1..]))
+}
+
 pub fn best_placement(works: [Marked], allowance: Allowance) -> Placement {
   claim is_sound(works, allowance, result)
   claim is_unbeaten(works, allowance, result)
+  claim wins_ties(works, allowance, result.days)
 
+  // The work that's added last has first pick in a tie, so this starts from the end.
   var best = List.filled(allowance + 1, Placement {})
-  for at in 0..works.size {
+  for at in reverse 0..works.size {
     // `best[budget]` is the answer for that budget, if the work so far were all that there is.
-    invariant best.size == allowance + 1 and are_best(works[..at], best)
+    invariant best.size == allowance + 1 and are_best(works[at..], best)
 
-    best = add_work(works[..at + 1], best)
+    best = add_work(works[at..], best)
   }
 
   best[allowance]
@@ -64,33 +83,50 @@ pub fn best_placement(works: [Marked], allowance: Allowance) -> Placement {
 // `best` has the best placement for each budget, from 0 up.
 spec fn are_best(works: [Marked], best: [Placement]) -> Bool {
   every budget in 0..best.size {
-    is_sound(works, budget, best[budget]) and is_unbeaten(works, budget, best[budget])
+    is_sound(works, budget, best[budget])
+      and is_unbeaten(works, budget, best[budget])
+      and wins_ties(works, budget, best[budget].days)
   }
 }
 
-// Given the best placements for all but the last of `works`, returns those for all of them.
-fn add_work(works: [Marked], earlier: [Placement]) -> List<Placement> {
-  proved require works.size > 0 and are_best(works[..works.size - 1], earlier)
-  claim result.size == earlier.size and are_best(works, result)
+// Given the best placements for all but the first of `works`, returns those for all of them.
+fn add_work(works: [Marked], later: [Placement]) -> List<Placement> {
+  proved require works.size > 0 and are_best(works[1..], later)
+  claim result.size == later.size and are_best(works, result)
 
-  work = works[works.size - 1]
-  worths = List.filled_by(min(earlier.size, work.days_late + 1), days => work.contribution(days))
+  work = works[0]
+  worths = List.filled_by(min(later.size, work.days_late + 1), days => work.contribution(days))
   var best = List<Placement>()
-  for budget in 0..earlier.size {
-    days = best_share(worths, earlier, budget)
-    rest = earlier[budget - days]
+  for budget in 0..later.size {
+    days = best_share(worths, later, budget)
+    rest = later[budget - days]
     placement = Placement {
-      days: rest.days + [days],
+      days: [days] + rest.days,
       spent: rest.spent + days,
       total: rest.total + worths[days],
     }
 
+    prove placement.days[1..] == rest.days
+    prove is_sound(works, budget, placement)
     prove every other: [Int] {
       if is_allowed(works, budget, other) {
         not beats(total_with(works, other), other.sum(), placement.total.units, placement.spent)
       }
     } by {
-      is_matched(works, earlier, budget, other)
+      is_matched(works, later, budget, other)
+    }
+
+    prove every other: [Int] {
+      if is_allowed(works, budget, other)
+          and total_with(works, other) == placement.total.units
+          and other.sum() == placement.spent {
+        favours_earlier(placement.days, other)
+      }
+    } by {
+      is_matched(works, later, budget, other)
+      prove other[0] <= days
+      prove is_allowed(works[1..], budget - other[0], other[1..])
+      prove if other[0] == days { favours_earlier(rest.days, other[1..]) }
     }
 
     best.push(placement)
@@ -100,16 +136,16 @@ fn add_work(works: [Marked], earlier: [Placement]) -> List<Placement> {
 }
 
 // How much of the budget to spend on one more piece of work, which is worth `worths[days]`.
-fn best_share(worths: [Total], earlier: [Placement], budget: Int) -> Int {
-  proved require 0 <= budget < earlier.size and worths.size > 0
+fn best_share(worths: [Total], later: [Placement], budget: Int) -> Int {
+  proved require 0 <= budget < later.size and worths.size > 0
   claim 0 <= result <= budget and result < worths.size
-  claim is_best_share(worths, earlier, budget, result, min(budget + 1, worths.size))
+  claim is_best_share(worths, later, budget, result, min(budget + 1, worths.size))
 
   var best = 0
   for days in 1..min(budget + 1, worths.size) {
-    (rest, best_rest) = (earlier[budget - days], earlier[budget - best])
+    (rest, best_rest) = (later[budget - days], later[budget - best])
     (total, best_total) = (rest.total + worths[days], best_rest.total + worths[best])
-    if total > best_total or (total == best_total and rest.spent + days < best_rest.spent + best) {
+    if total > best_total or (total == best_total and rest.spent + days <= best_rest.spent + best) {
       best = days
     }
   }
@@ -117,39 +153,45 @@ fn best_share(worths: [Total], earlier: [Placement], budget: Int) -> Int {
   best
 }
 
-// No share below `limit` does better than `share`.
+// No share below `limit` does better than `share`, and each larger one does worse.
 spec fn is_best_share(
   worths: [Total],
-  earlier: [Placement],
+  later: [Placement],
   budget: Int,
   share: Int,
   limit: Int,
 ) -> Bool {
-  require 0 <= share < limit <= budget + 1 <= earlier.size, limit <= worths.size
+  require 0 <= share < limit <= budget + 1 <= later.size, limit <= worths.size
 
+  total = later[budget - share].total.units + worths[share].units
+  spent = later[budget - share].spent + share
   every days in 0..limit {
-    not beats(
-      earlier[budget - days].total.units + worths[days].units,
-      earlier[budget - days].spent + days,
-      earlier[budget - share].total.units + worths[share].units,
-      earlier[budget - share].spent + share,
-    )
+    rival_total = later[budget - days].total.units + worths[days].units
+    rival_spent = later[budget - days].spent + days
+    if days > share {
+      beats(total, spent, rival_total, rival_spent)
+    } else {
+      not beats(rival_total, rival_spent, total, spent)
+    }
   }
 }
 
-// Any placement is matched by giving the last work the same days, or as many as it can use, and
-// placing the rest of the budget in the best way.
-proof fn is_matched(works: [Marked], earlier: [Placement], budget: Int, other: [Int]) {
-  require works.size > 0, 0 <= budget < earlier.size, are_best(works[..works.size - 1], earlier)
+// Any placement is matched by giving the first work the same days, and placing the rest of the
+// budget in the best way. If that work can't use them all, giving it fewer does better.
+proof fn is_matched(works: [Marked], later: [Placement], budget: Int, other: [Int]) {
+  require works.size > 0, 0 <= budget < later.size, are_best(works[1..], later)
   require is_allowed(works, budget, other)
 
-  spec last = works.size - 1
-  spec days = min(other[last], works[last].days_late)
+  spec days = min(other[0], works[0].days_late)
   claim 0 <= days <= budget
   claim not beats(
     total_with(works, other),
     other.sum(),
-    earlier[budget - days].total.units + worth(works[last], days),
-    earlier[budget - days].spent + days,
+    later[budget - days].total.units + worth(works[0], days),
+    later[budget - days].spent + other[0],
   )
+
+  prove other.sum() == other[0] + other[1..].sum()
+  prove is_allowed(works[1..], budget - days, other[1..])
+  prove worth(works[0], other[0]) == worth(works[0], days)
 }

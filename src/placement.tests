@@ -22,6 +22,20 @@ test "no day is spent where it saves nothing" {
 
 test "a tie goes to the earlier work" {
   expect best_placement([late(2, 10, 60, [5]), late(2, 10, 60, [5])], 3).days == [2, 1]
+
+  // A day saves as much on either, though their weights and penalties differ.
+  (light, heavy) = (late(1, 10, 60, [8]), late(1, 40, 50, [2]))
+  expect best_placement([light, heavy], 1).days == [1, 0]
+  expect best_placement([heavy, light], 1).days == [1, 0]
+}
+
+test "a tie goes to the first work, even if the last then gets a day too" {
+  (one_day, two_days) = (late(1, 10, 60, [5]), late(2, 10, 60, [10, 0]))
+  expect best_placement([one_day, two_days, one_day], 2).days == [1, 0, 1]
+}
+
+test "saving a day comes before favouring the earlier work" {
+  expect best_placement([late(2, 10, 60, [5, 0]), late(1, 10, 60, [5])], 2).days == [0, 1]
 }
 
 expect best_placement([], 5) == Placement {}
@@ -55,4 +69,35 @@ test "the best placement matches trying them all" (samples: Samples, allowance: 
   })
 
   expect best_placement(works, allowance).total.units == highest_total(samples, allowance) * 10_000
+}
+
+// Every way to share out up to `budget` days, with those that favour the earlier work first.
+fn all_placements(count: Int, budget: Int) -> List<List<Int>> {
+  if count == 0 { return [[]] }
+  var placements = List<List<Int>>()
+  for days in reverse 0..=budget {
+    first: List<Int> = [days]
+    for rest in all_placements(count - 1, budget - days) { placements.push(first + rest) }
+  }
+
+  placements
+}
+
+test "every tie among four pieces of work is broken as the rule says" {
+  // Each day saves 0, 5 or 10 marks, so most of these have several best placements.
+  kinds = [
+    late(1, 10, 60, [5]),
+    late(2, 10, 60, [5]),
+    late(2, 10, 60, [10, 0]),
+    late(2, 10, 5, [5]),
+  ]
+  works = List.filled_by(4, _ => kinds[each(0..4)])
+  for allowance in 1..=4 {
+    first_of_the_best = all_placements(4, allowance).min_by(days => {
+      total = List.filled_by(4, at => works[at].contribution(min(days[at], works[at].days_late)))
+      (-total.sum(), days.sum())
+    })
+
+    expect best_placement(works, allowance).days == first_of_the_best
+  }
 }

@@ -20,16 +20,16 @@ pub fn price_of_delay(
   allowance: Allowance,
 ) -> Price {
   require days_late >= work.days_late
-  claim is_best(others + [work], allowance, result.before)
-  claim is_best(others + [Marked { ..work, days_late }], allowance, result.after)
+  claim is_best([work] + others, allowance, result.before)
+  claim is_best([Marked { ..work, days_late }] + others, allowance, result.after)
   claim result.cost.units == result.before.total.units - result.after.total.units
 
   // Being later never pays, and it's free while there are days left to cover it.
   claim result.cost >= 0
   claim if result.before.spent + days_late - work.days_late <= allowance { result.cost == 0 }
 
-  before = best_placement(others + [work], allowance)
-  after = best_placement(others + [Marked { ..work, days_late }], allowance)
+  before = best_placement([work] + others, allowance)
+  after = best_placement([Marked { ..work, days_late }] + others, allowance)
 
   // Each placement is a rival to the other: `after` as it is, and `before` with the delay covered.
   proof delay_never_gains(others, work, days_late, after.days)
@@ -39,8 +39,8 @@ pub fn price_of_delay(
 
 proof fn delay_never_gains(others: [Marked], work: Marked, days_late: Days, days: [Int]) {
   require days_late >= work.days_late, days.size == others.size + 1
-  claim total_with(others + [Marked { ..work, days_late }], days)
-    <= total_with(others + [work], days)
+  claim total_with([Marked { ..work, days_late }] + others, days)
+    <= total_with([work] + others, days)
 }
 
 proof fn delay_can_be_covered(
@@ -50,11 +50,11 @@ proof fn delay_can_be_covered(
   allowance: Int,
   days: [Int],
 ) {
-  require days_late >= work.days_late, is_allowed(others + [work], allowance, days)
+  require days_late >= work.days_late, is_allowed([work] + others, allowance, days)
 
-  spec delayed = others + [Marked { ..work, days_late }]
-  spec covered = days[..others.size] + [days[others.size] + days_late - work.days_late]
-  claim total_with(delayed, covered) == total_with(others + [work], days)
+  spec delayed = [Marked { ..work, days_late }] + others
+  spec covered = [days[0] + days_late - work.days_late] + days[1..]
+  claim total_with(delayed, covered) == total_with([work] + others, days)
   claim if days.sum() + days_late - work.days_late <= allowance {
     is_allowed(delayed, allowance, covered)
   }

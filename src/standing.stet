@@ -8,7 +8,7 @@ import zone
 import ./calendar { SchoolTime }
 import ./lateness { Days }
 import ./marks { Hundredths, Mark, mark_left, Marked, Penalties, Total, Weight }
-import ./placement { Allowance, best_placement, is_allowed, total_with }
+import ./placement { Allowance, best_placement, is_allowed, total_with, wins_ties }
 
 // A project as it stands for one student. Until it's handed in, `days_late` counts up to now.
 pub data Assignment {
@@ -65,6 +65,9 @@ pub fn standing(assignments: [Assignment], allowance: Allowance) -> Standing {
         or (total_with(marked, other) == result.total.units and other.sum() >= shown.sum())
     }
   }
+
+  // If that still ties, the days go to the work that's earlier in the list.
+  claim wins_ties(marked, allowance, shown)
 
   // Each project is shown as it is, with the final mark that its days give it.
   claim every at, line in result.projects { line.assignment.value == assignments[at] }
