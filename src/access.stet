@@ -42,7 +42,15 @@ pub fn student(state: State, caller: SignedIn<Text>, id: Str) -> Student {
   Student { id, allowance: person.late_days, reader: private_rows.read_as(id) }
 }
 
+// What an adviser has granted. Only a claim can call this, so it gives nothing away.
+pub spec fn granted(state: State, student: Text, project: Text) -> Extension? {
+  stored = try state.extensions.row((student, project))
+  stored.read(private_rows.read_as(stored.owner))
+}
+
 pub fn Student.extension(self, state: State, project: Str) -> Extension? {
+  claim result == granted(state, @id, project)
+
   stored = try state.extensions.get((@id, project))
   stored.read(@reader) else panic("an extension belongs to the student whom it's for")
 }

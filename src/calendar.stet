@@ -40,4 +40,12 @@ pub fn now() -> SchoolTime {
   SchoolTime { date, time: local.time }
 }
 
-pub fn shown(at: Time) -> zone.LocalTime { zone.Zone.new_utc().to_local(Moment.from_ms(at)) }
+pub spec fn ms_of(local: zone.LocalTime) -> Int {
+  local.date.day_number() * day_length + local.time.ms_since_midnight()
+}
+
+pub fn shown(at: Time) -> zone.LocalTime {
+  claim ms_of(result) == at
+
+  zone.Zone.new_utc().to_local(Moment.from_ms(at))
+}

@@ -43,11 +43,15 @@ pub Line is Json { writes_null = true }
 
 // `total` is out of `weight_marked`.
 pub data Standing is Json {
-  late_days: Int,
+  late_days: Allowance,
   late_days_left: Int,
   total: Total,
   weight_marked: Hundredths,
   projects: List<Line>,
+}
+
+pub spec fn Standing.assignments(self) -> [Assignment] {
+  @projects.map(line => line.assignment.value)
 }
 
 pub fn standing(assignments: [Assignment], allowance: Allowance) -> Standing {
@@ -68,6 +72,10 @@ pub fn standing(assignments: [Assignment], allowance: Allowance) -> Standing {
 
   // If that still ties, the days go to the work that's earlier in the list.
   claim wins_ties(marked, allowance, shown)
+
+  claim result.late_days == allowance
+  claim result.weight_marked.units
+    == assignments.sum(it => if it.mark is none { 0 } else { it.weight.units })
 
   // Each project is shown as it is, with the final mark that its days give it.
   claim every at, line in result.projects { line.assignment.value == assignments[at] }

@@ -59,6 +59,10 @@ pub data WorkIndexes { student: store.Index<Text>, student_and_project: store.In
 
 pub WorkIndexes is store.Indexes<(Text, Text), Work> {
   fn add_keys(edit self, key: (Text, Text), work: Work) {
+    claim every id: Text {
+      @student.has(id) == ((old @student).has(id) or work.students.has(id))
+    }
+
     for id in work.students {
       @student.add(id)
       @student_and_project.add_unique((id, key.0))
@@ -96,7 +100,7 @@ pub State is store.Tables
 pub fn State.role_of(self, id: Str) -> Role? { @people.get(id)?.role }
 
 // Whether a technician has recorded that one of these workshops was closed on this day.
-pub spec fn State.was_closed(self, workshops: [Text], day: Int) -> Bool {
+spec fn State.was_closed(self, workshops: [Text], day: Int) -> Bool {
   any workshop in workshops { @has_closure(workshop, day) }
 }
 
@@ -107,8 +111,12 @@ spec fn State.has_closure(self, workshop: Text, day: Int) -> Bool {
 }
 
 // The days on which any of the project's workshops was closed, and no others.
+pub spec fn State.are_closed_days(self, project: Project, days: Set<Int>) -> Bool {
+  every day: Int { days.has(day) == @was_closed(project.workshops, day) }
+}
+
 pub fn State.closed_days(self, project: Project) -> Set<Int> {
-  claim every day: Int { result.has(day) == @was_closed(project.workshops, day) }
+  claim @are_closed_days(project, result)
 
   var days = Set<Int>()
   for workshop in project.workshops { days.extend(@closure_days(workshop)) }
@@ -120,6 +128,28 @@ fn State.closure_days(self, workshop: Text) -> List<Int> {
   claim every day: Int { result.has(day) == @has_closure(workshop, day) }
 
   @closures.all().under(workshop).keys().map(key => key.1.day_number())
+}
+
+// The work with this key, if the student is one of those who are doing it.
+pub spec fn State.own_work(self, student: Text, key: (Text, Text)) -> Work? {
+  if @work.row(key) is some(work) and work.students.has(student) { work } else { none }
+}
+
+// All of a student's work and nobody else's, in the order that its projects were entered.
+pub fn State.work_of(self, student: Text) -> List<((Text, Text), Work)> {
+  claim every (key, work) in result { @own_work(student, key) == work }
+  claim every key: (Text, Text) {
+    if @own_work(student, key) is some(work) { result.has((key, work)) }
+  }
+
+  claim result.strictly_sorted((a, b) => a.0.0 < b.0.0)
+
+  rows = @work.all_with_key(it => it.student, student).to_list()
+  if any at in 1..rows.size { rows[at - 1].0.0 == rows[at].0.0 } {
+    panic("a unique index keeps a student to one piece of work in each project")
+  }
+
+  rows
 }
 
 // A student's extensions and solo work go with them, and their groups keep the rest.

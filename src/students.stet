@@ -5,6 +5,7 @@ import zone
 import server/http { Request, SignedIn }
 import server/verbs { Verbs }
 import ./access { Student }
+import ./gathering { are_assignments, assignments_of, deadline }
 import ./calendar
 import ./lateness { day_length, Days, Time }
 import ./marks { Mark, Marked, Total }
@@ -23,10 +24,19 @@ pub fn add_routes(edit router: http.Router<Text>) {
 
 fn show_standing(caller: SignedIn<Text>, request: Request, student: Str) -> Standing {
   now = calendar.now().ms()
-  database.read(request, state => {
-    found = access.student(state, caller, student)
-    standing.standing(assignments_of(state, found, now), found.allowance)
-  })
+  database.read(request, state => standing_of(state, caller, student, now))
+}
+
+pub fn standing_of(state: State, caller: SignedIn<Text>, id: Str, now: Time) -> Standing {
+  // It shows that student's own projects and allowance, and all the rest follows from those.
+  claim if succeeds { are_assignments(state, id, now, result.assignments()) }
+  claim if succeeds { state.people.row(id)?.late_days == result.late_days }
+  claim if succeeds {
+    result == standing.standing(result.assignments(), result.late_days)
+  }
+
+  student = access.student(state, caller, id)
+  standing.standing(assignments_of(state, student, now), student.allowance)
 }
 
 type Delay = Int where 1 <= it <= 365
@@ -97,31 +107,4 @@ fn quote(state: State, student: Student, id: Str, question: Question, now: Time)
     },
     other_late_work_unmarked: others.count(it => it.days_late > 0 and it.mark is none),
   }
-}
-
-// All of the student's projects, in the order that they are due.
-fn assignments_of(state: State, student: Student, now: Time) -> List<Assignment> {
-  rows = state.work.all_with_key(it => it.student, student.id).to_list()
-  assignments = rows.map((((id, _), work)) => {
-    project = state.projects.get(id) else panic("a project stays while it has work")
-    extension_days: Int = student.extension(state, id)?.days else 0
-    due = deadline(project, extension_days)
-    Assignment {
-      project: id,
-      title: project.title,
-      weight: project.weight,
-      penalties: project.penalties,
-      due: calendar.shown(due),
-      extension_days,
-      handed_in: work.handed_in,
-      days_late: lateness.days_late(due, work.handed_in?.ms() else now, state.closed_days(project)),
-      mark: work.mark,
-    }
-  })
-
-  assignments.sorted_by(it => (it.due.date, it.due.time))
-}
-
-fn deadline(project: Project, extension_days: Int) -> Time {
-  project.due.ms() + extension_days * day_length
 }
