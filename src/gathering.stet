@@ -47,13 +47,7 @@ spec fn has_terms(state: State, student: Text, now: Int, it: Assignment) -> Bool
         0
       }
     and ms_of(it.due) == project.due.ms() + it.extension_days * day_length
-    and is_lateness(
-      state,
-      project,
-      ms_of(it.due),
-      if it.handed_in is some(at) { Int(at.ms()) } else { now },
-      it.days_late,
-    )
+    and is_lateness(state, project, ms_of(it.due), it.clock_stops(now), it.days_late)
 }
 
 // Work is `days` late, with the clock stopped on just the days when its workshops were closed.

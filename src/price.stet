@@ -12,50 +12,77 @@ pub spec fn is_best(works: [Marked], allowance: Int, placement: Placement) -> Bo
   is_sound(works, allowance, placement) and is_unbeaten(works, allowance, placement)
 }
 
-// The days are placed afresh, so the cost may be that of taking a day away from one of `others`.
-pub fn price_of_delay(
-  others: [Marked],
-  work: Marked,
-  days_late: Days,
-  allowance: Allowance,
-) -> Price {
-  require days_late >= work.days_late
-  claim is_best([work] + others, allowance, result.before)
-  claim is_best([Marked { ..work, days_late }] + others, allowance, result.after)
+// The same work, but with the piece at `at` this late.
+spec fn delayed(works: [Marked], at: Int, days_late: Days) -> [Marked] {
+  require 0 <= at < works.size
+
+  works.with_item_at(at, Marked { ..works[at], days_late })
+}
+
+// The price of having `works[at]` be this late. The days are placed afresh, so the cost may be that
+// of taking a day away from other work.
+pub fn price_of_delay(works: [Marked], at: Size, days_late: Days, allowance: Allowance) -> Price {
+  require at < works.size and days_late >= works[at].days_late
+  claim is_best(works, allowance, result.before)
+  claim is_best(delayed(works, at, days_late), allowance, result.after)
   claim result.cost.units == result.before.total.units - result.after.total.units
 
   // Being later never pays, and it's free while there are days left to cover it.
   claim result.cost >= 0
-  claim if result.before.spent + days_late - work.days_late <= allowance { result.cost == 0 }
+  claim if result.before.spent + days_late - works[at].days_late <= allowance { result.cost == 0 }
 
-  before = best_placement([work] + others, allowance)
-  after = best_placement([Marked { ..work, days_late }] + others, allowance)
+  var later = copy works
+  later[at].days_late = days_late
+  prove later == delayed(works, at, days_late)
+  (before, after) = (best_placement(works, allowance), best_placement(later, allowance))
 
   // Each placement is a rival to the other: `after` as it is, and `before` with the delay covered.
-  proof delay_never_gains(others, work, days_late, after.days)
-  proof delay_can_be_covered(others, work, days_late, allowance, before.days)
+  proof delay_never_gains(works, at, days_late, after.days)
+  proof delay_can_be_covered(works, at, days_late, allowance, before.days)
   Price { before, after, cost: before.total - after.total }
 }
 
-proof fn delay_never_gains(others: [Marked], work: Marked, days_late: Days, days: [Int]) {
-  require days_late >= work.days_late, days.size == others.size + 1
-  claim total_with([Marked { ..work, days_late }] + others, days)
-    <= total_with([work] + others, days)
+// Changing one piece of work, and the days that it gets, changes only its own part of the total.
+proof fn one_part_changes(works: [Marked], days: [Int], at: Int, work: Marked, spent: Int) {
+  require 0 <= at < works.size, days.size == works.size
+  decreases at
+  claim total_with(works.with_item_at(at, work), days.with_item_at(at, spent))
+    == total_with(works, days) - worth(works[at], days[at]) + worth(work, spent)
+
+  if at > 0 {
+    one_part_changes(works[1..], days[1..], at - 1, work, spent)
+    prove works.with_item_at(at, work)[1..] == works[1..].with_item_at(at - 1, work)
+    prove days.with_item_at(at, spent)[1..] == days[1..].with_item_at(at - 1, spent)
+  } else {
+    prove works.with_item_at(at, work)[1..] == works[1..]
+    prove days.with_item_at(at, spent)[1..] == days[1..]
+  }
+}
+
+proof fn delay_never_gains(works: [Marked], at: Int, days_late: Days, days: [Int]) {
+  require 0 <= at < works.size, days_late >= works[at].days_late, days.size == works.size
+  claim total_with(delayed(works, at, days_late), days) <= total_with(works, days)
+
+  one_part_changes(works, days, at, Marked { ..works[at], days_late }, days[at])
+  prove days.with_item_at(at, days[at]) == days
+  prove worth(Marked { ..works[at], days_late }, days[at]) <= worth(works[at], days[at])
 }
 
 proof fn delay_can_be_covered(
-  others: [Marked],
-  work: Marked,
+  works: [Marked],
+  at: Int,
   days_late: Days,
   allowance: Int,
   days: [Int],
 ) {
-  require days_late >= work.days_late, is_allowed([work] + others, allowance, days)
+  require 0 <= at < works.size, days_late >= works[at].days_late, is_allowed(works, allowance, days)
 
-  spec delayed = [Marked { ..work, days_late }] + others
-  spec covered = [days[0] + days_late - work.days_late] + days[1..]
-  claim total_with(delayed, covered) == total_with([work] + others, days)
-  claim if days.sum() + days_late - work.days_late <= allowance {
-    is_allowed(delayed, allowance, covered)
+  spec delay = days_late - works[at].days_late
+  spec covered = days.with_item_at(at, days[at] + delay)
+  claim total_with(delayed(works, at, days_late), covered) == total_with(works, days)
+  claim if days.sum() + delay <= allowance {
+    is_allowed(delayed(works, at, days_late), allowance, covered)
   }
+
+  one_part_changes(works, days, at, Marked { ..works[at], days_late }, days[at] + delay)
 }

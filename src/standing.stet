@@ -25,6 +25,10 @@ pub data Assignment {
 
 pub Assignment is Json { writes_null = true }
 
+pub spec fn Assignment.clock_stops(self, now: Int) -> Int {
+  if @handed_in is some(at) { Int(at.ms()) } else { now }
+}
+
 // Work that has no mark yet is worth nothing so far, and has no use for a late day.
 pub fn Assignment.so_far(self) -> Marked {
   // `standing`'s claims go through this function, so they need it to lose nothing.

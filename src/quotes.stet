@@ -1,0 +1,122 @@
+// The answer to "what would another day on this project cost me?"
+import error
+import json { Json }
+import zone
+import server/http
+import ./access { Student }
+import ./calendar { ms_of }
+import ./gathering { assignments_of, deadline, is_lateness }
+import ./lateness { day_length, Days, Time }
+import ./marks { Mark, Marked, Total }
+import ./placement { Allowance, Placement }
+import ./price { is_best }
+import ./standing { Assignment }
+import ./state { State }
+
+type Delay = Int where 1 <= it <= 365
+
+pub data Question is http.Query { days: Delay = 1, mark: Mark? }
+
+pub data Outcome { handed_in: zone.LocalTime, days_late: Days, total: Total, late_days_left: Int }
+
+// `other_late_work_unmarked` counts the projects that may yet want the days that seem to be left.
+pub data Quote is Json {
+  cost: Total,
+  mark_assumed: Mark,
+  before: Outcome,
+  after: Outcome,
+  other_late_work_unmarked: Int,
+}
+
+// The quote answers the question about `list[at]`.
+pub spec fn is_quote(
+  state: State,
+  list: [Assignment],
+  at: Int,
+  allowance: Int,
+  question: Question,
+  now: Int,
+  quote: Quote,
+) -> Bool {
+  asked = list.get(at) else return false
+  ms_of(quote.before.handed_in) == max(ms_of(asked.due), asked.clock_stops(now))
+    and ms_of(quote.after.handed_in) == ms_of(quote.before.handed_in) + question.days * day_length
+    and quote.mark_assumed == (question.mark else asked.mark else 100)
+    and is_outcome(state, list, at, allowance, quote.mark_assumed, quote.before)
+    and is_outcome(state, list, at, allowance, quote.mark_assumed, quote.after)
+    and quote.cost.units == quote.before.total.units - quote.after.total.units
+    and quote.other_late_work_unmarked
+      == list.count(it => it.project != asked.project and it.days_late > 0 and it.mark is none)
+}
+
+// If `list[at]` came in at the outcome's time and got this mark, that's how late it would be, and
+// what the best placement would leave.
+spec fn is_outcome(
+  state: State,
+  list: [Assignment],
+  at: Int,
+  allowance: Int,
+  mark: Mark,
+  outcome: Outcome,
+) -> Bool {
+  asked = list.get(at) else return false
+  project = state.projects.row(asked.project) else return false
+  work = Marked {
+    weight: asked.weight,
+    mark,
+    penalties: asked.penalties,
+    days_late: outcome.days_late,
+  }
+
+  is_lateness(state, project, ms_of(asked.due), ms_of(outcome.handed_in), outcome.days_late)
+    and any best: Placement {
+      is_best(list.map(it => it.so_far()).with_item_at(at, work), allowance, best)
+        and outcome.total == best.total
+        and outcome.late_days_left == allowance - best.spent
+    }
+}
+
+pub fn quote(state: State, student: Student, id: Str, question: Question, now: Time) -> Quote {
+  spec list = assignments_of(state, student, now)
+  claim match list.find_where(it => it.project == id) {
+    some(at) => succeeds and is_quote(state, list, at, student.allowance, question, now, result)
+    none => fails
+  }
+
+  assignments = assignments_of(state, student, now)
+  at = error.found(assignments.find_where(it => it.project == id))
+  asked = assignments[at]
+  project = state.projects.get(id) else panic("a project stays while it has work")
+
+  // The days before the deadline are free anyway, so the question is about one after it.
+  due = deadline(project, asked.extension_days)
+  from = max(due, asked.handed_in?.ms() else now)
+  to = from + question.days * day_length
+  days_late = lateness.days_late(due, to, state.closed_days(project))
+
+  // With no mark to go on, this supposes full marks, which have the most to lose.
+  mark = question.mark else asked.mark else 100
+  var works = assignments.map(it => it.so_far())
+  works[at] = Assignment { ..asked, mark }.so_far()
+  price.Price { before, after, cost } =
+    price.price_of_delay(works, at, days_late, student.allowance)
+  Quote {
+    cost,
+    mark_assumed: mark,
+    before: Outcome {
+      handed_in: calendar.shown(from),
+      days_late: asked.days_late,
+      total: before.total,
+      late_days_left: student.allowance - before.spent,
+    },
+    after: Outcome {
+      handed_in: calendar.shown(to),
+      days_late,
+      total: after.total,
+      late_days_left: student.allowance - after.spent,
+    },
+    other_late_work_unmarked: assignments.count(
+      it => it.project != id and it.days_late > 0 and it.mark is none
+    ),
+  }
+}
