@@ -16,7 +16,7 @@ pub spec fn are_assignments(state: State, student: Text, now: Int, list: [Assign
 }
 
 // The hand-in and the mark are those of the student's own work.
-spec fn has_work(state: State, student: Text, it: Assignment) -> Bool {
+pub spec fn has_work(state: State, student: Text, it: Assignment) -> Bool {
   any key: (Text, Text) {
     state.own_work(student, key) is some(work) and shows(it, key, work)
   }
@@ -35,7 +35,7 @@ spec fn shows(it: Assignment, key: (Text, Text), work: Work) -> Bool {
 }
 
 // The rest comes from the project, its closures and the student's own extension.
-spec fn has_terms(state: State, student: Text, now: Int, it: Assignment) -> Bool {
+pub spec fn has_terms(state: State, student: Text, now: Int, it: Assignment) -> Bool {
   project = state.projects.row(it.project) else return false
   it.title == project.title
     and it.weight == project.weight

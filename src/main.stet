@@ -15,6 +15,7 @@ import server/saved_state
 import ./access
 import ./accounts
 import ./extensions
+import ./fairness
 import ./people
 import ./projects
 import ./state { admin_role, database }

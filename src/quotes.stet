@@ -28,17 +28,18 @@ pub data Quote is Json {
   other_late_work_unmarked: Int,
 }
 
-// The quote answers the question about `list[at]`.
+// The quote answers the question, for a student who has these projects and this allowance.
 pub spec fn is_quote(
   state: State,
   list: [Assignment],
-  at: Int,
   allowance: Int,
+  project: Text,
   question: Question,
   now: Int,
   quote: Quote,
 ) -> Bool {
-  asked = list.get(at) else return false
+  at = list.find_where(it => it.project == project) else return false
+  asked = list[at]
   ms_of(quote.before.handed_in) == max(ms_of(asked.due), asked.clock_stops(now))
     and ms_of(quote.after.handed_in) == ms_of(quote.before.handed_in) + question.days * day_length
     and quote.mark_assumed == (question.mark else asked.mark else 100)
@@ -51,7 +52,7 @@ pub spec fn is_quote(
 
 // If `list[at]` came in at the outcome's time and got this mark, that's how late it would be, and
 // what the best placement would leave.
-spec fn is_outcome(
+pub spec fn is_outcome(
   state: State,
   list: [Assignment],
   at: Int,
@@ -78,9 +79,9 @@ spec fn is_outcome(
 
 pub fn quote(state: State, student: Student, id: Str, question: Question, now: Time) -> Quote {
   spec list = assignments_of(state, student, now)
-  claim match list.find_where(it => it.project == id) {
-    some(at) => succeeds and is_quote(state, list, at, student.allowance, question, now, result)
-    none => fails
+  claim succeeds == list.any(it => it.project == id)
+  claim if succeeds {
+    is_quote(state, list, student.allowance, id, question, now, result)
   }
 
   assignments = assignments_of(state, student, now)

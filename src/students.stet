@@ -58,8 +58,7 @@ pub fn quote_of(
   claim if succeeds {
     state.people.row(id) is some(person) and any list: List<Assignment> {
       are_assignments(state, id, now, list)
-        and list.find_where(it => it.project == project) is some(at)
-        and is_quote(state, list, at, person.late_days, question, now, result)
+        and is_quote(state, list, person.late_days, project, question, now, result)
     }
   }
 
