@@ -1,5 +1,5 @@
-// Proves that nothing of anyone else's changes a student's marks, by comparing the replies from two
-// states of the tables. Nothing calls this code.
+// Proves two rules that compare the replies from different states of the tables: that nothing of
+// anyone else's changes a student's marks, and that a quote comes true. Nothing calls this code.
 import zone
 import server/http { SignedIn }
 import ./access { granted }
@@ -9,7 +9,7 @@ import ./lateness { real_days_late, relief_never_hurts, Time }
 import ./marks { Mark, Marked }
 import ./placement { Placement }
 import ./price { is_best }
-import ./quotes { is_outcome, is_quote, Outcome, Question, Quote }
+import ./quotes { is_best_for, is_outcome, is_quote, Outcome, Question, Quote }
 import ./standing { Assignment, Standing }
 import ./state { Project, State, Work }
 import ./students { quote_of, standing_of }
@@ -91,6 +91,124 @@ pub proof fn others_change_no_quote(
       }
     }
   }
+}
+
+// Say that a student gets a quote in state `a`, and then a tutor enters one of its two times and
+// its mark, which makes state `b`. Whenever the student looks, their standing is as they were told.
+pub proof fn quote_comes_true(
+  a: State,
+  b: State,
+  caller: SignedIn<Text>,
+  student: Text,
+  key: (Text, Text),
+  question: Question,
+  now: Time,
+  later: Time,
+  outcome: Outcome,
+) {
+  require differ_only_in(a, b, student, key.0)
+  claim if quote_of(a, caller, student, key.0, question, now) returns quote
+      and (outcome == quote.before or outcome == quote.after)
+      and was_entered(b, student, key, outcome, quote.mark_assumed)
+      and standing_of(b, caller, student, later) returns standing {
+    standing.total == outcome.total and standing.late_days_left == outcome.late_days_left
+  }
+
+  if quote_of(a, caller, student, key.0, question, now) returns quote
+      and (outcome == quote.before or outcome == quote.after)
+      and was_entered(b, student, key, outcome, quote.mark_assumed)
+      and standing_of(b, caller, student, later) returns standing {
+    prove every list: List<Assignment> {
+      if are_assignments(a, student, now, list)
+          and is_quote(a, list, standing.late_days, key.0, question, now, quote) {
+        is_best_for(standing.assignments().map(it => it.so_far()), standing.late_days, outcome)
+      }
+    } by {
+      if list.find_where(it => it.project == key.0) is some(at) {
+        same_marked_work(
+          a,
+          b,
+          student,
+          key,
+          now,
+          later,
+          list,
+          standing.assignments(),
+          at,
+          standing.late_days,
+          quote.mark_assumed,
+          outcome,
+        )
+      }
+    }
+  }
+}
+
+// For this student, all that differs is their hand-in and mark in one project.
+spec fn differ_only_in(a: State, b: State, student: Text, project: Text) -> Bool {
+  have_same_terms(a, b, student)
+    and every key: (Text, Text) { key.0 == project or have_same_entry(a, b, student, key) }
+}
+
+spec fn was_entered(
+  state: State,
+  student: Text,
+  key: (Text, Text),
+  outcome: Outcome,
+  mark: Mark,
+) -> Bool {
+  work = state.own_work(student, key) else return false
+  work.mark == mark and work.handed_in is some(at) and at.ms() == ms_of(outcome.handed_in)
+}
+
+// The work that the outcome supposed is the work that the student then has.
+proof fn same_marked_work(
+  a: State,
+  b: State,
+  student: Text,
+  key: (Text, Text),
+  now: Int,
+  later: Int,
+  first: [Assignment],
+  second: [Assignment],
+  at: Int,
+  allowance: Int,
+  mark: Mark,
+  outcome: Outcome,
+) {
+  require differ_only_in(a, b, student, key.0), was_entered(b, student, key, outcome, mark)
+  require are_assignments(a, student, now, first), are_assignments(b, student, later, second)
+  require 0 <= at < first.size,
+    first[at].project == key.0,
+    is_outcome(a, first, at, allowance, mark, outcome)
+  claim is_best_for(second.map(it => it.so_far()), allowance, outcome)
+
+  same_order(a, b, student, now, later, first, second)
+  prove every other in 0..first.size {
+    if other != at { first[other].so_far() == second[other].so_far() }
+  } by {
+    is_listed_once(a, student, now, first, at)
+    same_work(a, b, student, later, first[other], second, other)
+    same_terms(a, b, student, now, later, first[other], second[other])
+  }
+
+  is_listed_once(b, student, later, second, at)
+  prove second[at].mark == mark and second[at].clock_stops(later) == ms_of(outcome.handed_in)
+  same_terms(a, b, student, now, later, first[at], second[at])
+  if a.projects.row(key.0) is some(project) {
+    same_lateness(
+      a,
+      b,
+      project,
+      ms_of(first[at].due),
+      ms_of(outcome.handed_in),
+      outcome.days_late,
+      second[at].days_late,
+    )
+  }
+
+  prove second.map(it => it.so_far())
+    == first.map(it => it.so_far()).with_item_at(at, second[at].so_far())
 }
 
 proof fn same_quote(

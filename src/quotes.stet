@@ -70,11 +70,15 @@ pub spec fn is_outcome(
   }
 
   is_lateness(state, project, ms_of(asked.due), ms_of(outcome.handed_in), outcome.days_late)
-    and any best: Placement {
-      is_best(list.map(it => it.so_far()).with_item_at(at, work), allowance, best)
-        and outcome.total == best.total
-        and outcome.late_days_left == allowance - best.spent
-    }
+    and is_best_for(list.map(it => it.so_far()).with_item_at(at, work), allowance, outcome)
+}
+
+pub spec fn is_best_for(works: [Marked], allowance: Int, outcome: Outcome) -> Bool {
+  any best: Placement {
+    is_best(works, allowance, best)
+      and outcome.total == best.total
+      and outcome.late_days_left == allowance - best.spent
+  }
 }
 
 pub fn quote(state: State, student: Student, id: Str, question: Question, now: Time) -> Quote {
@@ -82,6 +86,13 @@ pub fn quote(state: State, student: Student, id: Str, question: Question, now: T
   claim succeeds == list.any(it => it.project == id)
   claim if succeeds {
     is_quote(state, list, student.allowance, id, question, now, result)
+  }
+
+  // With the tutor's mark, it starts from the total in the student's standing.
+  claim if succeeds
+      and question.mark is none
+      and list.first_where(it => it.project == id)?.mark is not none {
+    result.before.total == standing.standing(list, student.allowance).total
   }
 
   assignments = assignments_of(state, student, now)
@@ -99,6 +110,7 @@ pub fn quote(state: State, student: Student, id: Str, question: Question, now: T
   mark = question.mark else asked.mark else 100
   var works = assignments.map(it => it.so_far())
   works[at] = Assignment { ..asked, mark }.so_far()
+  prove if asked.mark == mark { works == assignments.map(it => it.so_far()) }
   price.Price { before, after, cost } =
     price.price_of_delay(works, at, days_late, student.allowance)
   Quote {
