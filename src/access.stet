@@ -28,11 +28,14 @@ pub fn permit_seeing_people(state: State, caller: SignedIn<Text>) {
 // A student whose own affairs the caller may see.
 pub check Student { pub readonly id: Text, pub readonly allowance: Allowance, reader: Reader }
 
-pub fn student(state: State, caller: SignedIn<Text>, id: Str) -> Student {
-  claim if succeeds {
-    caller.id == id or state.people.row(caller.id)?.role == :adviser
-  }
+// This doesn't use `may`, or a slip there would change the rule along with the code.
+pub spec fn may_ask_about(state: State, caller: Text, student: Text) -> Bool {
+  (caller == student or state.people.row(caller)?.role == :adviser)
+    and state.people.row(student)?.role == :student
+}
 
+pub fn student(state: State, caller: SignedIn<Text>, id: Str) -> Student {
+  claim succeeds == may_ask_about(state, caller.id, id)
   claim if succeeds { result.id == id and result.reader.owner == id }
   claim if succeeds { state.people.row(id)?.late_days == result.allowance }
 

@@ -7,7 +7,7 @@ import server/private_rows { Private }
 import server/verbs { Verbs }
 import ./access
 import ./paging { Listing, Wanted }
-import ./state { database, Extension, ExtensionDays, Reason }
+import ./state { database, Extension, ExtensionDays, Reason, State }
 
 pub fn add_routes(edit router: http.Router<Text>) {
   router.read("GET /students/:student/extensions", list)
@@ -16,7 +16,7 @@ pub fn add_routes(edit router: http.Router<Text>) {
 }
 
 data NewExtension is Json { days: ExtensionDays, reason: Reason = "" }
-data ExtensionView is Json { project: Text, days: Int, reason: Text }
+pub data ExtensionView is Json { project: Text, days: Int, reason: Text }
 
 fn list(
   caller: SignedIn<Text>,
@@ -24,14 +24,32 @@ fn list(
   student: Str,
   wanted: Wanted,
 ) -> Listing<ExtensionView> {
-  database.read(request, state => {
-    found = access.student(state, caller, student)
-    rows = state.extensions.all().under(found.id)
-    paging.listing(rows.page(wanted.from, wanted.limit, ((_, project), _) => {
-      extension = try found.extension(state, project)
-      ExtensionView { project, days: extension.days, reason: extension.reason }
-    }))
-  })
+  database.read(request, state => listing(state, caller, student, wanted))
+}
+
+pub fn listing(
+  state: State,
+  caller: SignedIn<Text>,
+  student: Str,
+  wanted: Wanted,
+) -> Listing<ExtensionView> {
+  claim succeeds == access.may_ask_about(state, caller.id, student)
+
+  // It shows only that student's extensions.
+  claim if succeeds {
+    every item in result.items {
+      access.granted(state, student, item.project) is some(extension)
+        and item.days == extension.days
+        and item.reason == extension.reason
+    }
+  }
+
+  found = access.student(state, caller, student)
+  rows = state.extensions.all().under(found.id)
+  paging.listing(rows.page(wanted.from, wanted.limit, ((_, project), _) => {
+    extension = try found.extension(state, project)
+    ExtensionView { project, days: extension.days, reason: extension.reason }
+  }))
 }
 
 // This replaces any earlier extension. The student needn't have work for the project yet.

@@ -1,7 +1,7 @@
 // What a student, or an adviser, can ask about that student's late days.
 import server/http { Request, SignedIn }
 import server/verbs { Verbs }
-import ./access
+import ./access { may_ask_about }
 import ./calendar
 import ./gathering { are_assignments, assignments_of }
 import ./lateness { Time }
@@ -24,6 +24,8 @@ fn show_standing(caller: SignedIn<Text>, request: Request, student: Str) -> Stan
 }
 
 pub fn standing_of(state: State, caller: SignedIn<Text>, id: Str, now: Time) -> Standing {
+  claim succeeds == may_ask_about(state, caller.id, id)
+
   // It shows that student's own projects and allowance, and all the rest follows from those.
   claim if succeeds { are_assignments(state, id, now, result.assignments()) }
   claim if succeeds { state.people.row(id)?.late_days == result.late_days }
@@ -54,6 +56,10 @@ pub fn quote_of(
   question: Question,
   now: Time,
 ) -> Quote {
+  claim succeeds
+    == (may_ask_about(state, caller.id, id)
+      and any key: (Text, Text) { key.0 == project and state.own_work(id, key) is not none })
+
   // It's the right quote for that student's own projects and allowance.
   claim if succeeds {
     state.people.row(id) is some(person) and any list: List<Assignment> {

@@ -6,6 +6,7 @@ import server/http { Created, Reply, Request, Response, SignedIn }
 import server/verbs { Verbs }
 import ./access
 import ./calendar { SchoolTime }
+import ./gathering { is_lateness }
 import ./lateness { Days }
 import ./marks { Mark }
 import ./paging { Listing, Wanted }
@@ -21,7 +22,7 @@ pub fn add_routes(edit router: http.Router<Text>) {
 data Entry is Json { students: StudentIds, handed_in: SchoolTime?, mark: Mark? }
 
 // Tutors see this, so `days_late` allows for closures but not for anyone's extension.
-data WorkView {
+pub data WorkView {
   id: Text,
   students: StudentIds,
   handed_in: SchoolTime?,
@@ -42,16 +43,36 @@ fn list(
   project: Str,
   wanted: Wanted,
 ) -> Listing<WorkView> {
-  database.read(request, state => {
-    access.permit(state, caller.id, :see_work)
-    details = error.found(state.projects.get(project))
-    closed = state.closed_days(details)
-    paging.listing(
-      state.work.all()
-        .under(project)
-        .page(wanted.from, wanted.limit, ((_, id), work) => { view(id, work, details, closed) })
-    )
-  })
+  database.read(request, state => listing(state, caller, project, wanted))
+}
+
+pub fn listing(
+  state: State,
+  caller: SignedIn<Text>,
+  project: Str,
+  wanted: Wanted,
+) -> Listing<WorkView> {
+  // Tutors and advisers can list a project's marks, and nobody else can.
+  claim succeeds
+    == (state.people.row(caller.id)?.role is some(:tutor | :adviser)
+      and state.projects.row(project) is not none)
+
+  // Each piece is as late as the project's own deadline and closures make it.
+  claim if succeeds and state.projects.row(project) is some(terms) {
+    every item in result.items {
+      if item.handed_in is some(at) {
+        item.days_late is some(days) and is_lateness(state, terms, terms.due.ms(), at.ms(), days)
+      }
+    }
+  }
+
+  access.permit(state, caller.id, :see_work)
+  details = error.found(state.projects.get(project))
+  closed = state.closed_days(details)
+  rows = state.work.all().under(project)
+  paging.listing(
+    rows.page(wanted.from, wanted.limit, ((_, id), work) => view(id, work, details, closed))
+  )
 }
 
 fn create(caller: SignedIn<Text>, request: Request, project: Str, entry: Entry) -> Response {
