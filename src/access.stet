@@ -1,9 +1,10 @@
 // Who may do what. Handlers ask these functions, and don't test the caller themselves.
 import error
 import server/http { SignedIn }
-import server/private_rows { Reader }
+import server/private_rows { Private, Reader }
+import server/store
 import ./placement { Allowance }
-import ./state { admin_role, Extension, Role, State }
+import ./state { admin_role, Extension, ExtensionIndexes, Role, State }
 
 pub type Action = keep_workshops | keep_projects | keep_work | see_work | see_people | advise
 
@@ -45,15 +46,19 @@ pub fn student(state: State, caller: SignedIn<Text>, id: Str) -> Student {
   Student { id, allowance: person.late_days, reader: private_rows.read_as(id) }
 }
 
+pub type Extensions =
+  store.Table<(Text, Text), Private<Extension>, store.InMemory, ExtensionIndexes>
+
 // What an adviser has granted. Only a claim can call this, so it gives nothing away.
-pub spec fn granted(state: State, student: Text, project: Text) -> Extension? {
-  stored = try state.extensions.row((student, project))
+pub spec fn granted(extensions: Extensions, student: Text, project: Text) -> Extension? {
+  stored = try extensions.row((student, project))
   stored.read(private_rows.read_as(stored.owner))
 }
 
-pub fn Student.extension(self, state: State, project: Str) -> Extension? {
-  claim result == granted(state, @id, project)
+// This takes the table and not the State, so privacy.stet can tell that it reads no other.
+pub fn Student.extension(self, extensions: Extensions, project: Str) -> Extension? {
+  claim result == granted(extensions, @id, project)
 
-  stored = try state.extensions.get((@id, project))
+  stored = try extensions.get((@id, project))
   stored.read(@reader) else panic("an extension belongs to the student whom it's for")
 }

@@ -38,16 +38,17 @@ pub fn listing(
   // It shows only that student's extensions.
   claim if succeeds {
     every item in result.items {
-      access.granted(state, student, item.project) is some(extension)
+      access.granted(state.extensions, student, item.project) is some(extension)
         and item.days == extension.days
         and item.reason == extension.reason
     }
   }
 
   found = access.student(state, caller, student)
-  rows = state.extensions.all().under(found.id)
+  extensions = state.extensions
+  rows = extensions.all().under(found.id)
   paging.listing(rows.page(wanted.from, wanted.limit, ((_, project), _) => {
-    extension = try found.extension(state, project)
+    extension = try found.extension(extensions, project)
     ExtensionView { project, days: extension.days, reason: extension.reason }
   }))
 }

@@ -20,7 +20,9 @@ spec fn have_same_terms(a: State, b: State, student: Text) -> Bool {
   every id: Text { a.projects.row(id) == b.projects.row(id) }
     and identical(a.closures, b.closures)
     and a.people.row(student) == b.people.row(student)
-    and every project: Text { granted(a, student, project) == granted(b, student, project) }
+    and every project: Text {
+      granted(a.extensions, student, project) == granted(b.extensions, student, project)
+    }
     and every key: (Text, Text) {
       (a.own_work(student, key) is none) == (b.own_work(student, key) is none)
     }
@@ -31,7 +33,7 @@ spec fn have_same_entry(a: State, b: State, student: Text, key: (Text, Text)) ->
   first?.handed_in == second?.handed_in and first?.mark == second?.mark
 }
 
-spec fn differ_only_for_others(a: State, b: State, student: Text) -> Bool {
+pub spec fn differ_only_for_others(a: State, b: State, student: Text) -> Bool {
   have_same_terms(a, b, student) and every key: (Text, Text) { have_same_entry(a, b, student, key) }
 }
 

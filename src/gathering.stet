@@ -41,7 +41,7 @@ pub spec fn has_terms(state: State, student: Text, now: Int, it: Assignment) -> 
     and it.weight == project.weight
     and it.penalties == project.penalties
     and it.extension_days
-      == if granted(state, student, it.project) is some(extension) {
+      == if granted(state.extensions, student, it.project) is some(extension) {
         Int(extension.days)
       } else {
         0
@@ -96,7 +96,7 @@ fn assignment(state: State, student: Student, id: Text, work: Work, now: Time) -
   claim has_terms(state, student.id, now, result)
 
   project = state.projects.get(id) else panic("a project stays while it has work")
-  extension_days: Int = student.extension(state, id)?.days else 0
+  extension_days: Int = student.extension(state.extensions, id)?.days else 0
   due = deadline(project, extension_days)
   Assignment {
     project: id,

@@ -17,6 +17,7 @@ import ./accounts
 import ./extensions
 import ./fairness
 import ./people
+import ./privacy
 import ./projects
 import ./state { admin_role, database }
 import ./students
@@ -24,7 +25,7 @@ import ./work
 import ./workshops
 
 // An extension's days and reason can only be read by way of `access.student`, whose claims say who
-// gets through. This doesn't hide that a row exists, so main.tests checks that nothing shows it.
+// gets through. This doesn't hide that a row exists, which is left to privacy.stet and main.tests.
 claim never uses private_rows.read_as except [access.student]
 
 fn add_routes(edit router: http.Router<Text>) {

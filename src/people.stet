@@ -9,7 +9,7 @@ import server/verbs { Verbs }
 import ./access
 import ./paging { Listing, Wanted }
 import ./placement { Allowance }
-import ./state { database, Person, Role }
+import ./state { database, Person, Role, State }
 
 pub fn add_routes(edit router: http.Router<Text>) {
   router.read("GET /people", list)
@@ -23,7 +23,7 @@ const usual_late_days = 5
 
 data NewPerson is Json { name: Text, role: Role, late_days: Allowance? }
 
-data PersonView is Json { id: Text, name: Text, role: Role, late_days: Allowance? }
+pub data PersonView is Json { id: Text, name: Text, role: Role, late_days: Allowance? }
 
 fn view(id: Str, person: Person) -> PersonView {
   late_days = if person.role is :student { some(person.late_days) } else { none }
@@ -31,10 +31,12 @@ fn view(id: Str, person: Person) -> PersonView {
 }
 
 fn list(caller: SignedIn<Text>, request: Request, wanted: Wanted) -> Listing<PersonView> {
-  database.read(request, state => {
-    access.permit_seeing_people(state, caller)
-    paging.listing(state.people.all().page(wanted.from, wanted.limit, (id, row) => view(id, row)))
-  })
+  database.read(request, state => listing(state, caller, wanted))
+}
+
+pub fn listing(state: State, caller: SignedIn<Text>, wanted: Wanted) -> Listing<PersonView> {
+  access.permit_seeing_people(state, caller)
+  paging.listing(state.people.all().page(wanted.from, wanted.limit, (id, row) => view(id, row)))
 }
 
 // The reply has a code, with which the person chooses their own password.

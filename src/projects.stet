@@ -19,21 +19,25 @@ pub fn add_routes(edit router: http.Router<Text>) {
   router.write("DELETE /projects/:project", delete)
 }
 
-data ProjectView is Json { id: Text, details: format.Flat<Project> }
+pub data ProjectView is Json { id: Text, details: format.Flat<Project> }
 
 fn view(id: Str, project: Project) -> ProjectView {
   ProjectView { id, details: format.Flat(project) }
 }
 
 fn list(_: SignedIn<Text>, request: Request, wanted: Wanted) -> Listing<ProjectView> {
-  database.read(request, state => {
-    paging.listing(state.projects.all().page(wanted.from, wanted.limit, (id, row) => view(id, row)))
-  })
+  database.read(request, state => listing(state, wanted))
+}
+
+pub fn listing(state: State, wanted: Wanted) -> Listing<ProjectView> {
+  paging.listing(state.projects.all().page(wanted.from, wanted.limit, (id, row) => view(id, row)))
 }
 
 fn show(_: SignedIn<Text>, request: Request, project: Str) -> ProjectView {
-  database.read(request, state => view(project, error.found(state.projects.get(project))))
+  database.read(request, state => find(state, project))
 }
+
+pub fn find(state: State, id: Str) -> ProjectView { view(id, error.found(state.projects.get(id))) }
 
 fn create(caller: SignedIn<Text>, request: Request, new: Project) -> Response {
   database.write(request, caller, (state, tx) => {

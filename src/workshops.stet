@@ -19,14 +19,16 @@ pub fn add_routes(edit router: http.Router<Text>) {
 }
 
 data NewWorkshop is Json { name: Name }
-data WorkshopView is Json { id: Text, name: Text }
+pub data WorkshopView is Json { id: Text, name: Text }
 
 fn list(_: SignedIn<Text>, request: Request, wanted: Wanted) -> Listing<WorkshopView> {
-  database.read(request, state => {
-    paging.listing(state.workshops.all().page(wanted.from, wanted.limit, (id, workshop) => {
-      WorkshopView { id, name: workshop.name }
-    }))
-  })
+  database.read(request, state => listing(state, wanted))
+}
+
+pub fn listing(state: State, wanted: Wanted) -> Listing<WorkshopView> {
+  paging.listing(state.workshops.all().page(wanted.from, wanted.limit, (id, workshop) => {
+    WorkshopView { id, name: workshop.name }
+  }))
 }
 
 fn create(caller: SignedIn<Text>, request: Request, new: NewWorkshop) -> Response {
@@ -58,11 +60,13 @@ fn list_closures(
   workshop: Str,
   wanted: Wanted,
 ) -> Listing<time.Date> {
-  database.read(request, state => {
-    require_workshop(state, workshop)
-    closures = state.closures.all().under(workshop)
-    paging.listing(closures.page(wanted.from, wanted.limit, ((_, date), _) => date))
-  })
+  database.read(request, state => closures_of(state, workshop, wanted))
+}
+
+pub fn closures_of(state: State, workshop: Str, wanted: Wanted) -> Listing<time.Date> {
+  require_workshop(state, workshop)
+  closures = state.closures.all().under(workshop)
+  paging.listing(closures.page(wanted.from, wanted.limit, ((_, date), _) => date))
 }
 
 // The day may be in the future, for a closure that's planned.

@@ -1,0 +1,129 @@
+// Proves that no GET reveals anything about an extension or a mark that its caller may not see,
+// even by a count, an order or a refusal. Nothing calls this code.
+//
+// It covers the functions that `reply_to` calls, so a GET's handler should only pass its inputs on.
+import error
+import json
+import server/http { SignedIn }
+import server/private_rows { Private }
+import ./extensions
+import ./fairness
+import ./lateness { Time }
+import ./paging { Wanted }
+import ./people
+import ./projects
+import ./quotes { Question }
+import ./state { Extension, State, Work }
+import ./students
+import ./work
+import ./workshops
+
+// Every GET route that reads the tables, with its inputs. Add a case for each new one.
+pub type Get =
+  | people(Wanted)
+  | workshops(Wanted)
+  | closures(workshop: Text, wanted: Wanted)
+  | projects(Wanted)
+  | project(Text)
+  | work(project: Text, wanted: Wanted)
+  | extensions(student: Text, wanted: Wanted)
+  | standing(student: Text, now: Time)
+  | another_day(student: Text, project: Text, question: Question, now: Time)
+
+fn reply_to(state: State, caller: SignedIn<Text>, get: Get) -> Text {
+  match get {
+    :people(wanted) => json.encode(people.listing(state, caller, wanted))
+    :workshops(wanted) => json.encode(workshops.listing(state, wanted))
+    :closures(workshop, wanted) => json.encode(workshops.closures_of(state, workshop, wanted))
+    :projects(wanted) => json.encode(projects.listing(state, wanted))
+    :project(id) => json.encode(projects.find(state, id))
+    :work(project, wanted) => json.encode(work.listing(state, caller, project, wanted))
+    :extensions(student, wanted) => json.encode(extensions.listing(state, caller, student, wanted))
+    :standing(student, now) => json.encode(students.standing_of(state, caller, student, now))
+    :another_day(student, project, question, now) =>
+      json.encode(students.quote_of(state, caller, student, project, question, now))
+  }
+}
+
+type Answer = replied(Text) | refused(error.Error)
+
+fn answer_to(state: State, caller: SignedIn<Text>, get: Get) -> Answer {
+  :replied(reply_to(state, caller, get) catch refusal { return :refused(refusal) })
+}
+
+// Granting, changing or withdrawing an extension makes no difference to any GET, unless the caller
+// is that student or an adviser.
+pub fn extensions_are_hidden(
+  edit state: State,
+  caller: SignedIn<Text>,
+  get: Get,
+  student: Text,
+  project: Text,
+  extension: Extension?,
+) -> ProofOnly<Bool> fails nothing {
+  claim result
+
+  if caller.id == student or state.people.get(caller.id)?.role == :adviser {
+    return proof_only(true)
+  }
+
+  // A proof can't tell which rows are on a page. So of the caller's own list, all that's proved is
+  // the claim on `extensions.listing` that each item is theirs.
+  if get is :extensions(whose, _) and whose == caller.id { return proof_only(true) }
+
+  before = answer_to(state, caller, get)
+  match extension {
+    some(granted) => state.extensions.put((student, project), Private(student, granted))
+    none => state.extensions.remove((student, project))
+  }
+
+  after = answer_to(state, caller, get)
+  proof others_are_hidden(old state, state, caller, get)
+  proof_only(identical(before, after))
+}
+
+// Entering, marking or deleting a piece of work makes no difference to any GET, unless the caller
+// is in it, or is a tutor or an adviser.
+pub fn marks_are_hidden(
+  edit state: State,
+  caller: SignedIn<Text>,
+  get: Get,
+  key: (Text, Text),
+  entry: Work?,
+) -> ProofOnly<Bool> fails nothing {
+  claim result
+
+  if state.people.get(caller.id)?.role is some(:tutor | :adviser) { return proof_only(true) }
+  if is_in(caller.id, state.work.get(key)) or is_in(caller.id, entry) { return proof_only(true) }
+
+  before = answer_to(state, caller, get)
+  match entry {
+    some(entered) => state.work.put(key, entered)
+    none => state.work.remove(key)
+  }
+
+  after = answer_to(state, caller, get)
+  proof others_are_hidden(old state, state, caller, get)
+  proof_only(identical(before, after))
+}
+
+fn is_in(student: Text, entry: Work?) -> Bool { entry is some(it) and it.students.has(student) }
+
+// The caller's own standing and quotes are the same in both states, and anyone else's are refused.
+proof fn others_are_hidden(a: State, b: State, caller: SignedIn<Text>, get: Get) {
+  require fairness.differ_only_for_others(a, b, caller.id),
+    a.people.row(caller.id)?.role != :adviser
+  claim if get is :standing(_, _) | :another_day(_, _, _, _)
+      and answer_to(a, caller, get) returns first
+      and answer_to(b, caller, get) returns second {
+    identical(first, second)
+  }
+
+  if get is :standing(_, now) {
+    fairness.others_change_no_standing(a, b, caller, caller.id, now)
+  }
+
+  if get is :another_day(_, project, question, now) {
+    fairness.others_change_no_quote(a, b, caller, caller.id, project, question, now)
+  }
+}
