@@ -245,14 +245,38 @@ test "work that isn't in yet gets later as the days pass" with scenarios {
   })
 }
 
-test "only a student and the advisers see that student's standing" with scenarios {
+test "only a student and the advisers see that student's standing, prices and extensions"
+    with scenarios {
   with_server(() => {
     school = open_school()
     (ann, bo) = (school.student("ann"), school.student("bo"))
-    path = "/students/{ann.id}/standing"
-    expect school.adviser.get(path).body == ann.standing().body
-    expect school.adviser.get("/students/none/standing").status() == 404
-    for client in [bo.client, school.tutor, school.technician, school.admin] {
+    project = school.add_project("2027-02-01T16:00", 10, [5])
+    school.hand_in(school.set_work(project, [ann.id, bo.id]), "2027-02-04T12:00")
+    for page in ["standing", "projects/{project}/another-day", "extensions"] {
+      path = "/students/{ann.id}/{page}"
+      expect ann.client.get(path).status() == 200
+      expect school.adviser.get(path).body == ann.client.get(path).body
+      expect school.adviser.get("/students/none/{page}").status() == 404
+      expect anonymous().get(path).status() == 401
+      for client in [bo.client, school.tutor, school.technician, school.admin] {
+        expect client.get(path).status() == 403
+      }
+    }
+  })
+}
+
+test "only tutors and advisers list a project's marks" with scenarios {
+  with_server(() => {
+    school = open_school()
+    ann = school.student("ann")
+    project = school.add_project("2027-02-01T16:00", 10, [5])
+    expect enter_marked_work(school.tutor, project, ann.id).status() == 201
+    path = "/projects/{project}/work"
+    for client in [school.tutor, school.adviser] {
+      expect client.get(path).json_at("items.0.mark") == "70.00"
+    }
+
+    for client in [ann.client, school.technician, school.admin] {
       expect client.get(path).status() == 403
     }
   })
@@ -313,13 +337,54 @@ test "no teammate, tutor, technician or administrator can tell that Ann has an e
         `{"days":2,"reason":"flu"}`,
       ),
     )
-    _ = school.admin.patch("/people/{ann.id}", `{"late_days":4}`)
-    for client in outsiders {
-      _ = client.post("/password", `{"password":"a wrong guess","new_password":"a better one"}`)
-    }
-
-    worlds.also_get(["/students/{ann.id}/standing", "/students/{bo.id}/standing"])
+    pry(edit worlds, school, outsiders, [ann.id, bo.id], [project])
   })
+}
+
+// In one world Ann's portrait is worth taking her days from the mural for, and in the other it
+// isn't. Replies are compared byte for byte, so this notices a leak in one that has only numbers.
+test "no teammate, classmate, technician or administrator can tell what Ann's mark is"
+    with scenarios {
+  set_time_limit(10m)
+  two_worlds.run(with_server, worlds => {
+    school = open_school()
+    (ann, bo, cy) = (school.student("ann"), school.student("bo"), school.student("cy"))
+    group = school.add_project("2027-02-01T16:00", 10, [5], [school.add_workshop("Kiln")])
+    mural = school.set_work(group, [ann.id, bo.id])
+    school.hand_in(mural, "2027-02-06T12:00")
+    school.mark(mural, 70)
+    solo = school.add_project("2027-02-08T16:00", 50, [5])
+    (portrait, cys_portrait) = (school.set_work(solo, [ann.id]), school.set_work(solo, [cy.id]))
+    for path in [portrait, cys_portrait] { school.hand_in(path, "2027-02-12T12:00") }
+
+    outsiders = [bo.client, cy.client, school.technician, school.admin, anonymous()]
+    _ = worlds.secretly_either(
+      owner: ann.client,
+      outsiders,
+      () => school.tutor.patch(portrait, `{"mark":70}`),
+      () => school.tutor.patch(portrait, `{"mark":0}`),
+    )
+    pry(edit worlds, school, outsiders, [ann.id, bo.id, cy.id], [group, solo])
+  })
+}
+
+// Sends the requests that two_worlds might not make up by itself.
+fn pry(
+  edit worlds: two_worlds.Worlds,
+  school: School,
+  outsiders: [TestClient],
+  student_ids: [Text],
+  project_ids: [Text],
+) {
+  _ = school.admin.patch("/people/{student_ids[0]}", `{"late_days":4}`)
+  for client in outsiders {
+    _ = client.post("/password", `{"password":"a wrong guess","new_password":"a better one"}`)
+  }
+
+  for student in student_ids {
+    worlds.also_get(["/students/{student}/standing", "/students/{student}/extensions"])
+    worlds.also_get(project_ids.map(id => "/students/{student}/projects/{id}/another-day"))
+  }
 }
 
 test "another day costs what the student was told" with scenarios {
@@ -496,8 +561,8 @@ fn set_up_student(name: Str) -> Customer {
 }
 
 // This fails if one student can see or change another's data, or use a route that's for staff.
-// It knows a leak by a name, and a quote has only numbers, so a scene above tests who may ask for
-// one.
+// It knows a leak by a name, and a quote has only numbers, so the tests in two worlds above look
+// for a leak in one.
 test "each route keeps students apart" with scenarios {
   set_time_limit(10m)
   access_test.run(with_server, set_up_student, [
