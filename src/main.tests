@@ -6,7 +6,8 @@ import server/access_test { Customer }
 import server/request_search
 import server/scenarios { Reply, TestClient, anonymous, day, kill, start, wait }
 import server/two_worlds
-import ./model { briefs, Model, Step }
+import ./mirror { compare_with_model }
+import ./model { Step }
 import ./school { invite, join, log_in, open_school, School, school_settings }
 
 fn with_server(scene: fn()) { scenarios.run(main, settings: school_settings, scene) }
@@ -583,68 +584,44 @@ test "no sequence of requests breaks a rule" (seed: request_search.Seed) with sc
   })
 }
 
-type Steps = List<Step> where it.size <= 10
-
-fn in_february(hour: Int) -> Text {
-  "2027-02-{(hour / 24 + 1).zero_pad(2)}T{(hour % 24).zero_pad(2)}:00"
-}
-
-// A model's total, as the server writes it.
-fn as_total(hundredths: Int) -> Text { "{hundredths / 100}.{(hundredths % 100).zero_pad(2)}0000" }
-
-test "totals and prices agree with a plain model" (steps: Steps) with scenarios {
+// A step often only matters after some others, so this takes an array, which is never short.
+test "every field of a standing or a quote agrees with a plain model" (steps: [Step; 24])
+    with scenarios {
   set_time_limit(2m)
-  with_server(() => {
-    school = open_school()
-    pupils = [school.student("ann"), school.student("bo")]
-    rooms = [school.add_workshop("Kiln"), school.add_workshop("Press")]
-    ids = briefs.map(
-      brief => school.add_project(
-        in_february(brief.due),
-        brief.weight,
-        brief.penalties,
-        brief.workshops.map(at => rooms[at]),
-      )
-    )
-    paths = List.filled_by(
-      3,
-      at => school.set_work(ids[at], briefs[at].students.map(it => pupils[it].id)),
-    )
-    var plain = Model {}
-    for at, path in paths { enter(school, path, plain, at) }
-    for step in steps {
-      plain.apply(step)
-      match step {
-        :enter(project, _, _, _) => enter(school, paths[project], plain, project)
-        :close(workshop, date) => school.close(rooms[workshop], "2027-02-{(date + 1).zero_pad(2)}")
-        :extend(student, project, days) => {
-          path = "/students/{pupils[student].id}/extensions/{ids[project]}"
-          _ = if days == 0 {
-            school.adviser.delete(path)
-          } else {
-            school.adviser.put(path, json.object().put("days", days).finish())
-          }
-        }
-        :allow(student, days) => _ = school.admin.patch(
-          "/people/{pupils[student].id}",
-          json.object().put("late_days", days).finish(),
-        )
-      }
-
-      for student, pupil in pupils {
-        expect pupil.standing().json_at("total") == as_total(plain.best_total(student))
-        for project, id in ids {
-          if not briefs[project].students.has(student) { continue }
-          cost = plain.cost_of_another_day(student, project)
-          expect pupil.another_day(id).json_at("cost") == as_total(cost)
-        }
-      }
-    }
-  })
+  with_server(() => compare_with_model(steps))
 }
 
-fn enter(school: School, path: Str, plain: Model, project: Int) {
-  expect school.tutor.patch(path, `{"mark":null}`).status() == 200
-  school.hand_in(path, in_february(plain.handed_in[project]))
-  if plain.marks[project] is some(mark) { school.mark(path, mark) }
+test "the server agrees with the model through a term that has every kind of step" with scenarios {
+  with_server(() => compare_with_model([
+    // Three projects tie for Ann's two days, and an extension changes which is due first.
+    :allow(0, 2),
+    :reopen(0),
+    :set_weight(0, :a_third),
+    :set_weight(1, :a_third),
+    :set_weight(2, :a_third),
+    :set_penalties(0, :half_of_five, none, none),
+    :set_penalties(1, :five, :zero, none),
+    :set_penalties(2, :half_of_five, none, none),
+    :hand_in(0, 0, 0, :after_four, :two_thirds),
+    :hand_in(0, 1, 3, :after_midnight, :a_third),
+    :hand_in(0, 2, 4, :half_past_nine, :ten),
+    :extend(0, 0, 4),
+    :hand_in(0, 0, 5, :four, :two_thirds),
+    :extend(0, 0, 0),
+    :set_due(1, 0, :four),
+
+    // Bo leaves a group, and has work that isn't in while days close, reopen and pass.
+    :move(1, 0, 1),
+    :take_back(0, 1),
+    :close(1, 9),
+    :wait_a_day,
+    :ask(3, none),
+    :set_workshops(0, [true, false]),
+    :ask(0, :half_of_five),
+    :set_due(0, 12, :before_midnight),
+    :reopen(0),
+    :crash,
+    :move(0, 0, 1),
+    :move(0, 2, none),
+  ]))
 }

@@ -1,94 +1,267 @@
-// A slow, plain model of a small school, written from the spec. It calls none of the server's code.
+// A slow, plain model of a school with two students and three projects, written from SPEC.md,
+// NOTES.md and README.md. It calls none of the server's code.
 //
-// Ann is in all three projects, and Bo shares the first two with her. Times are hours from the
-// start of February 2027, and totals are whole marks times whole percents.
+// Times are ticks of seven and a half minutes since the start of 2027-02-20.
+import json { Json }
+import time
+
+const ticks_a_day = 192
 
 pub type ProjectNumber = Int where 0 <= it <= 2
 pub type StudentNumber = Int where 0 <= it <= 1
+pub type PieceNumber = Int where 0 <= it <= 1
 pub type WorkshopNumber = Int where 0 <= it <= 1
-pub type Day = Int where 0 <= it <= 9
-pub type Hour = Int where 0 <= it <= 23
-pub type WholeMark = Int where 0 <= it <= 100
 pub type Few = Int where 0 <= it <= 4
 
-pub type Step =
-  | enter(ProjectNumber, Day, Hour, WholeMark?)
-  | close(WorkshopNumber, Day)
-  | extend(StudentNumber, ProjectNumber, Few)  // 0 withdraws the extension
-  | allow(StudentNumber, Few)
+// A scene starts on day 9, and a hand-in can't be in the future.
+pub type Day = Int where 0 <= it <= 12
+pub type PastDay = Int where 0 <= it <= 8
 
-pub data Brief {
-  due: Int,
-  weight: Int,
-  penalties: List<Int>,
-  workshops: List<Int>,
-  students: List<Int>,
+// There are only a few times and amounts, so that steps often land on a deadline or make a tie.
+pub table Hour    | ticks: Int {
+  midnight        | 0
+  after_midnight  | 1
+  half_past_nine  | 76
+  four            | 128
+  after_four      | 129
+  before_midnight | 191
 }
 
-pub const briefs: List<Brief> = [
-  Brief { due: 16, weight: 20, penalties: [10], workshops: [0, 1], students: [0, 1] },
-  Brief { due: 48, weight: 30, penalties: [15, 0], workshops: [1], students: [0, 1] },
-  Brief { due: 81, weight: 50, penalties: [2, 2, 100], workshops: [], students: [0] },
-]
+pub type Hundredths = Decimal(2)
+pub type Millionths = Decimal(6)
+
+pub table Amount | value: Hundredths {
+  five           | 5
+  ten            | 10
+  two_thirds     | 66.67
+  a_third        | 33.33
+  half_of_five   | 2.5
+  least          | 0.01
+  zero           | 0
+  full           | 100
+}
+
+pub type Step =
+  | move(StudentNumber, ProjectNumber, PieceNumber?)  // none takes them off the project
+  | hand_in(StudentNumber, ProjectNumber, PastDay, Hour, Amount?)
+  | take_back(StudentNumber, ProjectNumber)
+  | set_due(ProjectNumber, Day, Hour)
+  | set_weight(ProjectNumber, Amount)
+  | set_penalties(ProjectNumber, Amount, Amount?, Amount?)
+  | set_workshops(ProjectNumber, [Bool; 2])
+  | close(WorkshopNumber, Day)
+  | reopen(Few)                                // one of the days that are closed
+  | extend(StudentNumber, ProjectNumber, Few)  // 0 withdraws the extension
+  | allow(StudentNumber, Few)
+  | ask(Few, Amount?)  // the ?days= and ?mark= of later quotes, where 0 and none leave them out
+  | wait_a_day
+  | crash
+
+// A piece of work that has no students doesn't exist.
+pub data Piece { students: List<Int> = [], handed_in: Int? = none, mark: Hundredths? = none }
+
+pub data Brief {
+  id: Text = "",
+  title: Text,
+  due: Int,
+  weight: Hundredths,
+  penalties: List<Hundredths>,
+  workshops: List<Int> = [],
+  pieces: List<Piece> = [Piece {}, Piece {}],
+  extensions: [Int; 2] = [0, 0],
+}
 
 pub data Model {
-  handed_in: [Int; 3] = [100, 120, 140],
-  marks: [Int?; 3] = [70, 40, 55],
+  briefs: List<Brief> = [
+    Brief { title: "Mural", due: tick(0, :four), weight: 20, penalties: [10], workshops: [0, 1] },
+    Brief {
+      title: "Print",
+      due: tick(2, :midnight),
+      weight: 30,
+      penalties: [15, 0],
+      workshops: [1],
+    },
+    Brief { title: "Essay", due: tick(3, :half_past_nine), weight: 50, penalties: [2, 2, 100] },
+  ],
   closed: List<(Int, Int)> = [],
-  extensions: [[Int; 3]; 2] = [[0; 3]; 2],
   allowances: [Int; 2] = [5, 5],
+  asked_days: Int? = none,
+  asked_mark: Hundredths? = none,
+  now: Int = 9 * ticks_a_day + 73,  // just after 09:00, rounded up
+}
+
+fn tick(day: Int, hour: Hour) -> Int { day * ticks_a_day + hour.ticks }
+
+pub fn date_text(day: Int) -> Text {
+  "{time.Date.from_day_number(time.Date { year: 2027, month: 2, day: 20 }.day_number() + day)}"
+}
+
+pub fn time_text(at: Int) -> Text {
+  seconds = at % ticks_a_day * 450
+  clock = [seconds / 3_600, seconds / 60 % 60, seconds % 60].map(part => part.zero_pad(2))
+  "{date_text(at / ticks_a_day)}T{clock.join(":")}"
+}
+
+pub fn Brief.piece_of(self, student: Int) -> Size? {
+  @pieces.find_where(piece => piece.students.has(student))
 }
 
 pub fn Model.apply(edit self, step: Step) {
   match step {
-    :enter(project, day, hour, mark) => {
-      @handed_in[project] = day * 24 + hour
-      @marks[project] = mark.map(it => Int(it))
+    :move(student, project, to) => {
+      edit brief = @briefs[project]
+      for edit piece in brief.pieces {
+        piece.students.retain(it => it != student)
+        if piece.students.is_empty() { piece = Piece {} }
+      }
+
+      if to is some(at) { brief.pieces[at].students.push(student) }
     }
-    :close(workshop, day) => @closed.push((workshop, day))
-    :extend(student, project, days) => @extensions[student][project] = days
+    :hand_in(student, project, day, hour, mark) =>
+      @briefs[project].enter(student, tick(day, hour), mark?.value)
+    :take_back(student, project) => @briefs[project].enter(student, none, none)
+    :set_due(project, day, hour) => @briefs[project].due = tick(day, hour)
+    :set_weight(project, weight) => @briefs[project].weight = weight.value
+    :set_penalties(project, first, second, third) => {
+      @briefs[project].penalties = [some(first), second, third].filter_map(it => it?.value)
+    }
+    :set_workshops(project, needs) => @briefs[project].workshops = [0, 1].filter(at => needs[at])
+    :close(workshop, day) => @closed.push_unique((workshop, day))
+    :reopen(which) => if not @closed.is_empty() { @closed.remove(which % @closed.size) }
+    :extend(student, project, days) => @briefs[project].extensions[student] = days
     :allow(student, days) => @allowances[student] = days
-  }
-}
-
-fn Model.due(self, student: Int, project: Int) -> Int {
-  briefs[project].due + 24 * @extensions[student][project]
-}
-
-fn Model.worth(self, student: Int, project: Int, spent: Int) -> Int {
-  brief = briefs[project]
-  var mark = @marks[project] else return 0
-  if not brief.students.has(student) { return 0 }
-  var late_hours = 0
-  for hour in @due(student, project)..@handed_in[project] {
-    if not brief.workshops.any(workshop => @closed.has((workshop, hour / 24))) { late_hours += 1 }
-  }
-
-  for day in 0..(late_hours + 23) / 24 - spent {
-    mark -= brief.penalties[min(day, brief.penalties.size - 1)]
-  }
-
-  brief.weight * max(mark, 0)
-}
-
-pub fn Model.best_total(self, student: Int) -> Int {
-  days = @allowances[student]
-  var best = 0
-  for a in 0..=days {
-    for b in 0..=days - a {
-      best =
-        max(best, @worth(student, 0, a) + @worth(student, 1, b) + @worth(student, 2, days - a - b))
+    :ask(days, mark) => {
+      @asked_days = if days == 0 { none } else { some(days) }
+      @asked_mark = mark?.value
     }
+    :wait_a_day => @now += ticks_a_day
+    :crash => {}
   }
-
-  best
 }
 
-pub fn Model.cost_of_another_day(self, student: Int, project: Int) -> Int {
-  var later = copy self
-  later.marks[project] = @marks[project] else 100
-  later.handed_in[project] = max(@handed_in[project], @due(student, project))
-  total = later.best_total(student)
-  later.handed_in[project] += 24
-  total - later.best_total(student)
+fn Brief.enter(edit self, student: Int, handed_in: Int?, mark: Hundredths?) {
+  at = @piece_of(student) else return
+  @pieces[at] = Piece { ..@pieces[at], handed_in, mark }
+}
+
+fn Brief.due_for(self, student: Int) -> Int { @due + @extensions[student] * ticks_a_day }
+
+fn Model.days_late(self, brief: Brief, student: Int, handed_in: Int) -> Int {
+  var late_ticks = 0
+  for at in brief.due_for(student)..handed_in {
+    if not brief.workshops.any(it => @closed.has((it, at / ticks_a_day))) { late_ticks += 1 }
+  }
+
+  (late_ticks + ticks_a_day - 1) / ticks_a_day
+}
+
+pub data Line {
+  project: Text,
+  title: Text,
+  weight: Hundredths,
+  penalties: List<Hundredths>,
+  due: Text,
+  extension_days: Int,
+  handed_in: Text?,
+  days_late: Int,
+  mark: Hundredths?,
+  late_days_spent: Int = 0,
+  final_mark: Hundredths? = none,
+}
+
+pub Line is Json { writes_null = true }
+
+fn Line.spending(self, days: Int) -> Line {
+  var mark = @mark else return Line { ..self, late_days_spent: days }
+  for day in 0..@days_late - days { mark -= @penalties[min(day, @penalties.size - 1)] }
+  Line { ..self, late_days_spent: days, final_mark: max(mark, 0) }
+}
+
+fn total_of(lines: [Line]) -> Millionths {
+  Millionths.units(lines.sum(line => line.weight.units * (line.final_mark?.units else 0)))
+}
+
+// Every way to spend up to `days`, with those that give more to the earlier lines first.
+fn placements(lines: [Line], days: Int) -> List<List<Line>> {
+  line = lines.first() else return [[]]
+  var found = List<List<Line>>()
+  for spent in reverse 0..=days {
+    first: List<Line> = [line.spending(spent)]
+    for rest in placements(lines[1..], days - spent) { found.push(first + rest) }
+  }
+
+  found
+}
+
+pub data Standing is Json {
+  late_days: Int,
+  late_days_left: Int,
+  total: Millionths,
+  weight_marked: Hundredths,
+  projects: List<Line>,
+}
+
+pub fn Model.standing(self, student: Int) -> Standing {
+  lines = @briefs.sorted_by(brief => brief.due_for(student)).filter_map(brief => {
+    piece = brief.pieces[try brief.piece_of(student)]
+    Line {
+      project: brief.id,
+      title: brief.title,
+      weight: brief.weight,
+      penalties: brief.penalties,
+      due: time_text(brief.due_for(student)),
+      extension_days: brief.extensions[student],
+      handed_in: piece.handed_in.map(at => time_text(at)),
+      days_late: @days_late(brief, student, piece.handed_in else @now),
+      mark: piece.mark,
+    }
+  })
+
+  late_days = @allowances[student]
+  standings = placements(lines, late_days).map(projects => Standing {
+    late_days,
+    late_days_left: late_days - projects.sum(line => line.late_days_spent),
+    total: total_of(projects),
+    weight_marked: projects.filter(line => line.mark is not none).sum(line => line.weight),
+    projects,
+  })
+
+  standings.sorted_by(it => (-it.total, -it.late_days_left))[0]
+}
+
+pub data Outcome { handed_in: Text, days_late: Int, total: Millionths, late_days_left: Int }
+
+pub data Quote is Json {
+  cost: Millionths,
+  mark_assumed: Hundredths,
+  before: Outcome,
+  after: Outcome,
+  other_late_work_unmarked: Int,
+}
+
+// This is none if the student has no work in the project.
+pub fn Model.quote(self, student: Int, project: Int) -> Quote? {
+  brief = @briefs[project]
+  piece = brief.pieces[try brief.piece_of(student)]
+  mark = @asked_mark else piece.mark else 100
+  from = max(piece.handed_in else @now, brief.due_for(student))
+  before = @outcome(student, project, from, mark)
+  after = @outcome(student, project, from + (@asked_days else 1) * ticks_a_day, mark)
+  others = @standing(student).projects.filter(line => line.project != brief.id)
+  Quote {
+    cost: before.total - after.total,
+    mark_assumed: mark,
+    before,
+    after,
+    other_late_work_unmarked: others.count(line => line.days_late > 0 and line.mark is none),
+  }
+}
+
+// Really hands the work in and marks it, in a copy of the school.
+fn Model.outcome(self, student: Int, project: Int, handed_in: Int, mark: Hundredths) -> Outcome {
+  var supposed = copy self
+  supposed.briefs[project].enter(student, handed_in, mark)
+  Standing { total, late_days_left, .. } = supposed.standing(student)
+  days_late = @days_late(@briefs[project], student, handed_in)
+  Outcome { handed_in: time_text(handed_in), days_late, total, late_days_left }
 }

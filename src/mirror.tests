@@ -1,0 +1,166 @@
+// Takes the same steps on the real server and on the plain model, and compares their replies.
+import json { Json }
+import server/scenarios { day, kill, start, wait }
+import ./model { Brief, date_text, Hundredths, Model, Piece, Step, time_text }
+import ./school { open_school, School, User }
+
+// Ann is in all three projects, and Bo shares the first two with her. They're short of late days,
+// so most steps move some.
+const opening: List<Step> = [
+  :move(0, 0, 0),
+  :move(1, 0, 0),
+  :move(0, 1, 0),
+  :move(1, 1, 0),
+  :move(0, 2, 0),
+  :hand_in(0, 0, 4, :half_past_nine, :two_thirds),
+  :hand_in(0, 1, 5, :midnight, :a_third),
+  :hand_in(0, 2, 5, :before_midnight, :full),
+  :close(0, 1),
+]
+
+// The server's ids for what the model has. `work_paths` is by project and piece.
+type Mirror {
+  school: School,
+  students: List<User>,
+  workshops: List<Text>,
+  work_paths: Map<(Text, Int), Text> = Map(),
+  model: Model = Model {},
+}
+
+pub fn compare_with_model(steps: [Step]) {
+  var mirror = Mirror.open()
+  for step in opening { mirror.apply(step) }
+  mirror.compare()
+  for step in steps {
+    mirror.apply(step)
+    mirror.compare()
+  }
+}
+
+fn Mirror.open() -> Mirror {
+  school = open_school()
+  var mirror = Mirror {
+    students: [school.student("ann"), school.student("bo")],
+    workshops: [school.add_workshop("Kiln"), school.add_workshop("Press")],
+    school,
+  }
+
+  for at in 0..mirror.model.briefs.size {
+    body = mirror.project_body(mirror.model.briefs[at])
+    mirror.model.briefs[at].id = school.tutor.post("/projects", body).text_at("id")
+  }
+
+  mirror
+}
+
+fn Mirror.project_body(self, brief: Brief) -> Text {
+  json.object()
+    .put("title", brief.title)
+    .put("due", time_text(brief.due))
+    .put("weight", brief.weight)
+    .put("penalties", brief.penalties)
+    .put("workshops", brief.workshops.map(at => @workshops[at]))
+    .finish()
+}
+
+// Takes the step on the model, and has the staff tell the server whatever that changed.
+fn Mirror.apply(edit self, step: Step) {
+  was = copy @model
+  @model.apply(step)
+  for at, brief in copy @model.briefs {
+    earlier = was.briefs[at]
+    if @project_body(brief) != @project_body(earlier) {
+      expect @school.tutor.patch("/projects/{brief.id}", @project_body(brief)).status() == 200
+    }
+
+    // A student has to leave one piece before they can join the other.
+    for n in [0, 1].sorted_by(
+      it => brief.pieces[it].students.size - earlier.pieces[it].students.size
+    ) {
+      if brief.pieces[n] != earlier.pieces[n] { @send_piece(brief.id, n, brief.pieces[n]) }
+    }
+
+    for student, days in brief.extensions {
+      if days != earlier.extensions[student] { @send_extension(student, brief.id, days) }
+    }
+  }
+
+  for (workshop, date) in @model.closed.filter(it => not was.closed.has(it)) {
+    @school.close(@workshops[workshop], date_text(date))
+  }
+
+  for (workshop, date) in was.closed.filter(it => not @model.closed.has(it)) {
+    path = "/workshops/{@workshops[workshop]}/closures/{date_text(date)}"
+    expect @school.technician.delete(path).status() == 204
+  }
+
+  if step is :allow(student, days) {
+    body = json.object().put("late_days", days).finish()
+    expect @school.admin.patch("/people/{@students[student].id}", body).status() == 200
+  }
+
+  if step is :wait_a_day { wait(day) }
+  if step is :crash {
+    kill()
+    start([])
+  }
+}
+
+data Entry { students: List<Text>, handed_in: Text?, mark: Hundredths? }
+Entry is Json { writes_null = true }
+
+fn Mirror.send_piece(edit self, project: Text, number: Int, piece: Piece) {
+  entry = json.encode(Entry {
+    students: piece.students.map(at => @students[at].id),
+    handed_in: piece.handed_in.map(at => time_text(at)),
+    mark: piece.mark,
+  })
+
+  path = @work_paths.get((project, number)) else {
+    id = @school.tutor.post("/projects/{project}/work", entry).text_at("id")
+    @work_paths[(project, number)] = "/projects/{project}/work/{id}"
+    return
+  }
+
+  if piece.students.is_empty() {
+    expect @school.tutor.delete(path).status() == 204
+    _ = @work_paths.swap_remove((project, number))
+  } else {
+    expect @school.tutor.patch(path, entry).status() == 200
+  }
+}
+
+fn Mirror.send_extension(self, student: Int, project: Str, days: Int) {
+  path = "/students/{@students[student].id}/extensions/{project}"
+  if days == 0 {
+    expect @school.adviser.delete(path).status() == 204
+  } else {
+    expect @school.adviser.put(path, json.object().put("days", days).finish()).status() == 204
+  }
+}
+
+fn Mirror.compare(self) {
+  query = [
+    @model.asked_days.map(days => "days={days}"),
+    @model.asked_mark.map(mark => "mark={mark}"),
+  ]
+    .filter_map(it => it)
+    .join("&")
+  for number, student in @students {
+    expect student.standing().body == json.encode(@model.standing(number))
+    for project, brief in @model.briefs {
+      reply = student.another_day(brief.id, "?{query}")
+      match @model.quote(number, project) {
+        some(quote) => expect with_now_rounded_up(reply.body, reply.text_at("before.handed_in"))
+          == json.encode(quote)
+        none => expect reply.status() == 404
+      }
+    }
+  }
+}
+
+// A quote may start from the present, which is in the minute after 09:00. The model only has ticks.
+fn with_now_rounded_up(body: Str, from: Str) -> Text {
+  clock = from["2027-03-01".size..]
+  if clock.starts_with("T09:00:") { body.replace(clock, "T09:07:30") } else { body }
+}
