@@ -157,7 +157,7 @@ pub fn State.remove_person(edit self, id: Str) {
   @people.remove(id)
   _ = @extensions.remove_range(:under(id))
   for (key, work) in @work.all_with_key(it => it.student, id).to_list() {
-    match StudentIds.of(work.students.filter(student => student != id)) {
+    match StudentIds.of(work.students.filter(student => @people.has(student))) {
       some(students) => @work.put(key, Work { ..work, students })
       none => @work.remove(key)
     }
@@ -185,16 +185,18 @@ pub State is saved_state.Stored {
     role = before.role_of(tx.user_id)
 
     by_admin = tx.role >= admin_role
-    tx.guard_rule(
+    kept_people = tx.keeps_rule(
       "only the administrator changes people",
       people.all_changes(before.people, (_, _, _) => by_admin),
     )
+    proved require kept_people
 
-    tx.guard_rule(
+    kept_closures = tx.keeps_rule(
       "only technicians change workshops and closures",
       workshops.all_changes(before.workshops, (_, _, _) => role == :technician)
         and closures.all_changes(before.closures, (_, _, _) => role == :technician),
     )
+    proved require kept_closures
 
     tx.guard_rule(
       "a workshop has at most 2,000 closed days",
@@ -202,13 +204,14 @@ pub State is saved_state.Stored {
       message: "That workshop has too many closed days.",
     )
 
-    tx.guard_rule(
+    kept_marks = tx.keeps_rule(
       "only tutors change projects and work, except that a leaver is taken off",
       projects.all_changes(before.projects, (_, _, _) => role == :tutor)
         and work.all_changes(before.work, (_, was, now) => {
           role == :tutor or after.only_lost_leavers(was, now)
         }),
     )
+    proved require kept_marks
 
     // Its closures would go with it, and those days would count as late again.
     tx.guard_rule(
@@ -228,6 +231,27 @@ pub State is saved_state.Stored {
       message: "That project has work, which has to be deleted first.",
     )
 
+    // With the two rules above, these keep a standing from meeting a project that isn't there, or
+    // a workshop whose closures can't be recorded.
+    kept_workshops_exist = tx.keeps_rule(
+      "a project's workshops exist",
+      projects.all_new_values(
+        before.projects,
+        row => row.workshops,
+        ids => ids.all(id => workshops.has(id)),
+      ),
+    )
+    proved require kept_workshops_exist
+
+    kept_project_exists = tx.keeps_rule(
+      "work is for a project that exists",
+      work.all_changes(
+        before.work,
+        ((project, _), was, _) => was is not none or projects.has(project),
+      ),
+    )
+    proved require kept_project_exists
+
     tx.guard_rule(
       "a student has work in at most 200 projects",
       work.all_new_values(
@@ -240,19 +264,21 @@ pub State is saved_state.Stored {
       message: "A student has too many projects.",
     )
 
-    tx.guard_rule(
+    kept_extensions = tx.keeps_rule(
       "only advisers change extensions, though one goes with its project or its student",
       extensions.all_changes(before.extensions, ((student, project), _, new) => {
         role == :adviser or (new is none and not (projects.has(project) and people.has(student)))
       }),
     )
+    proved require kept_extensions
 
     // Its owner decides who can read it.
-    tx.guard_rule(
+    kept_owner = tx.keeps_rule(
       "an extension belongs to the student whom it's for",
       extensions.all_changes(before.extensions, ((student, _), _, new) => {
         new is none or new?.owner == student
       }),
     )
+    proved require kept_owner
   }
 }

@@ -65,8 +65,23 @@ test "a project stays while it has work" {
   expect who_may(state => state.projects.remove("bronze")).is_empty()
 }
 
+test "a project's workshops exist" {
+  expect who_may(state => _ = state.projects.update("print", it => it.workshops = ["foundry"]))
+    == ["tutor"]
+  expect who_may(state => _ = state.projects.update("print", it => it.workshops = ["kiln"]))
+    .is_empty()
+}
+
+test "work is for a project that exists" {
+  expect who_may(state => state.work.put(("print", "1"), Work { students: ["student"] }))
+    == ["tutor"]
+  expect who_may(state => state.work.put(("none", "1"), Work { students: ["student"] })).is_empty()
+}
+
 fn set_more_work(edit state: State, count: Int) {
+  print = state.projects.get("print") else panic("the school has that project")
   for n in 0..count {
+    state.projects.put("project {n}", print)
     state.work.put(("project {n}", "1"), Work { students: ["student"] })
   }
 }
