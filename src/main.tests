@@ -608,7 +608,10 @@ test "the server agrees with the model through a term that has every kind of ste
     :extend(0, 0, 4),
     :hand_in(0, 0, 5, :four, :two_thirds),
     :extend(0, 0, 0),
+
+    // Then one is due at the same time as the first, and one earlier on that day.
     :set_due(1, 0, :four),
+    :set_due(2, 0, :half_past_nine),
 
     // Bo leaves a group, and has work that isn't in while days close, reopen and pass.
     :move(1, 0, 1),
