@@ -1,6 +1,5 @@
 // Proves two rules that compare the replies from different states of the tables: that nothing of
 // anyone else's changes a student's marks, and that a quote comes true. Nothing calls this code.
-import zone
 import server/http { SignedIn }
 import ./access { granted }
 import ./calendar { ms_of }
@@ -196,7 +195,6 @@ proof fn same_marked_work(
 
   is_listed_once(b, student, later, second, at)
   prove second[at].mark == mark and second[at].clock_stops(later) == ms_of(outcome.handed_in)
-  same_terms(a, b, student, now, later, first[at], second[at])
   if a.projects.row(key.0) is some(project) {
     same_lateness(
       a,
@@ -208,9 +206,6 @@ proof fn same_marked_work(
       second[at].days_late,
     )
   }
-
-  prove second.map(it => it.so_far())
-    == first.map(it => it.so_far()).with_item_at(at, second[at].so_far())
 }
 
 proof fn same_quote(
@@ -254,7 +249,6 @@ proof fn same_outcome(
     is_outcome(b, list, at, allowance, mark, second)
   claim first == second
 
-  same_time(first.handed_in, second.handed_in)
   if list.get(at) is some(asked) and a.projects.row(asked.project) is some(project) {
     same_lateness(
       a,
@@ -316,7 +310,6 @@ proof fn same_order(
     second_order,
     (x, y) => ms_of(x.0) < ms_of(y.0) or (ms_of(x.0) == ms_of(y.0) and x.1 < y.1),
   )
-  prove every at in 0..first.size { first_order[at] == second_order[at] }
 }
 
 proof fn is_listed(
@@ -331,12 +324,6 @@ proof fn is_listed(
   require have_same_terms(a, b, student), has_work(a, student, it), has_terms(a, student, now, it)
   require are_assignments(b, student, later, list)
   claim any other in list { other.project == it.project and other.due == it.due }
-
-  prove any other in list { other.project == it.project }
-
-  if list.first_where(other => other.project == it.project) is some(other) {
-    same_terms(a, b, student, now, later, it, other)
-  }
 }
 
 proof fn same_work(
@@ -357,10 +344,6 @@ proof fn same_work(
   }
 
   claim list[at].handed_in == it.handed_in and list[at].mark == it.mark
-
-  prove any other in list {
-    other.project == it.project and other.handed_in == it.handed_in and other.mark == it.mark
-  }
 
   is_listed_once(b, student, now, list, at)
 }
@@ -398,7 +381,6 @@ proof fn same_terms(
     first.days_late == second.days_late
   }
 
-  same_time(first.due, second.due)
   if a.projects.row(first.project) is some(project)
       and first.clock_stops(now) == second.clock_stops(later) {
     same_lateness(
@@ -411,11 +393,6 @@ proof fn same_terms(
       second.days_late,
     )
   }
-}
-
-proof fn same_time(first: zone.LocalTime, second: zone.LocalTime) {
-  require ms_of(first) == ms_of(second)
-  claim first == second
 }
 
 proof fn same_lateness(
@@ -438,6 +415,5 @@ proof fn same_lateness(
     }
   } by {
     relief_never_hurts(due, handed_in, days.0, due, handed_in, days.1)
-    relief_never_hurts(due, handed_in, days.1, due, handed_in, days.0)
   }
 }

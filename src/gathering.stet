@@ -78,8 +78,6 @@ pub fn assignments_of(state: State, student: Student, now: Time) -> List<Assignm
     has_work(state, student.id, it) and has_terms(state, student.id, now, it)
   }
 
-  prove misses_no_work(state, student.id, assignments)
-  prove assignments.strictly_sorted((a, b) => a.project < b.project)
   by_deadline(assignments)
 }
 

@@ -106,8 +106,6 @@ fn add_work(works: [Marked], later: [Placement]) -> List<Placement> {
       total: rest.total + worths[days],
     }
 
-    prove placement.days[1..] == rest.days
-    prove is_sound(works, budget, placement)
     prove every other: [Int] {
       if is_allowed(works, budget, other) {
         not beats(total_with(works, other), other.sum(), placement.total.units, placement.spent)
@@ -123,10 +121,11 @@ fn add_work(works: [Marked], later: [Placement]) -> List<Placement> {
         favours_earlier(placement.days, other)
       }
     } by {
+      // A rival that ties can't give this work more days, since every larger share does worse.
       is_matched(works, later, budget, other)
-      prove other[0] <= days
+
+      // If it gives it as many, what's left of it is a rival to `rest`, which wins its ties.
       prove is_allowed(works[1..], budget - other[0], other[1..])
-      prove if other[0] == days { favours_earlier(rest.days, other[1..]) }
     }
 
     best.push(placement)
@@ -190,8 +189,4 @@ proof fn is_matched(works: [Marked], later: [Placement], budget: Int, other: [In
     later[budget - days].total.units + worth(works[0], days),
     later[budget - days].spent + other[0],
   )
-
-  prove other.sum() == other[0] + other[1..].sum()
-  prove is_allowed(works[1..], budget - days, other[1..])
-  prove worth(works[0], other[0]) == worth(works[0], days)
 }

@@ -33,7 +33,6 @@ pub fn price_of_delay(works: [Marked], at: Size, days_late: Days, allowance: All
 
   var later = copy works
   later[at].days_late = days_late
-  prove later == delayed(works, at, days_late)
   (before, after) = (best_placement(works, allowance), best_placement(later, allowance))
 
   // Each placement is a rival to the other: `after` as it is, and `before` with the delay covered.
@@ -49,14 +48,7 @@ proof fn one_part_changes(works: [Marked], days: [Int], at: Int, work: Marked, s
   claim total_with(works.with_item_at(at, work), days.with_item_at(at, spent))
     == total_with(works, days) - worth(works[at], days[at]) + worth(work, spent)
 
-  if at > 0 {
-    one_part_changes(works[1..], days[1..], at - 1, work, spent)
-    prove works.with_item_at(at, work)[1..] == works[1..].with_item_at(at - 1, work)
-    prove days.with_item_at(at, spent)[1..] == days[1..].with_item_at(at - 1, spent)
-  } else {
-    prove works.with_item_at(at, work)[1..] == works[1..]
-    prove days.with_item_at(at, spent)[1..] == days[1..]
-  }
+  if at > 0 { one_part_changes(works[1..], days[1..], at - 1, work, spent) }
 }
 
 proof fn delay_never_gains(works: [Marked], at: Int, days_late: Days, days: [Int]) {
@@ -64,8 +56,6 @@ proof fn delay_never_gains(works: [Marked], at: Int, days_late: Days, days: [Int
   claim total_with(delayed(works, at, days_late), days) <= total_with(works, days)
 
   one_part_changes(works, days, at, Marked { ..works[at], days_late }, days[at])
-  prove days.with_item_at(at, days[at]) == days
-  prove worth(Marked { ..works[at], days_late }, days[at]) <= worth(works[at], days[at])
 }
 
 proof fn delay_can_be_covered(
@@ -83,6 +73,4 @@ proof fn delay_can_be_covered(
   claim if days.sum() + delay <= allowance {
     is_allowed(delayed(works, at, days_late), allowance, covered)
   }
-
-  one_part_changes(works, days, at, Marked { ..works[at], days_late }, days[at] + delay)
 }

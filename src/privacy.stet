@@ -79,6 +79,9 @@ pub fn extensions_are_hidden(
 
   after = answer_to(state, caller, get)
   proof others_are_hidden(old state, state, caller, get)
+
+  // The proof is quicker if it takes the one route that walks this table by itself.
+  prove if get is :extensions(_, _) { identical(before, after) }
   proof_only(identical(before, after))
 }
 
