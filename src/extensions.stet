@@ -24,6 +24,12 @@ fn list(
   student: Str,
   wanted: Wanted,
 ) -> Listing<ExtensionView> {
+  claim if succeeds {
+    any listing(_, asker, id, _) returned reply {
+      asker.id == caller.id and id == student and reply == result
+    }
+  }
+
   database.read(request, state => listing(state, caller, student, wanted))
 }
 

@@ -18,7 +18,17 @@ pub fn add_routes(edit router: http.Router<Text>) {
   })
 }
 
+spec fn is_now(at: Time) -> Bool {
+  any calendar.now() returned present { present.ms() == at }
+}
+
 fn show_standing(caller: SignedIn<Text>, request: Request, student: Str) -> Standing {
+  claim if succeeds {
+    any standing_of(_, asker, id, at) returned reply {
+      asker.id == caller.id and id == student and is_now(at) and reply == result
+    }
+  }
+
   now = calendar.now().ms()
   database.read(request, state => standing_of(state, caller, student, now))
 }
@@ -44,6 +54,17 @@ fn price_another_day(
   project: Str,
   question: Question,
 ) -> Quote {
+  claim if succeeds {
+    any quote_of(_, asker, id, about, asked, at) returned reply {
+      asker.id == caller.id
+        and id == student
+        and about == project
+        and asked == question
+        and is_now(at)
+        and reply == result
+    }
+  }
+
   now = calendar.now().ms()
   database.read(request, state => quote_of(state, caller, student, project, question, now))
 }

@@ -43,6 +43,12 @@ fn list(
   project: Str,
   wanted: Wanted,
 ) -> Listing<WorkView> {
+  claim if succeeds {
+    any listing(_, asker, id, _) returned reply {
+      asker.id == caller.id and id == project and reply == result
+    }
+  }
+
   database.read(request, state => listing(state, caller, project, wanted))
 }
 
