@@ -84,26 +84,52 @@ A list has `items` and `next`, which is the `?from=` of the following page. `?li
 
 ## What's proved, and what's only tested
 
-Proved, for every input:
+Proved, whatever the tables hold:
 
-- Given a student's marks, lateness and allowance, no other placement gives a higher total than the
-  one in their standing, or the same total for fewer days. The days shown are whole, are within that
-  one allowance, and give the final marks and the total that are shown.
-- Lateness is the time after the deadline that's on open days, rounded up to whole days. Time on a
-  closed day adds nothing, and no recorded closure of a project's workshops is left out of its closed
-  days. More closures or a later deadline never make anyone later.
-- Given the lateness with and without a delay, its price is the difference between the two best
-  totals. It's never negative, and it's 0 while the student has the days left to cover it.
-- An extension's days and reason can only be read for a request by that student or an adviser. This
-  trusts the library's sign-in and store.
+- **Lateness** is the time after the student's deadline that's on open days, rounded up to whole
+  days. A day is closed if one of the project's workshops has a closure recorded for it, and not
+  otherwise. More closures or a later deadline never make anyone later.
+- **A standing** has each piece of that student's work once and nobody else's, in the order that it's
+  due, with its project's weight and penalties and their own extension and allowance.
+- **No other placement** gives a higher total than the one in the standing, or the same total for
+  fewer days. If that still ties, the work that's due first gets the days. The days shown are whole,
+  are within the allowance, and give the final marks and the total that are shown.
+- **Nothing of a teammate's** changes any field of a student's standing or quotes: not their
+  allowance, their extensions, their other work, or their joining or leaving the group.
+- **A quote** uses the times and the mark that are described above, and its cost is the difference
+  between its two totals. If one of those times and that mark are then entered, and nothing else
+  changes for that student, their standing has the total and the days left that were quoted. The cost
+  is never negative, and it's 0 while the student has the days left to cover the delay.
+- **Who may read.** A standing, a quote or a list of extensions is given to that student and to
+  advisers, and a project's list of marks to tutors and advisers. Anyone else is refused.
+- **Nothing leaks through a GET.** An extension makes no difference to the reply or the refusal, for
+  anyone but its student and the advisers. Nor does a piece of work or its mark, for anyone but its
+  students, tutors and advisers. The exception is a student's own list of extensions. Each item there
+  is proved to be theirs, but that other people's extensions don't affect its pages is only tested.
+- **Who may write.** No route, even one that's added later, lets anyone but the administrator change
+  people, a technician workshops and closures, a tutor projects and work, or an adviser extensions.
+  But someone who has been removed is taken off their work, and an extension goes with its student
+  or its project. New work's project exists, and so do the workshops that a project is given.
 
-Checked on every change, as the server runs: that only the right role changes people, workshops,
-closures, projects, work and extensions, and that nobody is in two groups for one project.
+Where the proofs stop:
+
+- They trust the library's store, sign-in and routing, and are about requests that don't panic or run
+  out of time or memory. They say nothing of how long a reply takes.
+- They start from the stored rows and a request's parsed inputs, and end at the reply's fields.
+- The proof about leaks covers the functions that src/privacy.stet lists, which today is one for each
+  GET that reads the tables. It doesn't cover a handler's own lines around that call, or a write.
+
+Checked on every change, as the server runs: that nobody is in two groups for one project, that a
+project stays while it has work and a workshop while it's needed, and the limits on a student's
+projects and a workshop's closed days.
 
 Only tested:
 
-- Gathering the right work, deadline, extension and closures for a student, and choosing the times
-  and the mark for another day. The server's totals and prices are compared with a slow model that
-  tries every placement, for two students who share group projects.
-- Who may read marks and standings, and that no reply to anyone else shows that an extension exists.
+- That a write saves what was sent, and the reading and writing of JSON, dates and the school's
+  clock. Every field of a standing or a quote is compared with a slow model that tries every
+  placement, for two students and three projects, while groups, hand-ins, marks, projects, closures,
+  extensions and allowances change, days pass and the server crashes.
+- That no reply from any route, including writes, tells an outsider of an extension or a mark. The
+  server is run in two worlds that differ in that secret, and the replies are compared byte for byte.
+- That a valid write is accepted, and invitations, passwords and sessions.
 - That what was acknowledged survives crashes and disk faults, and that two tutors can write at once.
