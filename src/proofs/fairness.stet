@@ -186,8 +186,6 @@ proof fn same_work(
   }
 
   claim list[at].handed_in == it.handed_in and list[at].mark == it.mark
-
-  is_listed_once(b, student, now, list, at)
 }
 
 // Two lines for one project would have the same deadline, so neither could come first.
@@ -238,7 +236,6 @@ proof fn same_terms(
   }
 }
 
-// Each set of closed days includes the other, so neither makes the work any later.
 proof fn same_lateness(
   a: State,
   b: State,
@@ -253,6 +250,7 @@ proof fn same_lateness(
     is_lateness(b, project, due, handed_in, second)
   claim first == second
 
+  // Each set of closed days includes the other, so neither makes the work any later.
   prove every days: (Set<Int>, Set<Int>) {
     if a.are_closed_days(project, days.0) and b.are_closed_days(project, days.1) {
       real_days_late(due, handed_in, days.0) == real_days_late(due, handed_in, days.1)
