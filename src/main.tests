@@ -4,7 +4,7 @@ import json
 import tasks
 import server/access_test { Customer }
 import server/request_search
-import server/scenarios { Reply, TestClient, anonymous, day, kill, start, wait }
+import server/scenarios { Reply, TestClient, anonymous, day, kill, move_clock, start, wait }
 import server/two_worlds
 import ./mirror { compare_with_model }
 import ./model { Step }
@@ -166,6 +166,20 @@ test "the present is on the school's clock" with scenarios {
     work = school.set_work(project, [school.student("ann").id])
     school.hand_in(work, "2027-03-01T18:00")
     expect school.tutor.patch(work, `{"handed_in":"2027-03-01T19:00"}`).status() == 400
+  })
+}
+
+test "work that came in just before the clocks went back can be marked just after" with scenarios {
+  with_server(() => {
+    start(["SCHOOL_ZONE=Europe/London"])
+    move_clock(day * 243 + 15h + 50m)  // to 01:50 on 31 October, ten minutes before they go back
+    school = open_school()
+    project = school.add_project("2027-10-30T16:00", 20, [5])
+    work = school.set_work(project, [school.student("ann").id])
+    school.hand_in(work, "2027-10-31T01:45")
+
+    wait(20m)
+    school.mark(work, 60)
   })
 }
 
