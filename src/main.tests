@@ -6,6 +6,7 @@ import server/access_test { Customer }
 import server/request_search
 import server/scenarios { Reply, TestClient, anonymous, day, kill, move_clock, start, wait }
 import server/two_worlds
+import ./clock_changes { ClockChange }
 import ./mirror { compare_with_model }
 import ./model { Step }
 import ./school { invite, join, log_in, open_school, School, school_settings }
@@ -180,6 +181,28 @@ test "work that came in just before the clocks went back can be marked just afte
 
     wait(20m)
     school.mark(work, 60)
+  })
+}
+
+test "through a clock change, a hand-in is accepted just if the clock has got that far"
+    with scenarios {
+  change = each(ClockChange.all)
+  with_server(() => {
+    start(["SCHOOL_ZONE={change.zone}"])
+    move_clock(change.moment() - 90m - Clock.now())
+    school = open_school()
+    project = school.add_project("2027-02-01T16:00", 20, [5])
+    work = school.set_work(project, [school.student("ann").id])
+    readings = List.filled_by(13, quarter => change.reading(quarter * 15 - 90))
+    for quarter in 0..readings.size {
+      for at in readings {
+        has_come = readings[..quarter + 1].any(shown => shown >= at)
+        expect school.tutor.patch(work, json.object().put("handed_in", at).finish()).status()
+          == if has_come { 200 } else { 400 }
+      }
+
+      move_clock(15m)
+    }
   })
 }
 
