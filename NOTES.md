@@ -42,6 +42,8 @@
 - A mark needs a hand-in time, and a hand-in time can't be in the future. A closure can.
 - A student has at most one piece of work in each project.
 - A clock change makes nobody later or earlier, since every day on the school's clock is 24 hours.
+  When the clocks go back, the two passes through the repeated hour aren't told apart, and a hand-in
+  time in it is accepted from the first time that the clock shows it.
 - An extension is in calendar days, so a closure inside it doesn't lengthen it. It can be granted
   before the student has work for the project, and it moves with the project's deadline.
 - A project can't be deleted while it has work, nor a workshop while a project needs it. Deleting a

@@ -35,7 +35,20 @@ pub fn SchoolTime.ms(self) -> Time {
 
 // The time on the school's clock, in the zone that main gives.
 pub fn now() -> SchoolTime {
-  local = settings.Given<zone.Zone>.get().to_local(Clock.now())
+  school_time(settings.Given<zone.Zone>.get().to_local(Clock.now()))
+}
+
+// The latest time that the school's clock has shown, which is ahead of it just after it goes back.
+pub fn latest_so_far() -> SchoolTime {
+  (school_zone, moment) = (settings.Given<zone.Zone>.get(), Clock.now())
+  present = school_zone.to_local(moment)
+  change = school_zone.previous_change(moment + 1us) else return school_time(present)
+  earlier = school_zone.to_local(change - 1ms)
+  went_back = (present.date, present.time) < (earlier.date, earlier.time)
+  school_time(if went_back { earlier } else { present })
+}
+
+fn school_time(local: zone.LocalTime) -> SchoolTime {
   date = SchoolDate.of(local.date) else panic("this machine's clock is in another century")
   SchoolTime { date, time: local.time }
 }

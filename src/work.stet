@@ -82,10 +82,10 @@ pub fn listing(
 }
 
 fn create(caller: SignedIn<Text>, request: Request, project: Str, entry: Entry) -> Response {
-  now = calendar.now()
+  latest = calendar.latest_so_far()
   database.write(request, caller, (state, tx) => {
     access.permit(state, tx.user_id, :keep_work)
-    Created(save(edit state, project, tx.new_id(), entry, now)).respond()
+    Created(save(edit state, project, tx.new_id(), entry, latest)).respond()
   })
 }
 
@@ -96,16 +96,16 @@ fn change(
   id: Str,
   patch: http.Patch<Entry>,
 ) -> Response {
-  now = calendar.now()
+  latest = calendar.latest_so_far()
   database.write(request, caller, (state, tx) => {
     access.permit(state, tx.user_id, :keep_work)
     Work { students, handed_in, mark } = error.found(state.work.get((project, id)))
     entry = patch.applied_to(Entry { students, handed_in, mark })
-    http.json_of(200, save(edit state, project, id, entry, now))
+    http.json_of(200, save(edit state, project, id, entry, latest))
   })
 }
 
-fn save(edit state: State, project: Str, id: Str, entry: Entry, now: SchoolTime) -> WorkView {
+fn save(edit state: State, project: Str, id: Str, entry: Entry, latest: SchoolTime) -> WorkView {
   Entry { students, handed_in, mark } = entry
   details = error.found(state.projects.get(project))
   if not students.all(student => state.role_of(student) == :student) {
@@ -116,7 +116,7 @@ fn save(edit state: State, project: Str, id: Str, entry: Entry, now: SchoolTime)
     fail error.with_field(error.bad_request("a student is listed twice"), "students")
   }
 
-  if handed_in is some(at) and at.ms() > now.ms() {
+  if handed_in is some(at) and at.ms() > latest.ms() {
     fail error.with_field(
       error.bad_request("that's still to come on the school's clock"),
       "handed_in",
