@@ -9,7 +9,7 @@ import server/two_worlds
 import ./clock_changes { ClockChange }
 import ./mirror { compare_with_model }
 import ./model { Step }
-import ./school { invite, join, log_in, open_school, School, school_settings }
+import ./school { invite, join, log_in, open_school, School, school_settings, User }
 
 fn with_server(scene: fn()) { scenarios.run(main, settings: school_settings, scene) }
 
@@ -352,6 +352,56 @@ test "an extension moves one student's deadline, and frees their late days" with
     expect school.tutor.delete("/projects/{project}").status() == 204
     expect ann.client.get(extensions).int_at("items.size") == 0
   })
+}
+
+// The proof about leaks leaves out this list. Bo's rows are stored between Ann's and Cy's.
+test "a student's pages have each of their extensions once, and nobody else's changes a byte" (
+  anns: [Bool; 3],
+  bos: [Bool; 3],
+  cys: [Bool; 3],
+) with scenarios {
+  with_server(() => {
+    school = open_school()
+    (ann, bo, cy) = (school.student("ann"), school.student("bo"), school.student("cy"))
+    project_ids = List.filled_by(3, _ => school.add_project("2027-02-01T16:00", 10, [5]))
+    own = extend_some(school, bo, project_ids, bos)
+    alone = [1, 2, 3].map(limit => extension_pages(bo, limit))
+    for pages in alone { expect pages.flat_map(page => projects_on(page)) == own }
+
+    _ = extend_some(school, ann, project_ids, anns)
+    _ = extend_some(school, cy, project_ids, cys)
+    expect [1, 2, 3].map(limit => extension_pages(bo, limit)) == alone
+  })
+}
+
+// Grants an extension for each chosen project, and returns those projects.
+fn extend_some(school: School, student: User, project_ids: [Text], chosen: [Bool]) -> List<Text> {
+  var extended = List<Text>()
+  for at, id in project_ids {
+    if not chosen[at] { continue }
+    expect school.adviser.put("/students/{student.id}/extensions/{id}", `{"days":2}`).status()
+      == 204
+    extended.push(id)
+  }
+
+  extended
+}
+
+// The body of each page of the student's own extensions.
+fn extension_pages(student: User, limit: Int) -> List<Text> {
+  var pages = List<Text>(), from = ""
+  loop {
+    page = student.client.get("/students/{student.id}/extensions?limit={limit}&from={from}")
+    expect page.status() == 200
+    pages.push(page.body)
+    if page.json_at("next") == "null" { return pages }
+    from = page.text_at("next")
+  }
+}
+
+fn projects_on(page: Str) -> List<Text> {
+  listing = json.parse(page)
+  listing.at("items").items().map(item => item.at("project").text())
 }
 
 // This runs in two worlds, and Ann gets her extension in only one. Then the outsiders try every
