@@ -7,7 +7,7 @@ import server/members
 import server/password_reset
 import server/saved_state { Draft }
 import server/verbs { Verbs }
-import ./state { database, State }
+import ./state { admin_role, database, State }
 
 pub fn add_routes(edit router: http.Router<Text>) {
   router.write("POST /logout", log_out)
@@ -42,7 +42,12 @@ data Session is Json { id: Text, name: Text, role: Text }
 
 // The library adds the token to this.
 fn welcome(state: State, member: members.Member) -> Response {
-  role = if state.role_of(member.id) is some(known) { known.name } else { "administrator" }
+  role = match state.role_of(member.id) {
+    some(known) => known.name
+    none if member.role >= admin_role => "administrator"
+    none => panic("everyone but the administrator has a role")
+  }
+
   http.json_of(200, Session { id: member.id, name: member.name, role })
 }
 

@@ -54,6 +54,7 @@ pub fn listing(
   extensions = state.extensions
   rows = extensions.all().under(found.id)
   paging.listing(rows.page(wanted.from, wanted.limit, ((_, project), _) => {
+    // This skips no row. A panic here would keep the claim above from being proved.
     extension = try found.extension(extensions, project)
     ExtensionView { project, days: extension.days, reason: extension.reason }
   }))

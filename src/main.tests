@@ -26,6 +26,16 @@ test "an invited student has five late days, and can join once, even after a cra
   })
 }
 
+test "a login says what the person's role is" with scenarios {
+  with_server(() => {
+    _ = open_school()
+    for (name, role) in [("admin", "administrator"), ("tutor", "tutor")] {
+      login = anonymous().post("/login", "name={name}&password={name}+password", :form)
+      expect login.text_at("role") == role
+    }
+  })
+}
+
 test "an invitation lasts a week" with scenarios {
   with_server(() => {
     code = log_in("admin").post("/people", `{"name":"ann","role":"student"}`).text_at("code")
