@@ -28,7 +28,9 @@ pub SchoolTime is FromText {
 }
 
 pub fn SchoolTime.ms(self) -> Time {
+  // The claims about lateness go through this function, so they need it to lose nothing.
   claim result / day_length == @date.day_number()
+  claim result % day_length == @time.ms_since_midnight()
 
   @date.day_number() * day_length + @time.ms_since_midnight()
 }
