@@ -63,6 +63,19 @@ pub fn listing(
     == (state.people.row(caller.id)?.role is some(:tutor | :adviser)
       and state.projects.row(project) is not none)
 
+  // Each piece is shown with the students, the hand-in and the mark that are stored for it.
+  claim if succeeds {
+    every item in result.items {
+      any key: (Text, Text) {
+        key.1 == item.id
+          and state.work.row(key) is some(work)
+          and item.students == work.students
+          and item.handed_in == work.handed_in
+          and item.mark == work.mark
+      }
+    }
+  }
+
   // Each piece is as late as the project's own deadline and closures make it.
   claim if succeeds and state.projects.row(project) is some(terms) {
     every item in result.items {
