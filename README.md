@@ -117,7 +117,8 @@ Where the proofs stop:
   out of time or memory. They say nothing of how long a reply takes.
 - They start from the stored rows and a request's parsed inputs, and end at the reply's fields.
 - The proof about leaks covers the functions that src/privacy.stet lists, which today is one for each
-  GET that reads the tables. It doesn't cover a handler's own lines around that call, or a write.
+  GET that reads the tables. A new route that only reads fails the proof until it's named there. It
+  doesn't cover a handler's own lines around that call, or a write.
 
 Checked on every change, as the server runs: that nobody is in two groups for one project, that a
 project stays while it has work and a workshop while it's needed, and the limits on a student's

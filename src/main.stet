@@ -29,6 +29,11 @@ import ./workshops
 claim never uses private_rows.read_as except [access.student]
 
 fn add_routes(edit router: http.Router<Text>) {
+  // A new read can't be left out of the proof about leaks by accident.
+  claim before http.Router.adds(_, route, _) {
+    route.writes or privacy.covers(route.text) or route.text == "GET /healthz"
+  }
+
   accounts.add_routes(edit router)
   people.add_routes(edit router)
   workshops.add_routes(edit router)

@@ -30,6 +30,13 @@ pub type Get =
   | standing(student: Text, now: Time)
   | another_day(student: Text, project: Text, question: Question, now: Time)
 
+// The routes that `Get` has a case for. main.stet claims that these are all of them.
+pub spec fn covers(route: Text) -> Bool {
+  route is "GET /people" | "GET /workshops" | "GET /workshops/:workshop/closures" | "GET /projects"
+    | "GET /projects/:project" | "GET /projects/:project/work" | "GET /students/:student/extensions"
+    | "GET /students/:student/standing" | "GET /students/:student/projects/:project/another-day"
+}
+
 fn reply_to(state: State, caller: SignedIn<Text>, get: Get) -> Text {
   match get {
     :people(wanted) => json.encode(people.listing(state, caller, wanted))
