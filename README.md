@@ -16,6 +16,9 @@ It listens on 127.0.0.1:8080 (`HOST`, `PORT`), and keeps its data in data/ (`DAT
 written as the school's clock shows them, with no offset. `SCHOOL_ZONE` says what time it is now on
 that clock, and is UTC if it isn't set.
 
+`ADMIN_PASSWORD` is only used the first time that the server sees that `ADMIN_NAME`, so change it by
+`POST /password`. A new `ADMIN_NAME` adds another administrator, and the first keeps their access.
+
 In another shell:
 
 ```sh
@@ -79,8 +82,8 @@ A list has `items` and `next`, which is the `?from=` of the following page. `?li
   isn't counted, so `other_late_work_unmarked` warns when some of it may yet want the days.
 - **Limits:** 100 late days and 200 projects for a student, 200 students in a group, 10 workshops and
   100 penalties for a project, 2,000 closed days for a workshop, 365 days for an extension or a
-  delay, and the years 2000 to 2099. With all of the counts at their limits, a standing takes about
-  0.6 seconds.
+  delay, 200 bytes for a title or a workshop's name, 2,000 bytes for a reason, and the years from
+  2000 to 2099. With all of the counts at their limits, a standing takes about 0.6 seconds.
 
 ## What's proved, and what's only tested
 
@@ -101,7 +104,8 @@ Proved, whatever the tables hold:
   changes for that student, their standing has the total and the days left that were quoted. The cost
   is never negative, and it's 0 while the student has the days left to cover the delay.
 - **Who may read.** A standing, a quote or a list of extensions is given to that student and to
-  advisers, and a project's list of marks to tutors and advisers. Anyone else is refused.
+  advisers, and a project's list of marks to tutors and advisers. Anyone else is refused. Each piece
+  of work in that list has the students, the hand-in and the mark that are stored for it.
 - **Nothing leaks through a GET.** An extension makes no difference to the reply or the refusal, for
   anyone but its student and the advisers. Nor does a piece of work or its mark, for anyone but its
   students, tutors and advisers. The exception is a student's own list of extensions. Each item there
@@ -132,5 +136,6 @@ Only tested:
   extensions and allowances change, days pass and the server crashes.
 - That no reply from any route, including writes, tells an outsider of an extension or a mark. The
   server is run in two worlds that differ in that secret, and the replies are compared byte for byte.
+- That a list has all of its rows, and that a project's list of work has no other project's.
 - That a valid write is accepted, and invitations, passwords and sessions.
 - That what was acknowledged survives crashes and disk faults, and that two tutors can write at once.
