@@ -2,7 +2,7 @@
 // terms of the stored rows, and the claims on a standing and a price start from them.
 import ./access { granted, Student }
 import ./calendar { ms_of }
-import ./lateness { day_length, real_days_late, Time }
+import ./lateness { closed_days_are_free, day_length, real_days_late, Time }
 import ./standing { Assignment }
 import ./state { Project, State, Work }
 
@@ -60,6 +60,31 @@ pub spec fn is_lateness(
 ) -> Bool {
   any closed: Set<Int> {
     state.are_closed_days(project, closed) and days == real_days_late(due, handed_in, closed)
+  }
+}
+
+// Work that was due by the end of a day isn't late, if a workshop that it needs was closed on every
+// day from then until it came in. A standing, a quote and a tutor's list all claim `is_lateness`.
+pub proof fn closed_since_due_is_on_time(
+  state: State,
+  project: Project,
+  due: Time,
+  handed_in: Time,
+  days: Int,
+) {
+  require is_lateness(state, project, due, handed_in, days)
+  require due % day_length >= (23 * 60 + 59) * 60_000
+  require every day in due / day_length + 1..handed_in.ceil_div(day_length) {
+    state.was_closed(project.workshops, day)
+  }
+
+  claim days == 0
+
+  prove every closed: Set<Int> {
+    if state.are_closed_days(project, closed) { real_days_late(due, handed_in, closed) == 0 }
+  } by {
+    midnight = (due / day_length + 1) * day_length
+    if midnight <= handed_in { closed_days_are_free(due, midnight, handed_in, closed) }
   }
 }
 

@@ -710,6 +710,13 @@ test "the server agrees with the model through a term that has every kind of ste
     :set_due(1, 0, :four),
     :set_due(2, 0, :half_past_nine),
 
+    // Deadlines at the end of a day stay in their own order, before one at the midnight after it.
+    :set_due(0, 1, :midnight),
+    :set_due(1, 0, :last_second),
+    :set_due(2, 0, :last_minute),
+    :hand_in(0, 1, 2, :midnight, :a_third),
+    :set_due(1, 0, :before_last_minute),
+
     // Bo leaves a group, and has work that isn't in while days close, reopen and pass.
     :move(1, 0, 1),
     :take_back(0, 1),

@@ -1,11 +1,13 @@
 // A slow, plain model of a school with two students and three projects, written from SPEC.md,
 // NOTES.md and README.md. It calls none of the server's code.
 //
-// Times are ticks of seven and a half minutes since the start of 2027-02-20.
+// Times are ticks since the start of 2027-02-20. A tick is seven and a half minutes, but each day's
+// last is cut in four. Every day has the same ticks, so they round up to days just as time does.
 import json { Json }
 import time
 
-const ticks_a_day = 192
+const last_ticks: List<Text> = ["23:52:30", "23:58:59", "23:59:00", "23:59:59"]
+const ticks_a_day = 195
 
 pub type ProjectNumber = Int where 0 <= it <= 2
 pub type StudentNumber = Int where 0 <= it <= 1
@@ -18,13 +20,16 @@ pub type Day = Int where 0 <= it <= 12
 pub type PastDay = Int where 0 <= it <= 8
 
 // There are only a few times and amounts, so that steps often land on a deadline or make a tie.
-pub table Hour    | ticks: Int {
-  midnight        | 0
-  after_midnight  | 1
-  half_past_nine  | 76
-  four            | 128
-  after_four      | 129
-  before_midnight | 191
+pub table Hour       | ticks: Int {
+  midnight           | 0
+  after_midnight     | 1
+  half_past_nine     | 76
+  four               | 128
+  after_four         | 129
+  before_midnight    | 191
+  before_last_minute | 192
+  last_minute        | 193
+  last_second        | 194
 }
 
 pub type Hundredths = Decimal(2)
@@ -97,9 +102,13 @@ pub fn date_text(day: Int) -> Text {
 }
 
 pub fn time_text(at: Int) -> Text {
-  seconds = at % ticks_a_day * 450
-  clock = [seconds / 3_600, seconds / 60 % 60, seconds % 60].map(part => part.zero_pad(2))
-  "{date_text(at / ticks_a_day)}T{clock.join(":")}"
+  "{date_text(at / ticks_a_day)}T{clock_text(at % ticks_a_day)}"
+}
+
+fn clock_text(ticks: Int) -> Text {
+  if last_ticks.get(ticks - Hour.before_midnight.ticks) is some(text) { return text }
+  seconds = ticks * 450
+  [seconds / 3_600, seconds / 60 % 60, seconds % 60].map(part => part.zero_pad(2)).join(":")
 }
 
 pub fn Brief.piece_of(self, student: Int) -> Size? {
@@ -147,8 +156,11 @@ fn Brief.enter(edit self, student: Int, handed_in: Int?, mark: Hundredths?) {
 fn Brief.due_for(self, student: Int) -> Int { @due + @extensions[student] * ticks_a_day }
 
 fn Model.days_late(self, brief: Brief, student: Int, handed_in: Int) -> Int {
+  due = brief.due_for(student)
+  is_by_end_of_day = time_text(due).contains("T23:59")
   var late_ticks = 0
-  for at in brief.due_for(student)..handed_in {
+  for at in due..handed_in {
+    if is_by_end_of_day and at / ticks_a_day == due / ticks_a_day { continue }
     if not brief.workshops.any(it => @closed.has((it, at / ticks_a_day))) { late_ticks += 1 }
   }
 

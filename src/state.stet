@@ -100,7 +100,7 @@ pub State is store.Tables
 pub fn State.role_of(self, id: Str) -> Role? { @people.get(id)?.role }
 
 // Whether a technician has recorded that one of these workshops was closed on this day.
-spec fn State.was_closed(self, workshops: [Text], day: Int) -> Bool {
+pub spec fn State.was_closed(self, workshops: [Text], day: Int) -> Bool {
   any workshop in workshops { @has_closure(workshop, day) }
 }
 
