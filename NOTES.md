@@ -11,19 +11,13 @@
    have to be collected by an adviser. The administrator can't see them, but is trusted: they hand
    out the invitation codes, so they could make an adviser's account or take over a student's.
    Tutors do see each student's allowance, so extra late days aren't a private way to help someone.
-3. **How is part of a day counted?** The clock stops for the whole of each closed day, and the time
-   that's left is rounded up to whole days. So with a deadline of 16:00, the rest of that day is
-   late even if the next day is closed. Even with a deadline of 23:59, work that comes in during the
-   closed day that follows is a day late, for that one minute. The alternative is to count 24-hour
-   periods from the deadline, and let off each one that ends on a closed day. Weekends count unless
-   they're recorded as closed.
-4. **How many days is a handful?** Five, unless the administrator gives a student another number.
-5. **When does the year end?** The spec has no rollover, so a student's account is one year's
+3. **How many days is a handful?** Five, unless the administrator gives a student another number.
+4. **When does the year end?** The spec has no rollover, so a student's account is one year's
    allowance. A student who repeats the year needs a new account.
-6. **Which day's penalty does a late day lift?** Taken as the last, as if the deadline had moved. So
+5. **Which day's penalty does a late day lift?** Taken as the last, as if the deadline had moved. So
    under `[10, 0]`, one late day saves nothing on work that's two days late. If a student may choose
    the day, it would save ten marks.
-7. **How does an administrator leave?** They can't be removed or have their password reset, even by
+6. **How does an administrator leave?** They can't be removed or have their password reset, even by
    another administrator, so the account is handed over by changing its password. Someone who steals
    it and changes the password first keeps it for good, and can make an adviser's account. The
    alternative is for each start to shut out every administrator but the one in `ADMIN_NAME`.
@@ -39,9 +33,16 @@
    marks.
 6. Only tutors change projects, hand-ins and marks, only technicians record closures, and only
    advisers grant extensions.
+7. If my work was due by the end of a day, and a workshop that I needed was closed on every day from
+   then until I handed in, I'm not late.
 
 ## Other rules
 
+- The clock stops for the whole of each closed day, and the time that's left is rounded up to whole
+  days. So with a deadline of 16:00, the rest of that day is late even if the next day is closed.
+  Weekends count unless they're recorded as closed.
+- A deadline that runs to the end of its day is still stored, shown and ordered as it was entered,
+  and a quote's two hand-in times are worked out from the time that was entered.
 - Only marked work gets late days. They move again whenever anything changes, so none is ever final.
 - Of the placements with the highest total, the one that spends the fewest days is used. If that
   still ties, the work that was due first gets as many of the days as it can, then the next, and so

@@ -73,6 +73,8 @@ A list has `items` and `next`, which is the `?from=` of the following page. `?li
 
 - **Marks** are out of 100, and **weights** are percentages, each with up to two decimal places. The
   total is the sum of each final mark times its weight, and is never rounded.
+- **A deadline** of 23:59:00 or later runs to the end of that day. Lateness counts from the midnight
+  that follows, and work that's in at that midnight exactly is on time.
 - **Penalties** are the marks lost for the first late day, the second and so on, and the last one
   repeats. So `[5]` is five a day, `[10, 0]` is a flat ten, and `[5, 5, 100]` leaves nothing after two
   days. A late day makes the work one day less late, and a mark never falls below 0.
@@ -89,9 +91,10 @@ A list has `items` and `next`, which is the `?from=` of the following page. `?li
 
 Proved, whatever the tables hold:
 
-- **Lateness** is the time after the student's deadline that's on open days, rounded up to whole
-  days. A day is closed if one of the project's workshops has a closure recorded for it, and not
-  otherwise. More closures or a later deadline never make anyone later.
+- **Lateness** is the time after the student's deadline runs out that's on open days, rounded up to
+  whole days. A day is closed if one of the project's workshops has a closure recorded for it, and
+  not otherwise. More closures or a later deadline never make anyone later. Work that was due by the
+  end of a day isn't late if every day from then until its hand-in was closed.
 - **A standing** has each piece of that student's work once and nobody else's, in the order that it's
   due, with its project's weight and penalties and their own extension and allowance.
 - **No other placement** gives a higher total than the one in the standing, or the same total for

@@ -1,9 +1,10 @@
-// How late a piece of work really is. The clock stops on each day when a workshop that the project
-// needs was closed, and the time that's left is rounded up to whole days.
+// How late a piece of work really is. The clock starts when the deadline runs out, and stops on
+// each day when a workshop that the project needs was closed. The rest is rounded up to whole days.
 
 // Times are milliseconds on the school's wall clock, where every day is as long as every other.
 // Days and times both count from the start of 1970.
 pub const day_length = 86_400_000
+const minute = 60_000
 
 pub type Time = Int where 0 <= it <= 100_000 * day_length
 
@@ -18,20 +19,31 @@ pub spec fn open_time(from: Int, to: Int, closed: Set<Int>) -> Int {
   open_time(from, to - 1, closed) + if closed.has((to - 1) / day_length) { 0 } else { 1 }
 }
 
+// Tutors write 23:59 to mean "by the end of that day", so such a deadline runs to midnight.
+pub spec fn runs_out(due: Int) -> Int {
+  if due % day_length >= (23 * 60 + 59) * minute {
+    (due / day_length + 1) * day_length
+  } else {
+    due
+  }
+}
+
 pub spec fn real_days_late(due: Int, handed_in: Int, closed: Set<Int>) -> Int {
-  open_time(due, handed_in, closed).ceil_div(day_length)
+  open_time(runs_out(due), handed_in, closed).ceil_div(day_length)
 }
 
 pub fn days_late(due: Time, handed_in: Time, closed: Set<Int>) -> Days {
   claim result == real_days_late(due, handed_in, closed)
 
-  var open = 0, at: Int = due
+  midnight = due.round_up(day_length)
+  start: Int = if midnight - due <= minute { midnight } else { due }
+  var open = 0, at = start
   while at < handed_in {
-    invariant due <= at <= max(due, handed_in) and open == open_time(due, at, closed)
+    invariant start <= at <= max(start, handed_in) and open == open_time(start, at, closed)
 
     day = at / day_length
     until = min((day + 1) * day_length, handed_in)
-    proof within_a_day(due, at, until, day, closed)
+    proof within_a_day(start, at, until, day, closed)
     if not closed.has(day) { open += until - at }
     at = until
   }
@@ -54,7 +66,7 @@ pub proof fn closed_days_are_free(due: Int, from: Int, to: Int, closed: Set<Int>
   require 0 <= from <= to
   require every day in from / day_length..to.ceil_div(day_length) { closed.has(day) }
   decreases to - from
-  claim open_time(due, to, closed) == open_time(due, from, closed)
+  claim open_time(runs_out(due), to, closed) == open_time(runs_out(due), from, closed)
   claim real_days_late(due, to, closed) == real_days_late(due, from, closed)
 
   if from < to { closed_days_are_free(due, from, to - 1, closed) }
@@ -75,7 +87,8 @@ pub proof fn relief_never_hurts(
   }
 
   decreases handed_in - due
-  claim open_time(later_due, sooner_in, more_closed) <= open_time(due, handed_in, closed)
+  claim open_time(runs_out(later_due), sooner_in, more_closed)
+    <= open_time(runs_out(due), handed_in, closed)
   claim real_days_late(later_due, sooner_in, more_closed) <= real_days_late(due, handed_in, closed)
 
   if due < handed_in {

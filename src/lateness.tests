@@ -21,6 +21,12 @@ test late_by {
   11, 23, [10, 11] => 0
 }
 
+// The first and the last millisecond of a day's last minute, and the one before it.
+expect days_late(day_length - 60_000, day_length, Set()) == 0
+expect days_late(day_length - 1, day_length, Set()) == 0
+expect days_late(day_length - 1, day_length + 1, Set()) == 1
+expect days_late(day_length - 60_001, day_length, Set()) == 1
+
 expect days_late(0, 1, Set()) == 1
 expect days_late(0, 100_000 * day_length, Set()) == 100_000
 
