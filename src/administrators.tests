@@ -1,7 +1,11 @@
 // Replacing the administrator by starting the real server with another `ADMIN_NAME`.
+import tasks
 import server/members
 import server/saved_state
-import server/scenarios { Reply, TestClient, anonymous, run_command, send_sigterm, start }
+import server/scenarios {
+  Reply, TestClient, anonymous, as_user, power_loss, run_command, send_sigterm, set_disk_fault,
+  start, wait,
+}
 import ./main
 import ./school { invite, join, log_in, school_settings }
 import ./state { admin_role, database }
@@ -92,5 +96,126 @@ test "of two administrators in old data, only the one who is named stays" with s
     start_as("admin")
     expect_working("admin", admin)
     expect_shut_out("head", head)
+  })
+}
+
+// `account` is the name that's meant, and is empty if nobody could log in by it.
+table Name   | typed: Text           | account: Text {
+  admin      | "admin"               | "admin"
+  loud_admin | "ADMIN"               | "admin"
+  head       | "head"                | "head"
+  loud_head  | "Head"                | "head"
+  address    | "dean@school.example" | "dean@school.example"
+  tutor      | "tom"                 | "tom"
+  invited    | "ann"                 | "ann"
+  refused    | "a/b"                 | ""
+  unset      | ""                    | ""
+}
+
+type Password = first | second | too_short
+
+type Start = current(Name, Password) | earlier(Name)
+
+data Administrator { name: Text, password: Text, client: TestClient, works: Bool = true }
+
+fn signed_in(name: Str, password: Str) -> Administrator {
+  Administrator { name, password, client: as_user(name).with_login(try_login(name, password)) }
+}
+
+test "after any starts, the last working administrator who was named is the only one" (
+  starts: [Start; 6],
+) with scenarios {
+  set_time_limit(2m)
+  with_server(() => {
+    var all: List<Administrator> = [signed_in("admin", "admin password")]
+    tom = invite(all[0].client, "tom", "tutor").client
+    code = all[0].client.post("/people", `{"name":"ann","role":"student"}`).text_at("code")
+    people = tom.get("/people").body
+
+    for step in starts {
+      (name, password) = match step {
+        :current(name, :too_short) => (name, "x")
+        :current(name, :second) => (name, "another password")
+        :current(name, :first) | :earlier(name) => (name, "{name.typed} password")
+      }
+
+      if step is :earlier(_) { add_in_old_data(name.typed) } else { start_as(name.typed, password) }
+      is_new =
+        not ["", "tom", "ann"].has(name.account) and not all.any(it => it.name == name.account)
+      if is_new and password != "x" { all.push(signed_in(name.account, password)) }
+      if step is :current(_, _) and all.any(it => it.works and it.name == name.account) {
+        for edit it in all { it.works = it.name == name.account }
+      }
+
+      expect all.any(it => it.client.get("/people").status() == 200)
+      for it in all {
+        status = if it.works { 200 } else { 401 }
+        expect it.client.get("/people").status() == status
+        expect try_login(it.name, it.password).status() == status
+      }
+
+      expect tom.get("/people").body == people
+    }
+
+    expect join(code, "ann") == 204
+  })
+}
+
+// This runs many times, each with a different crash, power loss or disk fault inside `simulate`.
+test "whatever fails in a start, no other administrator gets a request in" with scenarios {
+  with_server(() => {
+    admin = log_in("admin")
+    _ = invite(admin, "tom", "tutor")
+    add_in_old_data("head")
+    head = log_in("head")
+    send_sigterm()
+
+    simulate(() => {
+      _ = tasks.all(
+        () => start_as("admin"),
+        () => {
+          for _ in 0..20 {
+            expect not head.get("/people").end is :status(200)
+            wait(5ms)
+          }
+        },
+      )
+    })
+
+    power_loss()
+    start_as("")
+    expect_working("admin", admin)
+    expect_shut_out("head", head)
+  })
+}
+
+test "whatever fails as a new administrator is added, exactly one of the two works" with scenarios {
+  with_server(() => {
+    admin = log_in("admin")
+    send_sigterm()
+    simulate(() => start_as("head"))
+    expect [admin.get("/people").status(), try_login("head").status()].sorted() == [200, 401]
+  })
+}
+
+test "a name that nobody can log in by leaves the administrator in place" with scenarios {
+  with_server(() => {
+    admin = log_in("admin")
+
+    // The first stands for the bytes of a name in Latin-1.
+    for name in ["Ren\u{10FEE9}", " head ", "head".repeat(20)] {
+      start_as(name, "head password")
+      expect_working("admin", admin)
+    }
+  })
+}
+
+test "a full disk doesn't stop the administrator's own start" with scenarios {
+  with_server(() => {
+    admin = log_in("admin")
+    send_sigterm()
+    set_disk_fault(:full, optional: true)
+    start_as("admin")
+    expect admin.get("/people").status() == 200
   })
 }
