@@ -17,10 +17,6 @@
 5. **Which day's penalty does a late day lift?** Taken as the last, as if the deadline had moved. So
    under `[10, 0]`, one late day saves nothing on work that's two days late. If a student may choose
    the day, it would save ten marks.
-6. **How does an administrator leave?** They can't be removed or have their password reset, even by
-   another administrator, so the account is handed over by changing its password. Someone who steals
-   it and changes the password first keeps it for good, and can make an adviser's account. The
-   alternative is for each start to shut out every administrator but the one in `ADMIN_NAME`.
 
 ## Rules that must always hold
 
@@ -35,6 +31,9 @@
    advisers grant extensions.
 7. If my work was due by the end of a day, and a workshop that I needed was closed on every day from
    then until I handed in, I'm not late.
+8. Once the service has started with a working administrator in `ADMIN_NAME`, no other administrator
+   can read or change anything.
+9. No start leaves a school that had a working administrator without one.
 
 ## Other rules
 
@@ -62,3 +61,8 @@
   project deletes its extensions without a word, and deleting a workshop deletes its closures.
 - Removing a student deletes their extensions and solo work. Their groups keep theirs.
 - A person's name and role never change. Names, and workshops' names, are unique whatever their case.
+- An administrator leaves only by being shut out at a start. No request removes one or resets their
+  password. If shutting them out can't be saved, the start fails and nothing is served.
+- A shut-out administrator's name never makes an administrator again, but a student or a member of
+  staff can be invited by it.
+- An `ADMIN_NAME` that isn't UTF-8 gives no working administrator, since nobody can log in by it.

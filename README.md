@@ -17,7 +17,7 @@ written as the school's clock shows them, with no offset. `SCHOOL_ZONE` says wha
 that clock, and is UTC if it isn't set.
 
 `ADMIN_PASSWORD` is only used the first time that the server sees that `ADMIN_NAME`, so change it by
-`POST /password`. A new `ADMIN_NAME` adds another administrator, and the first keeps their access.
+`POST /password`. A new `ADMIN_NAME` replaces the administrator, as described below.
 
 In another shell:
 
@@ -45,6 +45,22 @@ api $tutor POST /projects/$pots/work \
 api $ann GET /students/$ann_id/standing                    # 5 days late, all covered: total 24
 api $ann GET /students/$ann_id/projects/$pots/another-day  # a sixth would cost 2
 ```
+
+## Replacing the administrator
+
+When `ADMIN_NAME` is a working administrator, whatever its case, every other administrator is shut
+out for good before any request is served. Everyone else's accounts, sessions and invitation codes
+stay, as does the school's data. So if the administrator's account is lost or stolen:
+
+1. Stop the service. Start it on the same data with an `ADMIN_NAME` that nobody has had, and a new
+   `ADMIN_PASSWORD` of at least 8 characters. Keep that name for later starts.
+2. Log in by that name, and check that the reply's `role` is `administrator`. If it isn't, nobody
+   has been shut out, and a warning in the log says why. That happens with someone else's name, a
+   shut-out name, or a password that's too short. With no `ADMIN_NAME`, nobody is shut out either.
+3. Look through the list of people (`GET /people`), since whoever had the old account could add
+   people, take over their accounts and change their late days. Remove anyone who doesn't belong.
+4. Invite again anyone whose account may have been taken (`POST /people/:id/invitation`). That ends
+   their password, their sessions and any earlier code.
 
 ## Routes
 
@@ -141,4 +157,6 @@ Only tested:
   server is run in two worlds that differ in that secret, and the replies are compared byte for byte.
 - That a list has all of its rows, and that a project's list of work has no other project's.
 - That a valid write is accepted, and invitations, passwords and sessions.
+- That a start shuts out every other administrator and never the last one, through random runs of
+  starts, and with crashes and disk faults.
 - That what was acknowledged survives crashes and disk faults, and that two tutors can write at once.
