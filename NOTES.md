@@ -2,21 +2,7 @@
 
 ## Open questions about the spec
 
-1. **Does a group's lateness need every member's days?** Taken as no. The group shares one hand-in
-   and one mark, and a member's late day lifts a day's penalty from that member alone. If a late day
-   should only count when every member spends one, one student's best placement would depend on the
-   others'.
-2. **Who may see a private extension?** Taken as the student and every adviser. A student's total
-   and late days would give an extension away, so tutors can't see those either, and final marks
-   have to be collected by an adviser. The administrator can't see them, but is trusted: they hand
-   out the invitation codes, so they could make an adviser's account or take over a student's.
-   Tutors do see each student's allowance, so extra late days aren't a private way to help someone.
-3. **How many days is a handful?** Five, unless the administrator gives a student another number.
-4. **When does the year end?** The spec has no rollover, so a student's account is one year's
-   allowance. A student who repeats the year needs a new account.
-5. **Which day's penalty does a late day lift?** Taken as the last, as if the deadline had moved. So
-   under `[10, 0]`, one late day saves nothing on work that's two days late. If a student may choose
-   the day, it would save ten marks.
+None.
 
 ## Rules that must always hold
 
@@ -37,6 +23,18 @@
 
 ## Other rules
 
+- A group shares one hand-in and one mark, and a member's late day lifts a day's penalty from that
+  member alone. It counts whether or not the other members spend theirs.
+- Only the student and every adviser may see a private extension. A student's total and late days
+  would give one away, so tutors can't see those either, and an adviser collects the final marks.
+  Tutors do see each student's allowance, so extra late days aren't a private way to help someone.
+- The administrator can't see extensions, but is trusted: they hand out the invitation codes, so
+  they could make an adviser's account or take over a student's.
+- A student has five late days, unless the administrator gives them another number.
+- There's no rollover, so a student's account is one year's allowance. A student who repeats the
+  year needs a new account.
+- A late day lifts the last day's penalty, as if the deadline had moved. So under `[10, 0]`, one
+  late day saves nothing on work that's two days late.
 - The clock stops for the whole of each closed day, and the time that's left is rounded up to whole
   days. So with a deadline of 16:00, the rest of that day is late even if the next day is closed.
   Weekends count unless they're recorded as closed.

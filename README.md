@@ -5,7 +5,7 @@ projects, hand-in times and marks, technicians record the days when a workshop w
 advisers grant private extensions. A student sees their best placement, worked out afresh from the
 latest marks, and can ask what another day would cost.
 
-SPEC.md is the brief. NOTES.md has the open questions about it, and the finer rules.
+SPEC.md is the brief. NOTES.md has the rules that must always hold, and the finer ones.
 
 ## Running it
 
