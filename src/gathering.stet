@@ -80,6 +80,7 @@ pub proof fn closed_since_due_is_on_time(
 
   claim days == 0
 
+  // The clock starts at midnight, and all of the time from then on is closed.
   prove every closed: Set<Int> {
     if state.are_closed_days(project, closed) { real_days_late(due, handed_in, closed) == 0 }
   } by {

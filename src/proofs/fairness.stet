@@ -194,10 +194,6 @@ proof fn is_listed_once(state: State, student: Text, now: Int, list: [Assignment
   claim every other in 0..list.size {
     if list[other].project == list[at].project { other == at }
   }
-
-  prove every other in list {
-    if other.project == list[at].project { ms_of(other.due) == ms_of(list[at].due) }
-  }
 }
 
 proof fn same_terms(
