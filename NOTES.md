@@ -10,7 +10,8 @@ None.
 2. A day when a workshop that I needed was closed never counts as late.
 3. I only ever spend my own late days, whole, and no more than I have. Nothing that a teammate has or
    spends changes my marks.
-4. The price that I'm told for another day is what that day really takes off my total.
+4. The price that I'm told for another day is what that day really takes off my total. For a
+   forecast's price, that's once the rest has turned out as forecast.
 5. Nobody but me and the advisers can tell that I have an extension, and no other student sees my
    marks.
 6. Only tutors change projects, hand-ins and marks, only technicians record closures, and only
@@ -20,6 +21,12 @@ None.
 8. Once the service has started with a working administrator in `ADMIN_NAME`, no other administrator
    can read or change anything.
 9. No start leaves a school that had a working administrator without one.
+10. If tutors enter the hand-ins and marks in my forecast, and nothing else changes, my standing has
+    the total, late days and final marks that were forecast.
+11. With the rest as forecast, handing in at `free_until` costs me nothing, and any later costs me
+    something.
+12. My plan changes nobody's standing or marks, and nobody but me and the advisers can tell that I
+    have one.
 
 ## Other rules
 
@@ -40,7 +47,8 @@ None.
   Weekends count unless they're recorded as closed.
 - A deadline that runs to the end of its day is still stored, shown and ordered as it was entered,
   and a quote's two hand-in times are worked out from the time that was entered.
-- Only marked work gets late days. They move again whenever anything changes, so none is ever final.
+- Only marked work gets late days, though a forecast counts all of its work as marked. They move
+  again whenever anything changes, so none is ever final.
 - Of the placements with the highest total, the one that spends the fewest days is used. If that
   still ties, the work that was due first gets as many of the days as it can, then the next, and so
   on. That's by the student's own deadlines, with their extensions. Of two projects that are due at
@@ -48,7 +56,8 @@ None.
 - Work that's never handed in has no mark, and adds nothing to the total or to `weight_marked`.
 - Weights needn't add up to 100, since students may take different projects.
 - A student sees a mark as soon as it's entered.
-- A mark needs a hand-in time, and a hand-in time can't be in the future. A closure can.
+- A tutor's mark needs a hand-in time, and a tutor's hand-in time can't be in the future. A closure
+  can. In a plan, either may be given without the other, and the time may be past or future.
 - A student has at most one piece of work in each project.
 - A clock change makes nobody later or earlier, since every day on the school's clock is 24 hours.
   When the clocks go back, the two passes through the repeated hour aren't told apart, and a hand-in
@@ -56,8 +65,20 @@ None.
 - An extension is in calendar days, so a closure inside it doesn't lengthen it. It can be granted
   before the student has work for the project, and it moves with the project's deadline.
 - A project can't be deleted while it has work, nor a workshop while a project needs it. Deleting a
-  project deletes its extensions without a word, and deleting a workshop deletes its closures.
-- Removing a student deletes their extensions and solo work. Their groups keep theirs.
+  project deletes its extensions and plan entries without a word, and deleting a workshop deletes
+  its closures.
+- Removing a student deletes their extensions, plan and solo work. Their groups keep theirs.
+- Only the student writes their plan, and what a tutor enters overrides an entry but never alters it.
+- A plan's 200 projects are counted apart from the student's work, so a forecast may have 400. A
+  full plan refuses another project with 409, but its entries can still be replaced.
+- A plan is listed in the order that its projects were entered, with null for what an entry leaves
+  out. Saving or removing an entry gets 204, and removing one that isn't there gets 404.
+- In a group, each member's forecast uses their own plan alone.
+- A planned time that has passed gives way to now, and not to the deadline, even if that's still to
+  come. One that's exactly now hasn't passed.
+- A forecast's assumed mark is the mean of tutors' marks alone. A planned mark never counts in it.
+- `free_until` is exact to the millisecond, and runs on through closed days. It's in the past if a
+  tutor has entered a hand-in whose free time has since run out.
 - A person's name and role never change. Names, and workshops' names, are unique whatever their case.
 - An administrator leaves only by being shut out at a start. No request removes one or resets their
   password. If shutting them out can't be saved, the start fails and nothing is served.
