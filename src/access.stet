@@ -4,15 +4,16 @@ import server/http { SignedIn }
 import server/private_rows { Private, Reader }
 import server/store
 import ./placement { Allowance }
-import ./state { admin_role, Extension, ExtensionIndexes, Role, State }
+import ./state { admin_role, Extension, ExtensionIndexes, PlanEntry, PlanIndexes, Role, State }
 
-pub type Action = keep_workshops | keep_projects | keep_work | see_work | see_people | advise
+pub type Action = keep_workshops | keep_projects | keep_work | see_work | see_people | advise | plan
 
 table may(role: Role, action: Action) -> Bool {
   :technician        | :keep_workshops              => true
   :tutor             | :keep_projects or :keep_work => true
   :tutor or :adviser | :see_work or :see_people     => true
   :adviser           | :advise                      => true
+  :student           | :plan                        => true
   _                  | _                            => false
 }
 
@@ -24,6 +25,13 @@ pub fn permit(state: State, user_id: Str, action: Action) {
 
 pub fn permit_seeing_people(state: State, caller: SignedIn<Text>) {
   if caller.role < admin_role { permit(state, caller.id, :see_people) }
+}
+
+pub fn permit_planning(state: State, user_id: Str, student: Str) {
+  permit(state, user_id, :plan)
+  if user_id != student {
+    fail error.forbidden("that isn't your plan", code: "not_allowed")
+  }
 }
 
 // A student whose own affairs the caller may see.
@@ -61,4 +69,19 @@ pub fn Student.extension(self, extensions: Extensions, project: Str) -> Extensio
 
   stored = try extensions.get((@id, project))
   stored.read(@reader) else panic("an extension belongs to the student whom it's for")
+}
+
+pub type Plans = store.Table<(Text, Text), Private<PlanEntry>, store.InMemory, PlanIndexes>
+
+// What a student has planned. As with `granted`, only a claim can call this.
+pub spec fn planned(plans: Plans, student: Text, project: Text) -> PlanEntry? {
+  stored = try plans.row((student, project))
+  stored.read(private_rows.read_as(stored.owner))
+}
+
+pub fn Student.plan_entry(self, plans: Plans, project: Str) -> PlanEntry? {
+  claim result == planned(plans, @id, project)
+
+  stored = try plans.get((@id, project))
+  stored.read(@reader) else panic("a plan's entry belongs to its student")
 }

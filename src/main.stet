@@ -17,6 +17,7 @@ import ./accounts
 import ./extensions
 import ./fairness
 import ./people
+import ./plans
 import ./privacy
 import ./projects
 import ./state { admin_role, database }
@@ -24,8 +25,8 @@ import ./students
 import ./work
 import ./workshops
 
-// An extension's days and reason can only be read by way of `access.student`, whose claims say who
-// gets through. This doesn't hide that a row exists, which is left to privacy.stet and main.tests.
+// An extension or a plan can only be read by way of `access.student`, whose claims say who gets
+// through. This doesn't hide that a row exists, which is left to privacy.stet and main.tests.
 claim never uses private_rows.read_as except [access.student]
 
 fn add_routes(edit router: http.Router<Text>) {
@@ -41,6 +42,7 @@ fn add_routes(edit router: http.Router<Text>) {
   work.add_routes(edit router)
   students.add_routes(edit router)
   extensions.add_routes(edit router)
+  plans.add_routes(edit router)
   router.health("/healthz", () => true)
 }
 

@@ -615,8 +615,8 @@ fn enter_marked_work(tutor: TestClient, project: Str, student: Str) -> Reply {
   tutor.with_header("idempotency-key", project).post("/projects/{project}/work", entry.finish())
 }
 
-// A student with late work in a project, a closure and an extension, and the staff who entered
-// them.
+// A student with late work in a project, a closure, an extension and a plan, and the staff who
+// entered them.
 fn set_up_student(name: Str) -> Customer {
   admin = log_in("admin")
   school = School {
@@ -645,6 +645,7 @@ fn set_up_student(name: Str) -> Customer {
   expect school.adviser.put("/students/{student.id}/extensions/{project}", extension).status()
     == 204
   expect student.another_day(project).status() == 200
+  student.plan(project, `{"mark":65}`)
   Customer {
     people: [student.client],
     staff: [school.admin, school.adviser, school.tutor, school.technician],
@@ -653,7 +654,7 @@ fn set_up_student(name: Str) -> Customer {
       "/projects/:project/work/*",
       "POST PUT PATCH DELETE /projects/*",
       "POST PUT DELETE /workshops/*",
-      "PUT DELETE /students/*",
+      "PUT DELETE /students/:student/extensions/*",
     ],
   }
 }
@@ -665,6 +666,7 @@ test "each route keeps students apart" with scenarios {
   set_time_limit(10m)
   access_test.run(with_server, set_up_student, [
     :shared_input("POST /join", "code"),
+    :shared_input("PUT /students/:student/plan/:project", "project"),  // Any may be planned.
     :shared_reply("GET /projects"),
     :shared("GET /projects/:project"),
     :shared("GET /workshops/*"),

@@ -11,6 +11,7 @@ import ./fairness
 import ./lateness { Time }
 import ./paging { Wanted }
 import ./people
+import ./plans
 import ./projects
 import ./quotes { Question }
 import ./state { Extension, State, Work }
@@ -27,6 +28,7 @@ pub type Get =
   | project(Text)
   | work(project: Text, wanted: Wanted)
   | extensions(student: Text, wanted: Wanted)
+  | plan(student: Text, wanted: Wanted)
   | standing(student: Text, now: Time)
   | another_day(student: Text, project: Text, question: Question, now: Time)
 
@@ -35,6 +37,7 @@ pub spec fn covers(route: Text) -> Bool {
   route is "GET /people" | "GET /workshops" | "GET /workshops/:workshop/closures" | "GET /projects"
     | "GET /projects/:project" | "GET /projects/:project/work" | "GET /students/:student/extensions"
     | "GET /students/:student/standing" | "GET /students/:student/projects/:project/another-day"
+    | "GET /students/:student/plan"
 }
 
 fn reply_to(state: State, caller: SignedIn<Text>, get: Get) -> Text {
@@ -46,6 +49,7 @@ fn reply_to(state: State, caller: SignedIn<Text>, get: Get) -> Text {
     :project(id) => json.encode(projects.find(state, id))
     :work(project, wanted) => json.encode(work.listing(state, caller, project, wanted))
     :extensions(student, wanted) => json.encode(extensions.listing(state, caller, student, wanted))
+    :plan(student, wanted) => json.encode(plans.listing(state, caller, student, wanted))
     :standing(student, now) => json.encode(students.standing_of(state, caller, student, now))
     :another_day(student, project, question, now) =>
       json.encode(students.quote_of(state, caller, student, project, question, now))

@@ -78,9 +78,13 @@ fn delete(caller: SignedIn<Text>, request: Request, project: Str) -> Response {
     _ = error.found(state.projects.get(project))
     state.projects.remove(project)
 
-    // Refusing because of an extension would tell the tutor that there is one.
+    // Refusing because of an extension or a plan would tell the tutor that there is one.
     for key in state.extensions.all_with_key(it => it.project, project).keys() {
       state.extensions.remove(key)
+    }
+
+    for key in state.plans.all_with_key(it => it.project, project).keys() {
+      state.plans.remove(key)
     }
 
     http.empty(204)

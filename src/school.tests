@@ -90,6 +90,14 @@ pub fn User.placement(self) -> List<Int> {
   )
 }
 
+pub fn User.plan(self, project: Str, entry: Str) {
+  expect @client.put("/students/{@id}/plan/{project}", entry).status() == 204
+}
+
+pub fn User.plan_entries(self, query: Str = "") -> Reply {
+  @client.get("/students/{@id}/plan{query}")
+}
+
 pub fn User.another_day(self, project: Str, query: Str = "") -> Reply {
   @client.get("/students/{@id}/projects/{project}/another-day{query}")
 }

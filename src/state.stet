@@ -81,6 +81,15 @@ pub ExtensionIndexes is store.Indexes<(Text, Text), Private<Extension>> {
   fn add_keys(edit self, key: (Text, Text), _row: Private<Extension>) { @project.add(key.1) }
 }
 
+// What a student expects of one project. With neither field, it only says that they're taking it.
+pub data PlanEntry { handed_in: SchoolTime? = none, mark: Mark? = none }
+
+pub data PlanIndexes { project: store.Index<Text> }
+
+pub PlanIndexes is store.Indexes<(Text, Text), Private<PlanEntry>> {
+  fn add_keys(edit self, key: (Text, Text), _row: Private<PlanEntry>) { @project.add(key.1) }
+}
+
 pub type State {
   pub people: store.Table<Text, Person> = store.Table(),  // by member id
   pub workshops: store.Table<Text, Workshop, store.InMemory, WorkshopIndexes> = store.Table(),
@@ -90,8 +99,10 @@ pub type State {
   // By project, and then its own id.
   pub work: store.Table<(Text, Text), Work, store.InMemory, WorkIndexes> = store.Table(),
 
-  // By student and project. Only access.stet can look inside one.
+  // These two are by student and project. Only access.stet can look inside a row.
   pub extensions: store.Table<(Text, Text), Private<Extension>, store.InMemory, ExtensionIndexes> =
+    store.Table(),
+  pub plans: store.Table<(Text, Text), Private<PlanEntry>, store.InMemory, PlanIndexes> =
     store.Table(),
 }
 
@@ -152,10 +163,11 @@ pub fn State.work_of(self, student: Text) -> List<((Text, Text), Work)> {
   rows
 }
 
-// A student's extensions and solo work go with them, and their groups keep the rest.
+// A student's extensions, plan and solo work go with them, and their groups keep the rest.
 pub fn State.remove_person(edit self, id: Str) {
   @people.remove(id)
   _ = @extensions.remove_range(:under(id))
+  _ = @plans.remove_range(:under(id))
   for (key, work) in @work.all_with_key(it => it.student, id).to_list() {
     match StudentIds.of(work.students.filter(student => @people.has(student))) {
       some(students) => @work.put(key, Work { ..work, students })
@@ -181,7 +193,7 @@ pub State is saved_state.Stored {
 
   fn rules(before: State, after: State, edit tx: Tx) {
     // A new table won't compile until it's listed here.
-    State { people, workshops, closures, projects, work, extensions } = after
+    State { people, workshops, closures, projects, work, extensions, plans } = after
     role = before.role_of(tx.user_id)
 
     by_admin = tx.role >= admin_role
@@ -280,5 +292,40 @@ pub State is saved_state.Stored {
       }),
     )
     proved require kept_owner
+
+    kept_plans = tx.keeps_rule(
+      "only a student changes their plan, though an entry goes with its project or its student",
+      plans.all_changes(before.plans, ((student, project), _, new) => {
+        (role == :student and tx.user_id == student)
+          or (new is none and not (projects.has(project) and people.has(student)))
+      }),
+    )
+    proved require kept_plans
+
+    // With the next rule, this keeps a forecast from meeting an entry that it can't use.
+    kept_entries = tx.keeps_rule(
+      "a plan's entry belongs to its student, and is for a project that exists",
+      plans.all_changes(before.plans, ((student, project), _, new) => {
+        new is none or (new?.owner == student and projects.has(project))
+      }),
+    )
+    proved require kept_entries
+
+    // This has no message, since a refusal would tell the tutor of a plan.
+    tx.guard_rule(
+      "no plan's entry outlasts its project or its student",
+      projects.all_changes(before.projects, (id, _, _) => {
+        projects.has(id) or plans.count_by(it => it.project, id) == 0
+      })
+        and people.all_changes(before.people, (id, _, _) => {
+          people.has(id) or plans.count_under(id) == 0
+        }),
+    )
+
+    tx.guard_rule(
+      "a plan has at most 200 projects",
+      plans.all_changes(before.plans, ((student, _), _, _) => plans.count_under(student) <= 200),
+      message: "That plan has too many projects.",
+    )
   }
 }

@@ -15,7 +15,13 @@ fn school() -> State {
   state.work.put(("bronze", "1"), Work { students: ["student"] })
   state.projects.put("print", Project { title: "Print", due, weight: 20, penalties: [5] })
   state.extensions.put(("student", "print"), Private("student", Extension { days: 1 }))
+  state.projects.put("film", Project { title: "Film", due, weight: 20, penalties: [5] })
+  plan(edit state, "student", "film")
   state
+}
+
+fn plan(edit state: State, student: Str, project: Str) {
+  state.plans.put((student, project), Private(student, PlanEntry {}))
 }
 
 // Returns everyone whom the rules let make this edit.
@@ -118,4 +124,26 @@ test "removing a student takes them off their work, and lets nothing else about 
     state.remove_person("student")
     state.work.put(("bronze", "1"), Work { students: ["tutor"] })
   }).is_empty()
+}
+
+test "only a student changes their plan, though an entry goes with its project or its student" {
+  expect who_may(state => plan(edit state, "student", "print")) == ["student"]
+  expect who_may(state => plan(edit state, "another student", "print")).is_empty()
+  expect who_may(state => plan(edit state, "tutor", "print")).is_empty()
+  expect who_may(state => state.plans.remove(("student", "film"))) == ["student"]
+  expect who_may(state => {
+    state.plans.remove(("student", "film"))
+    state.projects.remove("film")
+  }) == ["tutor"]
+}
+
+test "a plan's entry belongs to its student, and is for a project that exists" {
+  expect who_may(state => state.plans.put(("student", "print"), Private("tutor", PlanEntry {})))
+    .is_empty()
+  expect who_may(state => plan(edit state, "student", "none")).is_empty()
+}
+
+test "no plan's entry outlasts its project or its student" {
+  expect who_may(state => state.projects.remove("film")).is_empty()
+  expect who_may(state => state.people.remove("student")).is_empty()
 }
