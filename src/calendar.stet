@@ -55,7 +55,7 @@ fn school_time(local: zone.LocalTime) -> SchoolTime {
   SchoolTime { date, time: local.time }
 }
 
-pub spec fn ms_of(local: zone.LocalTime) -> Int {
+pub fn ms_of(local: zone.LocalTime) -> Int {
   local.date.day_number() * day_length + local.time.ms_since_midnight()
 }
 

@@ -3,6 +3,7 @@
 import ./access { granted, Student }
 import ./calendar { ms_of }
 import ./lateness { closed_days_are_free, day_length, real_days_late, Time }
+import ./marks { Mark }
 import ./standing { Assignment }
 import ./state { Project, State, Work }
 
@@ -31,7 +32,7 @@ spec fn misses_no_work(state: State, student: Text, list: [Assignment]) -> Bool 
 }
 
 spec fn shows(it: Assignment, key: (Text, Text), work: Work) -> Bool {
-  it.project == key.0 and it.handed_in == work.handed_in and it.mark == work.mark
+  it.project == key.0 and it.has_entry(work.handed_in?.ms(), work.mark)
 }
 
 // The rest comes from the project, its closures and the student's own extension.
@@ -98,7 +99,10 @@ pub fn assignments_of(state: State, student: Student, now: Time) -> List<Assignm
   claim are_assignments(state, student.id, now, result)
 
   rows = state.work_of(student.id)
-  assignments = rows.map((((id, _), work)) => assignment(state, student, id, work, now))
+  assignments = rows.map((((id, _), work)) => {
+    assignment(state, student, id, work.handed_in?.ms(), work.mark, now)
+  })
+
   prove every at in 0..rows.size { shows(assignments[at], rows[at].0, rows[at].1) }
   prove every it in assignments {
     has_work(state, student.id, it) and has_terms(state, student.id, now, it)
@@ -115,11 +119,19 @@ fn by_deadline(assignments: [Assignment]) -> List<Assignment> {
   assignments.sorted_by(it => (it.due.date, it.due.time))
 }
 
-fn assignment(state: State, student: Student, id: Text, work: Work, now: Time) -> Assignment {
-  claim result.project == id and result.handed_in == work.handed_in and result.mark == work.mark
+// The project as it stands for the student, given this hand-in and this mark.
+pub fn assignment(
+  state: State,
+  student: Student,
+  id: Text,
+  handed_in: Time?,
+  mark: Mark?,
+  now: Time,
+) -> Assignment {
+  claim result.project == id and result.has_entry(handed_in, mark)
   claim has_terms(state, student.id, now, result)
 
-  project = state.projects.get(id) else panic("a project stays while it has work")
+  project = state.projects.get(id) else panic("no work or plan outlasts its project")
   extension_days: Int = student.extension(state.extensions, id)?.days else 0
   due = deadline(project, extension_days)
   Assignment {
@@ -129,9 +141,9 @@ fn assignment(state: State, student: Student, id: Text, work: Work, now: Time) -
     penalties: project.penalties,
     due: calendar.shown(due),
     extension_days,
-    handed_in: work.handed_in,
-    days_late: lateness.days_late(due, work.handed_in?.ms() else now, state.closed_days(project)),
-    mark: work.mark,
+    handed_in: handed_in.map(at => calendar.shown(at)),
+    days_late: lateness.days_late(due, handed_in else now, state.closed_days(project)),
+    mark,
   }
 }
 

@@ -3,7 +3,7 @@ import json
 import tasks
 import server/scenarios { Reply, anonymous, kill, start }
 import ./main
-import ./school { open_school, School, school_settings, User }
+import ./school { days_spent, open_school, School, school_settings, User }
 
 data Year { school: School, ann: User, pots: Text, prints: Text, film: Text, prints_work: Text }
 
@@ -30,6 +30,30 @@ fn Year.add_bob(self) -> User {
   group = json.object().put("students", [@ann.id, bob.id]).finish()
   expect @school.tutor.patch(@prints_work, group).status() == 200
   bob
+}
+
+fn Year.allow(self, late_days: Int) {
+  allowance = json.object().put("late_days", late_days).finish()
+  expect @school.admin.patch("/people/{@ann.id}", allowance).status() == 200
+}
+
+fn Year.change_film(self, changes: Str) {
+  expect @school.tutor.patch("/projects/{@film}", changes).status() == 200
+}
+
+fn Year.extend_film(self, days: Int) {
+  extension = json.object().put("days", days).finish()
+  expect @school.adviser.put("/students/{@ann.id}/extensions/{@film}", extension).status() == 204
+}
+
+// The hand-in of the project at this place in a forecast, and where it's from.
+fn hand_in_at(forecast: Reply, at: Int) -> Text {
+  line = "projects.{at}"
+  "{forecast.text_at("{line}.handed_in")} {forecast.text_at("{line}.handed_in_from")}"
+}
+
+fn mark_at(forecast: Reply, at: Int) -> Text {
+  "{forecast.json_at("projects.{at}.mark")} {forecast.text_at("projects.{at}.mark_from")}"
 }
 
 test "a student saves an entry, replaces the whole of it, and removes it" with scenarios {
@@ -75,7 +99,7 @@ test "advisers read a plan but can't write it, and anyone else gets the same ref
   with_year(year => {
     Year { school, ann, prints, .. } = year
     outsiders = [school.tutor, school.technician, school.admin, year.add_bob().client]
-    pages = ["plan"].map(page => "/students/{ann.id}/{page}")
+    pages = ["plan", "forecast"].map(page => "/students/{ann.id}/{page}")
     entry = "/students/{ann.id}/plan/{prints}"
     var refusals = List<List<Text>>()
     for has_plan in [false, true] {
@@ -103,6 +127,7 @@ test "an entry outlasts a crash, and goes silently with its project or its stude
   with_year(year => {
     Year { school, ann, prints, film, .. } = year
     unplanned = school.tutor.delete("/projects/{school.add_project("2098-03-03T16:00", 40, [5])}")
+    without_plan = ann.forecast().body
     ann.plan(film, `{"mark":70}`)
     kill()
     start([])
@@ -110,7 +135,7 @@ test "an entry outlasts a crash, and goes silently with its project or its stude
 
     deleted = school.tutor.delete("/projects/{film}")
     expect deleted.status() == unplanned.status() and deleted.body == unplanned.body
-    expect ann.plan_entries().int_at("items.size") == 0
+    expect ann.plan_entries().int_at("items.size") == 0 and ann.forecast().body == without_plan
 
     ann.plan(prints, `{}`)
     expect school.admin.delete("/people/{ann.id}").status() == 204
@@ -128,6 +153,7 @@ test "a plan holds 200 projects apart from the student's work, even if two come 
     })
 
     expect statuses.sorted() == [204, 409]
+    expect ann.forecast().int_at("projects.size") == 202
     ann.plan(ids[2], `{"mark":70}`)
     school.student("bob").plan(ids[0], `{}`)
   })
@@ -143,5 +169,123 @@ test "a project that's deleted while it's being planned leaves no entry" with sc
 
     expect statuses is [204 | 404, 204]
     expect ann.plan_entries().int_at("items.size") == 0
+  })
+}
+
+test "with no plan, a forecast gives unmarked work the student's mean mark, and late days"
+    with scenarios {
+  with_year(year => {
+    forecast = year.ann.forecast()
+    expect hand_in_at(forecast, 1) == "2026-12-11T12:00:00 tutor"
+    expect mark_at(forecast, 0) == "60.00 tutor" and mark_at(forecast, 1) == "60.00 assumed"
+    expect days_spent(forecast) == [1, 4] and forecast.int_at("late_days_left") == 0
+    expect forecast.json_at("total") == "35.000000"
+  })
+}
+
+test "a planned project is forecast at its deadline, and the standing doesn't change"
+    with scenarios {
+  with_year(year => {
+    Year { ann, film, .. } = year
+    standing = ann.standing()
+    ann.plan(film, `{"mark":70}`)
+    forecast = ann.forecast()
+    expect hand_in_at(forecast, 2) == "2098-03-03T16:00:00 assumed"
+    expect forecast.json_at("total") == "63.000000"
+    expect forecast.json_at("weight_marked") == "100.00"
+
+    expect ann.standing().body == standing.body
+    expect standing.json_at("total") == "12.000000" and standing.int_at("late_days_left") == 3
+  })
+}
+
+const late_film = `{"handed_in":"2098-03-05T10:00","mark":70}`
+
+test "a late hand-in that's planned takes days from other work" with scenarios {
+  with_year(year => {
+    Year { ann, film, .. } = year
+    ann.plan(film, late_film)
+    expect hand_in_at(ann.forecast(), 2) == "2098-03-05T10:00:00 plan"
+    expect days_spent(ann.forecast()) == [0, 4, 1]
+    expect ann.forecast().json_at("total") == "60.000000"
+
+    year.allow(10)
+    expect ann.forecast().json_at("total") == "64.000000"
+    expect ann.forecast().int_at("late_days_left") == 2
+
+    year.allow(0)
+    year.change_film(`{"penalties":[10,0]}`)
+    expect ann.forecast().json_at("total") == "50.000000"
+  })
+}
+
+test "a forecast allows for an end-of-day deadline, closures to come and an extension"
+    with scenarios {
+  with_year(year => {
+    Year { school, ann, film, .. } = year
+    ann.plan(film, late_film)
+    year.allow(10)
+    kiln = school.add_workshop("Kiln")
+    year.change_film(json.object().put("due", "2098-03-03T23:59").put("workshops", [kiln]).finish())
+    for date in ["2098-03-05", "2098-03-09"] { school.close(kiln, date) }
+    expect ann.forecast().int_at("projects.2.days_late") == 1
+
+    year.extend_film(2)
+    expect ann.forecast().int_at("projects.2.days_late") == 0
+  })
+}
+
+test "what a tutor enters overrides an entry, but doesn't alter it" with scenarios {
+  with_year(year => {
+    Year { school, ann, prints, film, .. } = year
+    ann.plan(prints, `{"handed_in":"2026-12-07T12:00","mark":80}`)
+    ann.plan(film, `{}`)
+    planned = ann.forecast()
+    expect planned.int_at("projects.1.days_late") == 4 and planned.json_at("total") == "67.000000"
+    expect mark_at(planned, 1) == "80.00 plan" and mark_at(planned, 2) == "60.00 assumed"
+
+    expect school.tutor.patch(year.prints_work, `{"mark":55.55}`).status() == 200
+    marked = ann.forecast()
+    expect mark_at(marked, 1) == "55.55 tutor" and mark_at(marked, 2) == "57.77 assumed"
+    expect marked.json_at("total") == "56.328000"
+    expect ann.plan_entries().json_at("items.0.mark") == "80.00"
+  })
+}
+
+test "a planned time that has passed gives way to now" with scenarios {
+  with_year(year => {
+    Year { ann, film, .. } = year
+    ann.plan(film, `{"mark":70}`)
+    ann.plan(film, `{"handed_in":"2026-12-01T12:00"}`)
+    hand_in = hand_in_at(ann.forecast(), 2)
+    expect hand_in.starts_with("2027-03-01T09:00:") and hand_in.ends_with(" assumed")
+    expect mark_at(ann.forecast(), 2) == "60.00 assumed"
+  })
+}
+
+test "a student with no marks is forecast 100, even for a deadline that's extended past 2099"
+    with scenarios {
+  with_year(year => {
+    bob = year.school.student("bob")
+    expect days_spent(bob.forecast()).is_empty()
+    bob.plan(year.film, `{}`)
+    expect mark_at(bob.forecast(), 0) == "100.00 assumed"
+
+    year.change_film(`{"due":"2099-12-31T23:59:59.999"}`)
+    year.extend_film(365)
+    year.ann.plan(year.film, `{}`)
+    expect hand_in_at(year.ann.forecast(), 2) == "2100-12-31T23:59:59.999 assumed"
+  })
+}
+
+test "a student's plan changes nothing for their group or their tutor" with scenarios {
+  with_year(year => {
+    bob = year.add_bob()
+    work = "/projects/{year.prints}/work"
+    (bobs_forecast, list) = (bob.forecast().body, year.school.tutor.get(work).body)
+    for entry in [`{"mark":0}`, `{"mark":80}`] {
+      year.ann.plan(year.prints, entry)
+      expect bob.forecast().body == bobs_forecast and year.school.tutor.get(work).body == list
+    }
   })
 }

@@ -31,13 +31,14 @@ pub type Get =
   | plan(student: Text, wanted: Wanted)
   | standing(student: Text, now: Time)
   | another_day(student: Text, project: Text, question: Question, now: Time)
+  | forecast(student: Text, now: Time)
 
 // The routes that `Get` has a case for. main.stet claims that these are all of them.
 pub spec fn covers(route: Text) -> Bool {
   route is "GET /people" | "GET /workshops" | "GET /workshops/:workshop/closures" | "GET /projects"
     | "GET /projects/:project" | "GET /projects/:project/work" | "GET /students/:student/extensions"
     | "GET /students/:student/standing" | "GET /students/:student/projects/:project/another-day"
-    | "GET /students/:student/plan"
+    | "GET /students/:student/plan" | "GET /students/:student/forecast"
 }
 
 fn reply_to(state: State, caller: SignedIn<Text>, get: Get) -> Text {
@@ -53,6 +54,7 @@ fn reply_to(state: State, caller: SignedIn<Text>, get: Get) -> Text {
     :standing(student, now) => json.encode(students.standing_of(state, caller, student, now))
     :another_day(student, project, question, now) =>
       json.encode(students.quote_of(state, caller, student, project, question, now))
+    :forecast(student, now) => json.encode(students.forecast_of(state, caller, student, now))
   }
 }
 

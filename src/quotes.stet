@@ -102,7 +102,7 @@ pub fn quote(state: State, student: Student, id: Str, question: Question, now: T
 
   // The days before the deadline are free anyway, so the question is about one after it.
   due = deadline(project, asked.extension_days)
-  from = max(due, asked.handed_in?.ms() else now)
+  from = max(due, asked.handed_in.map(time => ms_of(time)) else now)
   to = from + question.days * day_length
   days_late = lateness.days_late(due, to, state.closed_days(project))
 

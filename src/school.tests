@@ -82,8 +82,12 @@ pub fn School.mark(self, work: Str, mark: Int) {
 pub fn User.standing(self) -> Reply { @client.get("/students/{@id}/standing") }
 
 // The late days that the student spends on each project, in the order that they are due.
-pub fn User.placement(self) -> List<Int> {
-  standing = @standing()
+pub fn User.placement(self) -> List<Int> { days_spent(@standing()) }
+
+pub fn User.forecast(self) -> Reply { @client.get("/students/{@id}/forecast") }
+
+// The same, from the reply to a standing or a forecast.
+pub fn days_spent(standing: Reply) -> List<Int> {
   List.filled_by(
     Size(standing.int_at("projects.size")),
     at => standing.int_at("projects.{at}.late_days_spent"),

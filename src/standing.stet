@@ -5,8 +5,8 @@
 import format
 import json { Json }
 import zone
-import ./calendar { SchoolTime }
-import ./lateness { Days }
+import ./calendar { ms_of }
+import ./lateness { Days, Time }
 import ./marks { Hundredths, Mark, mark_left, Marked, Penalties, Total, Weight }
 import ./placement { Allowance, best_placement, is_allowed, total_with, wins_ties }
 
@@ -18,7 +18,7 @@ pub data Assignment {
   penalties: Penalties,
   due: zone.LocalTime,  // with any extension
   extension_days: Int,
-  handed_in: SchoolTime?,
+  handed_in: zone.LocalTime?,  // A forecast's may be an extended deadline, which can be after 2099.
   days_late: Days,
   mark: Mark?,
 }
@@ -26,7 +26,15 @@ pub data Assignment {
 pub Assignment is Json { writes_null = true }
 
 pub spec fn Assignment.clock_stops(self, now: Int) -> Int {
-  if @handed_in is some(at) { Int(at.ms()) } else { now }
+  if @handed_in is some(at) { ms_of(at) } else { now }
+}
+
+pub spec fn Assignment.has_entry(self, handed_in: Time?, mark: Mark?) -> Bool {
+  @mark == mark and match (@handed_in, handed_in) {
+    (some(shown), some(at)) => ms_of(shown) == at
+    (none, none) => true
+    else => false
+  }
 }
 
 // Work that has no mark yet is worth nothing so far, and has no use for a late day.

@@ -163,6 +163,11 @@ pub fn State.work_of(self, student: Text) -> List<((Text, Text), Work)> {
   rows
 }
 
+// The projects in a student's plan, in the order that they were entered.
+pub fn State.planned_projects(self, student: Text) -> List<Text> {
+  @plans.all().under(student).keys().map(key => key.1)
+}
+
 // A student's extensions, plan and solo work go with them, and their groups keep the rest.
 pub fn State.remove_person(edit self, id: Str) {
   @people.remove(id)

@@ -3,6 +3,7 @@ import server/http { Request, SignedIn }
 import server/verbs { Verbs }
 import ./access { may_ask_about }
 import ./calendar
+import ./forecasts { expected_of, Forecast }
 import ./gathering { are_assignments, assignments_of }
 import ./lateness { Time }
 import ./quotes { is_quote, Question, Quote }
@@ -15,6 +16,7 @@ pub fn add_routes(edit router: http.Router<Text>) {
   router.with(http.Options { slow: :finish }, group => {
     group.read("GET /students/:student/standing", show_standing)
     group.read("GET /students/:student/projects/:project/another-day", price_another_day)
+    group.read("GET /students/:student/forecast", show_forecast)
   })
 }
 
@@ -90,4 +92,22 @@ pub fn quote_of(
   }
 
   quotes.quote(state, access.student(state, caller, id), project, question, now)
+}
+
+fn show_forecast(caller: SignedIn<Text>, request: Request, student: Str) -> Forecast {
+  claim if succeeds {
+    any forecast_of(_, asker, id, at) returned reply {
+      asker.id == caller.id and id == student and is_now(at) and reply == result
+    }
+  }
+
+  now = calendar.now().ms()
+  database.read(request, state => forecast_of(state, caller, student, now))
+}
+
+pub fn forecast_of(state: State, caller: SignedIn<Text>, id: Str, now: Time) -> Forecast {
+  claim succeeds == may_ask_about(state, caller.id, id)
+
+  student = access.student(state, caller, id)
+  forecasts.forecast(expected_of(state, student, now), student.allowance)
 }
