@@ -51,6 +51,17 @@ pub fn days_late(due: Time, handed_in: Time, closed: Set<Int>) -> Days {
   open.ceil_div(day_length)
 }
 
+// The last time at which work is at most this many days late. It is at `from`, and isn't at `to`.
+pub fn last_time_within(days: Days, due: Time, from: Time, to: Time, closed: Set<Int>) -> Time {
+  var in_time = from, too_late = to
+  while too_late - in_time > 1 {
+    middle = (in_time + too_late) / 2
+    if days_late(due, middle, closed) <= days { in_time = middle } else { too_late = middle }
+  }
+
+  in_time
+}
+
 // Time that's all in one day counts in full if the day is open, and not at all if it's closed.
 proof fn within_a_day(due: Int, from: Int, to: Int, day: Int, closed: Set<Int>) {
   require 0 <= due <= from <= to, day * day_length <= from, to <= (day + 1) * day_length

@@ -646,6 +646,7 @@ fn set_up_student(name: Str) -> Customer {
     == 204
   expect student.another_day(project).status() == 200
   student.plan(project, `{"mark":65}`)
+  expect student.forecast_price(project).status() == 200
   Customer {
     people: [student.client],
     staff: [school.admin, school.adviser, school.tutor, school.technician],

@@ -1,7 +1,8 @@
 // Plans, forecasts and their prices, on the real server. Its clock starts on 2027-03-01.
 import json
 import tasks
-import server/scenarios { Reply, anonymous, kill, start }
+import time
+import server/scenarios { Reply, anonymous, day, kill, start, wait }
 import ./main
 import ./school { days_spent, open_school, School, school_settings, User }
 
@@ -45,6 +46,8 @@ fn Year.extend_film(self, days: Int) {
   extension = json.object().put("days", days).finish()
   expect @school.adviser.put("/students/{@ann.id}/extensions/{@film}", extension).status() == 204
 }
+
+fn Year.film_free_until(self) -> Text { @ann.forecast_price(@film).text_at("free_until") }
 
 // The hand-in of the project at this place in a forecast, and where it's from.
 fn hand_in_at(forecast: Reply, at: Int) -> Text {
@@ -99,7 +102,8 @@ test "advisers read a plan but can't write it, and anyone else gets the same ref
   with_year(year => {
     Year { school, ann, prints, .. } = year
     outsiders = [school.tutor, school.technician, school.admin, year.add_bob().client]
-    pages = ["plan", "forecast"].map(page => "/students/{ann.id}/{page}")
+    pages =
+      ["plan", "forecast", "forecast/{prints}/another-day"].map(page => "/students/{ann.id}/{page}")
     entry = "/students/{ann.id}/plan/{prints}"
     var refusals = List<List<Text>>()
     for has_plan in [false, true] {
@@ -180,6 +184,7 @@ test "with no plan, a forecast gives unmarked work the student's mean mark, and 
     expect mark_at(forecast, 0) == "60.00 tutor" and mark_at(forecast, 1) == "60.00 assumed"
     expect days_spent(forecast) == [1, 4] and forecast.int_at("late_days_left") == 0
     expect forecast.json_at("total") == "35.000000"
+    expect year.ann.forecast_price(year.film).status() == 404
   })
 }
 
@@ -193,6 +198,10 @@ test "a planned project is forecast at its deadline, and the standing doesn't ch
     expect hand_in_at(forecast, 2) == "2098-03-03T16:00:00 assumed"
     expect forecast.json_at("total") == "63.000000"
     expect forecast.json_at("weight_marked") == "100.00"
+    for (query, cost) in [("", "1.000000"), ("?days=2", "3.000000")] {
+      price = ann.forecast_price(film, query)
+      expect price.json_at("cost") == cost and price.text_at("free_until") == "2098-03-03T16:00:00"
+    }
 
     expect ann.standing().body == standing.body
     expect standing.json_at("total") == "12.000000" and standing.int_at("late_days_left") == 3
@@ -208,14 +217,18 @@ test "a late hand-in that's planned takes days from other work" with scenarios {
     expect hand_in_at(ann.forecast(), 2) == "2098-03-05T10:00:00 plan"
     expect days_spent(ann.forecast()) == [0, 4, 1]
     expect ann.forecast().json_at("total") == "60.000000"
+    expect ann.forecast_price(film).json_at("cost") == "2.000000"
+    expect year.film_free_until() == "2098-03-05T16:00:00"
 
     year.allow(10)
     expect ann.forecast().json_at("total") == "64.000000"
     expect ann.forecast().int_at("late_days_left") == 2
+    expect year.film_free_until() == "2098-03-07T16:00:00"
 
     year.allow(0)
     year.change_film(`{"penalties":[10,0]}`)
     expect ann.forecast().json_at("total") == "50.000000"
+    expect ann.forecast_price(film).json_at("free_until") == "null"
   })
 }
 
@@ -229,9 +242,11 @@ test "a forecast allows for an end-of-day deadline, closures to come and an exte
     year.change_film(json.object().put("due", "2098-03-03T23:59").put("workshops", [kiln]).finish())
     for date in ["2098-03-05", "2098-03-09"] { school.close(kiln, date) }
     expect ann.forecast().int_at("projects.2.days_late") == 1
+    expect year.film_free_until() == "2098-03-10T00:00:00"
 
     year.extend_film(2)
     expect ann.forecast().int_at("projects.2.days_late") == 0
+    expect year.film_free_until() == "2098-03-11T00:00:00"
   })
 }
 
@@ -275,6 +290,7 @@ test "a student with no marks is forecast 100, even for a deadline that's extend
     year.extend_film(365)
     year.ann.plan(year.film, `{}`)
     expect hand_in_at(year.ann.forecast(), 2) == "2100-12-31T23:59:59.999 assumed"
+    expect year.film_free_until() == "2101-01-01T00:00:00"
   })
 }
 
@@ -286,6 +302,63 @@ test "a student's plan changes nothing for their group or their tutor" with scen
     for entry in [`{"mark":0}`, `{"mark":80}`] {
       year.ann.plan(year.prints, entry)
       expect bob.forecast().body == bobs_forecast and year.school.tutor.get(work).body == list
+    }
+  })
+}
+
+test "a price starts from the deadline if the plan is earlier, and uses the forecast's mark"
+    with scenarios {
+  with_year(year => {
+    Year { ann, film, .. } = year
+    ann.plan(film, `{"handed_in":"2098-02-01T10:00","mark":70}`)
+    price = ann.forecast_price(film, "?days=365&mark=5")
+    expect price.text_at("before.handed_in") == "2098-03-03T16:00:00"
+    expect price.text_at("after.handed_in") == "2099-03-03T16:00:00"
+    expect price.json_at("mark_assumed") == "70.00" and price.json_at("cost") == "28.000000"
+    for days in [0, 366] {
+      expect ann.forecast_price(film, "?days={days}").status() == 400
+    }
+  })
+}
+
+test "free_until is null only if all of 365 days are free" with scenarios {
+  with_year(year => {
+    // Film's first 99 late days have no penalty, 172 are closed, and her other work takes 6 days.
+    Year { school, ann, film, .. } = year
+    kiln = school.add_workshop("Kiln")
+    penalties = List.filled(99, 0) + [5]
+    year.change_film(json.object().put("penalties", penalties).put("workshops", [kiln]).finish())
+    first = time.Date { year: 2098, month: 4, day: 1 }.day_number()
+    for n in 0..172 { school.close(kiln, "{time.Date.from_day_number(first + n)}") }
+    ann.plan(film, `{}`)
+
+    year.allow(99)
+    expect year.film_free_until() == "2099-03-02T16:00:00"
+    year.allow(100)
+    expect ann.forecast_price(film).json_at("free_until") == "null"
+  })
+}
+
+test "a forecast comes true, and work is free at free_until but not a millisecond later"
+    with scenarios {
+  with_year(year => {
+    Year { school, ann, film, .. } = year
+    year.allow(8)
+    year.change_film(`{"due":"2027-03-03T16:00"}`)
+    ann.plan(film, `{"handed_in":"2027-03-04T10:00"}`)
+    forecast = ann.forecast()
+    expect year.film_free_until() == "2027-03-05T16:00:00"
+
+    wait(day * 5)
+    film_work = school.set_work(film, [ann.id])
+    school.hand_in(film_work, forecast.text_at("projects.2.handed_in"))
+    for path in [year.prints_work, film_work] { school.mark(path, 60) }
+    expect ann.standing().json_at("total") == forecast.json_at("total")
+    expect ann.placement() == days_spent(forecast)
+
+    for (at, total) in [("16:00:00", "60.000000"), ("16:00:00.001", "59.000000")] {
+      school.hand_in(film_work, "2027-03-05T{at}")
+      expect ann.standing().json_at("total") == total
     }
   })
 }

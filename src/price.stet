@@ -41,6 +41,34 @@ pub fn price_of_delay(works: [Marked], at: Size, days_late: Days, allowance: All
   Price { before, after, cost: before.total - after.total }
 }
 
+// The most days late that `works[at]` can be at no cost, or none if even `limit` days are free.
+pub fn most_free_days(works: [Marked], at: Size, limit: Days, allowance: Allowance) -> Days? {
+  require at < works.size and limit >= works[at].days_late
+
+  total = best_placement(works, allowance).total
+  if total_if_late(works, at, limit, allowance) == total { return none }
+
+  var free: Days = works[at].days_late, costly: Days = limit
+  while costly - free > 1 {
+    middle = (free + costly) / 2
+    if total_if_late(works, at, middle, allowance) == total {
+      free = middle
+    } else {
+      costly = middle
+    }
+  }
+
+  free
+}
+
+fn total_if_late(works: [Marked], at: Size, days_late: Days, allowance: Allowance) -> Total {
+  require at < works.size
+
+  var later = copy works
+  later[at].days_late = days_late
+  best_placement(later, allowance).total
+}
+
 // Changing one piece of work, and the days that it gets, changes only its own part of the total.
 proof fn one_part_changes(works: [Marked], days: [Int], at: Int, work: Marked, spent: Int) {
   require 0 <= at < works.size, days.size == works.size

@@ -13,7 +13,7 @@ import ./paging { Wanted }
 import ./people
 import ./plans
 import ./projects
-import ./quotes { Question }
+import ./quotes { Delay, Question }
 import ./state { Extension, State, Work }
 import ./students
 import ./work
@@ -32,6 +32,7 @@ pub type Get =
   | standing(student: Text, now: Time)
   | another_day(student: Text, project: Text, question: Question, now: Time)
   | forecast(student: Text, now: Time)
+  | forecast_price(student: Text, project: Text, days: Delay, now: Time)
 
 // The routes that `Get` has a case for. main.stet claims that these are all of them.
 pub spec fn covers(route: Text) -> Bool {
@@ -39,6 +40,7 @@ pub spec fn covers(route: Text) -> Bool {
     | "GET /projects/:project" | "GET /projects/:project/work" | "GET /students/:student/extensions"
     | "GET /students/:student/standing" | "GET /students/:student/projects/:project/another-day"
     | "GET /students/:student/plan" | "GET /students/:student/forecast"
+    | "GET /students/:student/forecast/:project/another-day"
 }
 
 fn reply_to(state: State, caller: SignedIn<Text>, get: Get) -> Text {
@@ -55,6 +57,8 @@ fn reply_to(state: State, caller: SignedIn<Text>, get: Get) -> Text {
     :another_day(student, project, question, now) =>
       json.encode(students.quote_of(state, caller, student, project, question, now))
     :forecast(student, now) => json.encode(students.forecast_of(state, caller, student, now))
+    :forecast_price(student, project, days, now) =>
+      json.encode(students.forecast_price_of(state, caller, student, project, days, now))
   }
 }
 

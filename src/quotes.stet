@@ -13,7 +13,8 @@ import ./price { is_best }
 import ./standing { Assignment }
 import ./state { State }
 
-type Delay = Int where 1 <= it <= 365
+pub const longest_delay = 365
+pub type Delay = Int where 1 <= it <= longest_delay
 
 pub data Question is http.Query { days: Delay = 1, mark: Mark? }
 
@@ -97,8 +98,20 @@ pub fn quote(state: State, student: Student, id: Str, question: Question, now: T
 
   assignments = assignments_of(state, student, now)
   at = error.found(assignments.find_where(it => it.project == id))
+  quote_at(state, assignments, at, student.allowance, question, now)
+}
+
+// The quote for `assignments[at]`, which may be a standing's or a forecast's.
+pub fn quote_at(
+  state: State,
+  assignments: [Assignment],
+  at: Size,
+  allowance: Allowance,
+  question: Question,
+  now: Time,
+) -> Quote {
   asked = assignments[at]
-  project = state.projects.get(id) else panic("a project stays while it has work")
+  project = state.projects.get(asked.project) else panic("no work or plan outlasts its project")
 
   // The days before the deadline are free anyway, so the question is about one after it.
   due = deadline(project, asked.extension_days)
@@ -111,8 +124,7 @@ pub fn quote(state: State, student: Student, id: Str, question: Question, now: T
   var works = assignments.map(it => it.so_far())
   works[at] = Assignment { ..asked, mark }.so_far()
   prove if asked.mark == mark { works == assignments.map(it => it.so_far()) }
-  price.Price { before, after, cost } =
-    price.price_of_delay(works, at, days_late, student.allowance)
+  price.Price { before, after, cost } = price.price_of_delay(works, at, days_late, allowance)
   Quote {
     cost,
     mark_assumed: mark,
@@ -120,16 +132,16 @@ pub fn quote(state: State, student: Student, id: Str, question: Question, now: T
       handed_in: calendar.shown(from),
       days_late: asked.days_late,
       total: before.total,
-      late_days_left: student.allowance - before.spent,
+      late_days_left: allowance - before.spent,
     },
     after: Outcome {
       handed_in: calendar.shown(to),
       days_late,
       total: after.total,
-      late_days_left: student.allowance - after.spent,
+      late_days_left: allowance - after.spent,
     },
     other_late_work_unmarked: assignments.count(
-      it => it.project != id and it.days_late > 0 and it.mark is none
+      it => it.project != asked.project and it.days_late > 0 and it.mark is none
     ),
   }
 }

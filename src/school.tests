@@ -105,3 +105,7 @@ pub fn User.plan_entries(self, query: Str = "") -> Reply {
 pub fn User.another_day(self, project: Str, query: Str = "") -> Reply {
   @client.get("/students/{@id}/projects/{project}/another-day{query}")
 }
+
+pub fn User.forecast_price(self, project: Str, query: Str = "") -> Reply {
+  @client.get("/students/{@id}/forecast/{project}/another-day{query}")
+}

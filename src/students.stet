@@ -3,10 +3,11 @@ import server/http { Request, SignedIn }
 import server/verbs { Verbs }
 import ./access { may_ask_about }
 import ./calendar
+import ./forecast_prices { forecast_price, ForecastPrice, Wait }
 import ./forecasts { expected_of, Forecast }
 import ./gathering { are_assignments, assignments_of }
 import ./lateness { Time }
-import ./quotes { is_quote, Question, Quote }
+import ./quotes { Delay, is_quote, Question, Quote }
 import ./standing { Assignment, Standing }
 import ./state { database, State }
 
@@ -17,6 +18,7 @@ pub fn add_routes(edit router: http.Router<Text>) {
     group.read("GET /students/:student/standing", show_standing)
     group.read("GET /students/:student/projects/:project/another-day", price_another_day)
     group.read("GET /students/:student/forecast", show_forecast)
+    group.read("GET /students/:student/forecast/:project/another-day", price_in_forecast)
   })
 }
 
@@ -110,4 +112,42 @@ pub fn forecast_of(state: State, caller: SignedIn<Text>, id: Str, now: Time) -> 
 
   student = access.student(state, caller, id)
   forecasts.forecast(expected_of(state, student, now), student.allowance)
+}
+
+fn price_in_forecast(
+  caller: SignedIn<Text>,
+  request: Request,
+  student: Str,
+  project: Str,
+  wait: Wait,
+) -> ForecastPrice {
+  claim if succeeds {
+    any forecast_price_of(_, asker, id, about, days, at) returned reply {
+      asker.id == caller.id
+        and id == student
+        and about == project
+        and days == wait.days
+        and is_now(at)
+        and reply == result
+    }
+  }
+
+  now = calendar.now().ms()
+  database.read(
+    request,
+    state => forecast_price_of(state, caller, student, project, wait.days, now),
+  )
+}
+
+pub fn forecast_price_of(
+  state: State,
+  caller: SignedIn<Text>,
+  id: Str,
+  project: Str,
+  days: Delay,
+  now: Time,
+) -> ForecastPrice {
+  student = access.student(state, caller, id)
+  list = expected_of(state, student, now).map(it => it.assignment)
+  forecast_price(state, list, student.allowance, project, days, now)
 }
