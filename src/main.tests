@@ -685,8 +685,9 @@ test "no sequence of requests breaks a rule" (seed: request_search.Seed) with sc
 }
 
 // A step often only matters after some others, so this takes an array, which is never short.
-test "every field of a standing or a quote agrees with a plain model" (steps: [Step; 24])
-    with scenarios {
+test "every field of a standing, a forecast or a price agrees with a plain model" (
+  steps: [Step; 24],
+) with scenarios {
   set_time_limit(2m)
   with_server(() => compare_with_model(steps))
 }
@@ -733,5 +734,18 @@ test "the server agrees with the model through a term that has every kind of ste
     :crash,
     :move(0, 0, 1),
     :move(0, 2, none),
+
+    // Both plan the project that neither has now, and Ann's planned time passes. Then a tutor gives
+    // her work there, and marks it.
+    :set_due(2, 11, :last_minute),
+    :plan(1, 2, none, :four, none),
+    :plan(0, 2, 10, :four, :ten),
+    :plan(0, 1, 13, :midnight, none),
+    :wait_a_day,
+    :close(1, 12),
+    :extend(1, 2, 3),
+    :move(0, 2, 0),
+    :hand_in(0, 2, 8, :four, :full),
+    :unplan(1, 2),
   ]))
 }

@@ -1,7 +1,7 @@
 // Takes the same steps on the real server and on the plain model, and compares their replies.
 import json { Json }
-import server/scenarios { day, kill, start, wait }
-import ./model { Brief, date_text, Hundredths, Model, Piece, Step, time_text }
+import server/scenarios { Reply, day, kill, start, wait }
+import ./model { Brief, date_text, Hundredths, Model, Piece, Planned, Step, time_text }
 import ./school { open_school, School, User }
 
 // Ann is in all three projects, and Bo shares the first two with her. They're short of late days,
@@ -63,7 +63,7 @@ fn Mirror.project_body(self, brief: Brief) -> Text {
     .finish()
 }
 
-// Takes the step on the model, and has the staff tell the server whatever that changed.
+// Takes the step on the model, and has people tell the server whatever that changed.
 fn Mirror.apply(edit self, step: Step) {
   was = copy @model
   @model.apply(step)
@@ -82,6 +82,10 @@ fn Mirror.apply(edit self, step: Step) {
 
     for student, days in brief.extensions {
       if days != earlier.extensions[student] { @send_extension(student, brief.id, days) }
+    }
+
+    for student, plan in brief.plans {
+      if plan != earlier.plans[student] { send_plan(@students[student], brief.id, plan) }
     }
   }
 
@@ -139,6 +143,16 @@ fn Mirror.send_extension(self, student: Int, project: Str, days: Int) {
   }
 }
 
+data PlanEntry is Json { handed_in: Text?, mark: Hundredths? }
+
+fn send_plan(student: User, project: Str, plan: Planned?) {
+  if plan is some(Planned { handed_in, mark }) {
+    student.plan(project, json.encode(PlanEntry { handed_in: handed_in.map(time_text), mark }))
+  } else {
+    expect student.client.delete("/students/{student.id}/plan/{project}").status() == 204
+  }
+}
+
 fn Mirror.compare(self) {
   query = [
     @model.asked_days.map(days => "days={days}"),
@@ -148,19 +162,26 @@ fn Mirror.compare(self) {
     .join("&")
   for number, student in @students {
     expect student.standing().body == json.encode(@model.standing(number))
+    expect with_now_rounded_up(student.forecast().body) == json.encode(@model.forecast(number))
     for project, brief in @model.briefs {
-      reply = student.another_day(brief.id, "?{query}")
-      match @model.quote(number, project) {
-        some(quote) => expect with_now_rounded_up(reply.body, reply.text_at("before.handed_in"))
-          == json.encode(quote)
-        none => expect reply.status() == 404
-      }
+      expect_price(student.another_day(brief.id, "?{query}"), @model.quote(number, project))
+      expect_price(
+        student.forecast_price(brief.id, "?{query}"),
+        @model.forecast_price(number, project),
+      )
     }
   }
 }
 
-// A quote may start from the present, which is in the minute after 09:00. The model only has ticks.
-fn with_now_rounded_up(body: Str, from: Str) -> Text {
-  clock = from["2027-03-01".size..]
-  if clock.starts_with("T09:00:") { body.replace(clock, "T09:07:30") } else { body }
+fn expect_price<T: Json>(reply: Reply, expected: T?) {
+  match expected {
+    some(price) => expect with_now_rounded_up(reply.body) == json.encode(price)
+    none => expect reply.status() == 404
+  }
+}
+
+// A reply may show the present, which is in the minute after 09:00. The model only has ticks.
+fn with_now_rounded_up(body: Str) -> Text {
+  at = body.find_bytes("T09:00:") else return body
+  body.replace(body[at..].cut('"').0, "T09:07:30")
 }

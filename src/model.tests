@@ -3,6 +3,7 @@
 //
 // Times are ticks since the start of 2027-02-20. A tick is seven and a half minutes, but each day's
 // last is cut in four. Every day has the same ticks, so they round up to days just as time does.
+import format
 import json { Json }
 import time
 
@@ -18,6 +19,7 @@ pub type Few = Int where 0 <= it <= 4
 // A scene starts on day 9, and a hand-in can't be in the future.
 pub type Day = Int where 0 <= it <= 12
 pub type PastDay = Int where 0 <= it <= 8
+pub type PlannedDay = Int where 7 <= it <= 15
 
 // There are only a few times and amounts, so that steps often land on a deadline or make a tie.
 pub table Hour       | ticks: Int {
@@ -58,12 +60,16 @@ pub type Step =
   | reopen(Few)                                // one of the days that are closed
   | extend(StudentNumber, ProjectNumber, Few)  // 0 withdraws the extension
   | allow(StudentNumber, Few)
+  | plan(StudentNumber, ProjectNumber, PlannedDay?, Hour, Amount?)
+  | unplan(StudentNumber, ProjectNumber)
   | ask(Few, Amount?)  // the ?days= and ?mark= of later quotes, where 0 and none leave them out
   | wait_a_day
   | crash
 
 // A piece of work that has no students doesn't exist.
 pub data Piece { students: List<Int> = [], handed_in: Int? = none, mark: Hundredths? = none }
+
+pub data Planned { handed_in: Int?, mark: Hundredths? }
 
 pub data Brief {
   id: Text = "",
@@ -74,6 +80,7 @@ pub data Brief {
   workshops: List<Int> = [],
   pieces: List<Piece> = [Piece {}, Piece {}],
   extensions: [Int; 2] = [0, 0],
+  plans: [Planned?; 2] = [none, none],
 }
 
 pub data Model {
@@ -139,6 +146,11 @@ pub fn Model.apply(edit self, step: Step) {
     :reopen(which) => if not @closed.is_empty() { @closed.remove(which % @closed.size) }
     :extend(student, project, days) => @briefs[project].extensions[student] = days
     :allow(student, days) => @allowances[student] = days
+    :plan(student, project, day, hour, mark) => {
+      handed_in = day.map(it => tick(it, hour))
+      @briefs[project].plans[student] = Planned { handed_in, mark: mark?.value }
+    }
+    :unplan(student, project) => @briefs[project].plans[student] = none
     :ask(days, mark) => {
       @asked_days = if days == 0 { none } else { some(days) }
       @asked_mark = mark?.value
@@ -276,4 +288,86 @@ fn Model.outcome(self, student: Int, project: Int, handed_in: Int, mark: Hundred
   Standing { total, late_days_left, .. } = supposed.standing(student)
   days_late = @days_late(@briefs[project], student, handed_in)
   Outcome { handed_in: time_text(handed_in), days_late, total, late_days_left }
+}
+
+// A copy of the school in which tutors have entered all that's forecast for the student.
+fn Model.as_forecast(self, student: Int) -> Model {
+  given = @standing(student).projects.filter_map(line => line.mark?.units)
+  mean = if given.is_empty() { 10_000 } else { given.sum() / given.size }
+  var supposed = copy self
+  for edit brief in supposed.briefs {
+    plan = brief.plans[student]
+    if brief.piece_of(student) is none and plan is not none {
+      brief.pieces.push(Piece { students: [student] })
+    }
+
+    piece = brief.pieces[brief.piece_of(student) else continue]
+    handed_in = piece.handed_in else max(plan?.handed_in else brief.due_for(student), @now)
+    brief.enter(student, handed_in, piece.mark else plan?.mark else Hundredths.units(mean))
+  }
+
+  supposed
+}
+
+pub data ForecastLine is Json { line: format.Flat<Line>, handed_in_from: Text, mark_from: Text }
+
+pub data Forecast is Json {
+  late_days: Int,
+  late_days_left: Int,
+  total: Millionths,
+  weight_marked: Hundredths,
+  projects: List<ForecastLine>,
+}
+
+pub fn Model.forecast(self, student: Int) -> Forecast {
+  Standing { late_days, late_days_left, total, weight_marked, projects } =
+    @as_forecast(student).standing(student)
+  lines = projects.map(line => {
+    brief = @briefs.first_where(it => it.id == line.project) else panic("it came from a brief")
+    (piece, plan) = (brief.piece_of(student).map(at => brief.pieces[at]), brief.plans[student])
+    ForecastLine {
+      line: format.Flat(line),
+      handed_in_from: source(
+        piece?.handed_in is not none,
+        plan?.handed_in is some(at) and at >= @now,
+      ),
+      mark_from: source(piece?.mark is not none, plan?.mark is not none),
+    }
+  })
+
+  Forecast { late_days, late_days_left, total, weight_marked, projects: lines }
+}
+
+fn source(is_entered: Bool, is_planned: Bool) -> Text {
+  if is_entered { "tutor" } else if is_planned { "plan" } else { "assumed" }
+}
+
+pub data ForecastPrice {
+  cost: Millionths,
+  mark_assumed: Hundredths,
+  before: Outcome,
+  after: Outcome,
+  free_until: Text?,
+}
+
+pub ForecastPrice is Json { writes_null = true }
+
+// This is none if the project isn't in the student's forecast.
+pub fn Model.forecast_price(self, student: Int, project: Int) -> ForecastPrice? {
+  supposed = Model { ..@as_forecast(student), asked_mark: none }
+  Quote { cost, mark_assumed, before, after, .. } = try supposed.quote(student, project)
+  free_until = supposed.free_until(student, project, mark_assumed).map(at => time_text(at))
+  ForecastPrice { cost, mark_assumed, before, after, free_until }
+}
+
+// Hands the work in later and later until the total falls: by days, and then by shorter steps.
+fn Model.free_until(self, student: Int, project: Int, mark: Hundredths) -> Int? {
+  (brief, total) = (@briefs[project], @standing(student).total)
+  var at = max(try brief.pieces[try brief.piece_of(student)].handed_in, brief.due_for(student))
+  if @outcome(student, project, at + 365 * ticks_a_day, mark).total == total { return none }
+  for step in [ticks_a_day, 32, 6, 1] {
+    while @outcome(student, project, at + step, mark).total == total { at += step }
+  }
+
+  at
 }
