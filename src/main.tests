@@ -9,7 +9,7 @@ import server/two_worlds
 import ./clock_changes { ClockChange }
 import ./mirror { compare_with_model }
 import ./model { Step }
-import ./school { invite, join, log_in, open_school, School, school_settings, User }
+import ./school { invite, join, log_in, open_school, projects_on, School, school_settings, User }
 
 fn with_server(scene: fn()) { scenarios.run(main, settings: school_settings, scene) }
 
@@ -375,12 +375,12 @@ test "a student's pages have each of their extensions once, and nobody else's ch
     (ann, bo, cy) = (school.student("ann"), school.student("bo"), school.student("cy"))
     project_ids = List.filled_by(3, _ => school.add_project("2027-02-01T16:00", 10, [5]))
     own = extend_some(school, bo, project_ids, bos)
-    alone = [1, 2, 3].map(limit => extension_pages(bo, limit))
+    alone = [1, 2, 3].map(limit => bo.pages("extensions", limit))
     for pages in alone { expect pages.flat_map(page => projects_on(page)) == own }
 
     _ = extend_some(school, ann, project_ids, anns)
     _ = extend_some(school, cy, project_ids, cys)
-    expect [1, 2, 3].map(limit => extension_pages(bo, limit)) == alone
+    expect [1, 2, 3].map(limit => bo.pages("extensions", limit)) == alone
   })
 }
 
@@ -395,23 +395,6 @@ fn extend_some(school: School, student: User, project_ids: [Text], chosen: [Bool
   }
 
   extended
-}
-
-// The body of each page of the student's own extensions.
-fn extension_pages(student: User, limit: Int) -> List<Text> {
-  var pages = List<Text>(), from = ""
-  loop {
-    page = student.client.get("/students/{student.id}/extensions?limit={limit}&from={from}")
-    expect page.status() == 200
-    pages.push(page.body)
-    if page.json_at("next") == "null" { return pages }
-    from = page.text_at("next")
-  }
-}
-
-fn projects_on(page: Str) -> List<Text> {
-  listing = json.parse(page)
-  listing.at("items").items().map(item => item.at("project").text())
 }
 
 // This runs in two worlds, and Ann gets her extension in only one. Then the outsiders try every
@@ -466,6 +449,30 @@ test "no teammate, classmate, technician or administrator can tell what Ann's ma
   })
 }
 
+// Ann's plan would move her late days off the mural. It also has a project that a tutor may delete.
+test "no teammate, tutor, technician or administrator can tell that Ann has a plan" with scenarios {
+  set_time_limit(10m)
+  two_worlds.run(with_server, worlds => {
+    school = open_school()
+    (ann, bo) = (school.student("ann"), school.student("bo"))
+    group = school.add_project("2027-02-01T16:00", 10, [5], [school.add_workshop("Kiln")])
+    school.hand_in(school.set_work(group, [ann.id, bo.id]), "2027-02-06T12:00")
+    (solo, dropped) = (
+      school.add_project("2027-04-01T16:00", 50, [5]),
+      school.add_project("2027-05-01T16:00", 5, [5]),
+    )
+    outsiders = [bo.client, school.tutor, school.technician, school.admin, anonymous()]
+    _ = worlds.secretly(owner: ann.client, outsiders, () => {
+      ann.plan(group, `{"mark":80}`)
+      ann.plan(dropped, `{}`)
+      ann.client.put("/students/{ann.id}/plan/{solo}", `{"handed_in":"2027-04-05T12:00"}`)
+    })
+
+    expect school.tutor.delete("/projects/{dropped}").status() == 204
+    pry(edit worlds, school, outsiders, [ann.id, bo.id], [group, solo])
+  })
+}
+
 // Sends the requests that two_worlds might not make up by itself.
 fn pry(
   edit worlds: two_worlds.Worlds,
@@ -477,11 +484,16 @@ fn pry(
   _ = school.admin.patch("/people/{student_ids[0]}", `{"late_days":4}`)
   for client in outsiders {
     _ = client.post("/password", `{"password":"a wrong guess","new_password":"a better one"}`)
+    for student in student_ids {
+      _ = client.put("/students/{student}/plan/{project_ids[0]}", `{}`)
+    }
   }
 
   for student in student_ids {
-    worlds.also_get(["/students/{student}/standing", "/students/{student}/extensions"])
+    pages = ["standing", "extensions", "plan", "plan?limit=1", "forecast"]
+    worlds.also_get(pages.map(page => "/students/{student}/{page}"))
     worlds.also_get(project_ids.map(id => "/students/{student}/projects/{id}/another-day"))
+    worlds.also_get(project_ids.map(id => "/students/{student}/forecast/{id}/another-day"))
   }
 }
 

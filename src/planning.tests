@@ -4,7 +4,7 @@ import tasks
 import time
 import server/scenarios { Reply, anonymous, day, kill, start, wait }
 import ./main
-import ./school { days_spent, open_school, School, school_settings, User }
+import ./school { days_spent, open_school, projects_on, School, school_settings, User }
 
 data Year { school: School, ann: User, pots: Text, prints: Text, film: Text, prints_work: Text }
 
@@ -125,6 +125,32 @@ test "advisers read a plan but can't write it, and anyone else gets the same ref
       expect anonymous().get(page).status() == 401
     }
   })
+}
+
+// The proof about leaks leaves out this list. Bob's rows are stored between Ann's and Cy's.
+test "a plan's pages have each of its entries once, and nobody else's changes a byte" (
+  anns: [Bool; 3],
+  bobs: [Bool; 3],
+  cys: [Bool; 3],
+) with scenarios {
+  with_year(year => {
+    (bob, cy) = (year.school.student("bob"), year.school.student("cy"))
+    own = year.plan_some(bob, bobs)
+    alone = [1, 2, 3].map(limit => bob.pages("plan", limit))
+    for pages in alone { expect pages.flat_map(page => projects_on(page)) == own }
+
+    _ = year.plan_some(year.ann, anns)
+    _ = year.plan_some(cy, cys)
+    expect [1, 2, 3].map(limit => bob.pages("plan", limit)) == alone
+  })
+}
+
+// Plans each chosen project, and returns those projects.
+fn Year.plan_some(self, student: User, chosen: [Bool]) -> List<Text> {
+  ids = [@pots, @prints, @film]
+  planned = [0, 1, 2].filter(at => chosen[at]).map(at => ids[at])
+  for id in planned { student.plan(id, `{}`) }
+  planned
 }
 
 test "an entry outlasts a crash, and goes silently with its project or its student" with scenarios {

@@ -109,3 +109,20 @@ pub fn User.another_day(self, project: Str, query: Str = "") -> Reply {
 pub fn User.forecast_price(self, project: Str, query: Str = "") -> Reply {
   @client.get("/students/{@id}/forecast/{project}/another-day{query}")
 }
+
+// The body of each page of one of the student's own lists.
+pub fn User.pages(self, list: Str, limit: Int) -> List<Text> {
+  var pages = List<Text>(), from = ""
+  loop {
+    page = @client.get("/students/{@id}/{list}?limit={limit}&from={from}")
+    expect page.status() == 200
+    pages.push(page.body)
+    if page.json_at("next") == "null" { return pages }
+    from = page.text_at("next")
+  }
+}
+
+pub fn projects_on(page: Str) -> List<Text> {
+  listing = json.parse(page)
+  listing.at("items").items().map(item => item.at("project").text())
+}
