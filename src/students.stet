@@ -12,8 +12,8 @@ import ./standing { Assignment, Standing }
 import ./state { database, State }
 
 pub fn add_routes(edit router: http.Router<Text>) {
-  // The largest year that the limits allow takes over half a second, which a busy server would cut
-  // off.
+  // The largest year that the limits allow takes up to a second or two, which a busy server would
+  // cut off.
   router.with(http.Options { slow: :finish }, group => {
     group.read("GET /students/:student/standing", show_standing)
     group.read("GET /students/:student/projects/:project/another-day", price_another_day)

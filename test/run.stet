@@ -14,6 +14,7 @@ data Added is Json { id: Text }
 type Total = Decimal(6)
 data Standing is Json { total: Total, late_days_left: Int }
 data Quote is Json { cost: Total }
+data ForecastPrice is Json { cost: Total, free_until: Text }
 
 const password = "a long password"
 
@@ -69,21 +70,33 @@ fn add_workshop(technician: web.Client, number: Int) -> Text {
   id
 }
 
-// Adds a project whose work is so late that it loses one hundredth of a mark for each of 5,497
-// days: the 9,497 of the years 2000 to 2025, less the 4,000 on which a workshop was closed.
-fn add_late_project(tutor: web.Client, workshops: [Text], students: [Text]) -> Text {
-  hundredth: Total = 0.01
+fn add_project(tutor: web.Client, workshops: [Text], penalties: [Total]) -> Text {
   project = json.object()
     .put("title", "a".repeat(200))
     .put("due", "2000-01-01T00:00")
     .put("weight", 100)
-    .put("penalties", List.filled(100, hundredth))
+    .put("penalties", penalties)
     .put("workshops", workshops)
-  id = tutor.post_json<Added>("/projects", project.finish()).id
+  tutor.post_json<Added>("/projects", project.finish()).id
+}
+
+const hundredth: Total = 0.01
+
+// Adds a project whose work is so late that it loses one hundredth of a mark for each of 5,497
+// days: the 9,497 of the years 2000 to 2025, less the 4,000 on which a workshop was closed.
+fn add_late_project(tutor: web.Client, workshops: [Text], students: [Text]) -> Text {
+  id = add_project(tutor, workshops, List.filled(100, hundredth))
   work =
     json.object().put("students", students).put("handed_in", "2026-01-01T00:00").put("mark", 100)
   _ = tutor.post_json<Added>("/projects/{id}/work", work.finish())
   id
+}
+
+// Plans to be a century late with a new project, in which only the first 99 days lose anything.
+fn plan_late_project(tutor: web.Client, workshops: [Text], student: web.Client, id: Str) {
+  project = add_project(tutor, workshops, List.filled(99, hundredth) + [0])
+  entry = web.Request { method: "PUT", body: :json(`{"handed_in":"2099-12-31T23:59"}`) }
+  _ = student.request("/students/{id}/plan/{project}", entry)
 }
 
 fn timed<T: Owned, E>(what: Str, ask: fn() -> T fails E) -> T {
@@ -107,6 +120,7 @@ fn main() {
   var projects = List<Text>()
   for _ in 0..200 {
     projects.push(add_late_project(tutor, workshops, group.map(it => it.id)))
+    plan_late_project(tutor, workshops, student, id)
   }
 
   // It's all really on the disk.
@@ -121,6 +135,19 @@ fn main() {
   })
 
   if quote.cost != 3.65 { panic("the price is wrong") }
+
+  // Each planned project adds 99.01 marks, and no late day can help it.
+  forecast = timed("forecast", () => student.get_json<Standing>("/students/{id}/forecast"))
+  if forecast != Standing { total: 28_809, late_days_left: 0 } { panic("the forecast is wrong") }
+  price = timed("its price", () => {
+    student.get_json<ForecastPrice>("/students/{id}/forecast/{projects[0]}/another-day?days=365")
+  })
+
+  if price != ForecastPrice { cost: 3.65, free_until: "2026-01-01T00:00:00" } {
+    panic("the forecast's price is wrong")
+  }
+
+  _ = timed("a plan", () => student.get("/students/{id}/plan?limit=200"))
   _ = timed("a tutor's list", () => tutor.get("/projects/{projects[0]}/work?limit=200"))
   _ = timed("removal", () => admin.request("/people/{id}", web.Request { method: "DELETE" }))
   if exec.stop(server, :term, 10s) is not :exited(0) { panic("the server didn't stop cleanly") }
