@@ -2,14 +2,14 @@
 // and marked. This fills in what tutors haven't entered yet, and leaves the rest to standing.stet.
 import format
 import json { Json }
-import ./access { Student }
-import ./calendar { SchoolTime }
-import ./gathering { assignment, deadline }
-import ./lateness { Time }
+import ./access { planned, Student }
+import ./calendar { ms_of, SchoolTime }
+import ./gathering { assignment, days_granted, deadline, has_terms }
+import ./lateness { day_length, Time }
 import ./marks { Hundredths, Mark, Total }
 import ./placement { Allowance }
 import ./standing { Assignment, Line, Standing }
-import ./state { PlanEntry, State }
+import ./state { PlanEntry, State, Work }
 
 pub type Source = tutor | plan | assumed
 
@@ -35,7 +35,119 @@ pub data Forecast is Json {
   projects: List<ForecastLine>,
 }
 
+pub spec fn Forecast.expected(self) -> [Expected] {
+  @projects.map(it => Expected {
+    assignment: it.line.value.assignment.value,
+    handed_in_from: it.handed_in_from,
+    mark_from: it.mark_from,
+  })
+}
+
+pub spec fn Forecast.assignments(self) -> [Assignment] { @expected().map(it => it.assignment) }
+
+// The forecast has every field of this standing.
+pub spec fn Forecast.shows(self, standing: Standing) -> Bool {
+  @late_days == standing.late_days
+    and @late_days_left == standing.late_days_left
+    and @total == standing.total
+    and @weight_marked == standing.weight_marked
+    and @projects.map(it => it.line.value) == standing.projects
+}
+
+// These are the projects in which the student has work or a plan's entry, each once, in the order
+// that they are due for that student.
+pub spec fn are_known(state: State, student: Text, list: [Known]) -> Bool {
+  every it in list { is_known(state, student, it) }
+    and every key: (Text, Text) {
+      if state.own_work(student, key) is some(work) {
+        any it in list { it.shows(key, work) }
+      }
+    }
+    and every project: Text {
+      if planned(state.plans, student, project) is not none {
+        any it in list { it.project == project }
+      }
+    }
+    and list.strictly_sorted((a, b) => a.is_due_before(b))
+}
+
+pub spec fn is_known(state: State, student: Text, it: Known) -> Bool {
+  has_own_terms(state, student, it)
+    and if has_work_in(state, student, it.project) {
+      any key: (Text, Text) {
+        state.own_work(student, key) is some(work) and it.shows(key, work)
+      }
+    } else {
+      it.plan is not none and it.handed_in is none and it.mark is none
+    }
+}
+
+spec fn has_own_terms(state: State, student: Text, it: Known) -> Bool {
+  project = state.projects.row(it.project) else return false
+  it.due == project.due.ms() + days_granted(state, student, it.project) * day_length
+    and it.plan == planned(state.plans, student, it.project)
+}
+
+pub spec fn has_work_in(state: State, student: Text, project: Text) -> Bool {
+  any key: (Text, Text) {
+    key.0 == project and state.own_work(student, key) is not none
+  }
+}
+
+spec fn Known.shows(self, key: (Text, Text), work: Work) -> Bool {
+  @project == key.0 and @handed_in == work.handed_in and @mark == work.mark
+}
+
+pub spec fn Known.is_due_before(self, other: Known) -> Bool {
+  @due < other.due or (@due == other.due and @project < other.project)
+}
+
+// `list` is what's forecast for the student, and `known` is what that's based on.
+pub spec fn are_expected(
+  state: State,
+  student: Text,
+  now: Int,
+  known: [Known],
+  list: [Expected],
+) -> Bool {
+  are_known(state, student, known) and list.size == known.size and every at in 0..list.size {
+    list[at].assignment.project == known[at].project
+      and has_terms(state, student, now, list[at].assignment)
+      and list[at].has_hand_in_for(known[at], now)
+      and list[at].has_mark_for(known[at], mean_mark(known))
+  }
+}
+
+spec fn Expected.has_hand_in_for(self, known: Known, now: Int) -> Bool {
+  handed_in = @assignment.handed_in else return false
+  at = ms_of(handed_in)
+  match (known.handed_in, known.plan?.handed_in) {
+    (some(entered), _) => @handed_in_from == :tutor and at == entered.ms()
+    (none, some(hoped)) if hoped.ms() >= now => @handed_in_from == :plan and at == hoped.ms()
+    (none, none) if known.due >= now => @handed_in_from == :assumed and at == known.due
+    else => @handed_in_from == :assumed and at == now
+  }
+}
+
+spec fn Expected.has_mark_for(self, known: Known, mean: Int) -> Bool {
+  mark = @assignment.mark else return false
+  match (known.mark, known.plan?.mark) {
+    (some(given), _) => @mark_from == :tutor and mark == given
+    (none, some(hoped)) => @mark_from == :plan and mark == hoped
+    (none, none) => @mark_from == :assumed and mark.units == mean
+  }
+}
+
+// In hundredths of a mark.
+spec fn mean_mark(known: [Known]) -> Int {
+  count = known.count(it => it.mark is not none)
+  if count == 0 { 10_000 } else { known.sum(it => it.mark?.units else 0) / count }
+}
+
 pub fn forecast(expected: [Expected], allowance: Allowance) -> Forecast {
+  claim result.expected() == expected
+  claim result.shows(standing.standing(expected.map(it => it.assignment), allowance))
+
   Standing { late_days, late_days_left, total, weight_marked, projects } =
     standing.standing(expected.map(it => it.assignment), allowance)
   lines = List.filled_by(expected.size, at => ForecastLine {
@@ -48,6 +160,8 @@ pub fn forecast(expected: [Expected], allowance: Allowance) -> Forecast {
 }
 
 pub fn expected_of(state: State, student: Student, now: Time) -> List<Expected> {
+  claim any known: List<Known> { are_expected(state, student.id, now, known, result) }
+
   known = known_of(state, student)
   usual = usual_mark(known)
   known.map(it => {
@@ -61,17 +175,38 @@ pub fn expected_of(state: State, student: Student, now: Time) -> List<Expected> 
   })
 }
 
-// Each project in which the student has work or a plan's entry, in a standing's order.
 fn known_of(state: State, student: Student) -> List<Known> {
+  claim are_known(state, student.id, result)
+
   rows = state.work_of(student.id)
   with_work = rows.map((((id, _), work)) => look_up(state, student, id, work.handed_in, work.mark))
   only_planned = state.planned_projects(student.id)
     .filter(id => not rows.any(row => row.0.0 == id))
     .map(id => look_up(state, student, id, none, none))
-  (with_work + only_planned).sorted_by(it => (it.due, it.project[..]))
+  prove with_work.strictly_sorted((a, b) => a.project < b.project)
+  prove only_planned.strictly_sorted((a, b) => a.project < b.project)
+  prove every a in with_work {
+    every b in only_planned { a.project != b.project }
+  }
+
+  by_deadline(with_work + only_planned)
+}
+
+fn by_deadline(known: [Known]) -> List<Known> {
+  proved require every i in 0..known.size {
+    every j in 0..i { known[i].project != known[j].project }
+  }
+
+  claim is_permutation(result, known)
+  claim result.strictly_sorted((a, b) => a.is_due_before(b))
+
+  known.sorted_by(it => (it.due, it.project[..]))
 }
 
 fn look_up(state: State, student: Student, id: Text, handed_in: SchoolTime?, mark: Mark?) -> Known {
+  claim result.project == id and result.handed_in == handed_in and result.mark == mark
+  claim has_own_terms(state, student.id, result)
+
   project = state.projects.get(id) else panic("no work or plan outlasts its project")
   due = deadline(project, student.extension(state.extensions, id)?.days else 0)
   Known { project: id, due, handed_in, mark, plan: student.plan_entry(state.plans, id) }
@@ -90,6 +225,8 @@ fn Known.expected_mark(self, usual: Mark) -> (Mark, Source) {
 
 // The mean of the marks that tutors have given, rounded down, or full marks if there are none yet.
 fn usual_mark(known: [Known]) -> Mark {
+  claim result.units == mean_mark(known)
+
   given = known.filter_map(it => it.mark)
   if given.is_empty() { return 100 }
   Hundredths.units(given.sum(mark => mark.units) / given.size)

@@ -41,14 +41,17 @@ pub spec fn has_terms(state: State, student: Text, now: Int, it: Assignment) -> 
   it.title == project.title
     and it.weight == project.weight
     and it.penalties == project.penalties
-    and it.extension_days
-      == if granted(state.extensions, student, it.project) is some(extension) {
-        Int(extension.days)
-      } else {
-        0
-      }
+    and it.extension_days == days_granted(state, student, it.project)
     and ms_of(it.due) == project.due.ms() + it.extension_days * day_length
     and is_lateness(state, project, ms_of(it.due), it.clock_stops(now), it.days_late)
+}
+
+pub spec fn days_granted(state: State, student: Text, project: Text) -> Int {
+  if granted(state.extensions, student, project) is some(extension) {
+    Int(extension.days)
+  } else {
+    0
+  }
 }
 
 // Work is `days` late, with the clock stopped on just the days when its workshops were closed.

@@ -165,6 +165,9 @@ pub fn State.work_of(self, student: Text) -> List<((Text, Text), Work)> {
 
 // The projects in a student's plan, in the order that they were entered.
 pub fn State.planned_projects(self, student: Text) -> List<Text> {
+  claim every id: Text { result.has(id) == (@plans.row((student, id)) is not none) }
+  claim result.strictly_sorted((a, b) => a < b)
+
   @plans.all().under(student).keys().map(key => key.1)
 }
 

@@ -4,7 +4,7 @@ import server/verbs { Verbs }
 import ./access { may_ask_about }
 import ./calendar
 import ./forecast_prices { forecast_price, ForecastPrice, Wait }
-import ./forecasts { expected_of, Forecast }
+import ./forecasts { are_expected, expected_of, Forecast, Known }
 import ./gathering { are_assignments, assignments_of }
 import ./lateness { Time }
 import ./quotes { Delay, is_quote, Question, Quote }
@@ -109,6 +109,16 @@ fn show_forecast(caller: SignedIn<Text>, request: Request, student: Str) -> Fore
 
 pub fn forecast_of(state: State, caller: SignedIn<Text>, id: Str, now: Time) -> Forecast {
   claim succeeds == may_ask_about(state, caller.id, id)
+
+  // It's the standing for that student's own allowance, and what's expected of their own projects.
+  claim if succeeds {
+    any known: List<Known> { are_expected(state, id, now, known, result.expected()) }
+  }
+
+  claim if succeeds { state.people.row(id)?.late_days == result.late_days }
+  claim if succeeds {
+    result.shows(standing.standing(result.assignments(), result.late_days))
+  }
 
   student = access.student(state, caller, id)
   forecasts.forecast(expected_of(state, student, now), student.allowance)
