@@ -3,14 +3,16 @@ import error
 import json { Json }
 import zone
 import server/http
+import ./access { Student }
 import ./calendar { ms_of }
-import ./lateness { day_length, Time }
+import ./gathering { has_terms, is_lateness, lateness_is_settled }
+import ./lateness { day_length, Days, real_days_late, relief_never_hurts, Time }
 import ./marks { Mark, Total }
 import ./placement { Allowance }
-import ./quotes { Delay, longest_delay, Outcome, Question, Quote }
+import ./quotes { Delay, is_outcome, longest_delay, Outcome, Question, Quote }
 import ./standing { Assignment }
 import ./state { State }
-import ./price
+import ./price { can_keep }
 
 pub data Wait is http.Query { days: Delay = 1 }
 
@@ -25,26 +27,88 @@ pub data ForecastPrice {
 
 pub ForecastPrice is Json { writes_null = true }
 
-// `list` has the forecast's projects, so each has a hand-in and a mark.
-pub fn forecast_price(
+// The price is that of a delay of this many days, for a student who has these projects.
+pub spec fn is_price(
   state: State,
   list: [Assignment],
-  allowance: Allowance,
+  allowance: Int,
+  project: Text,
+  days: Int,
+  now: Int,
+  price: ForecastPrice,
+) -> Bool {
+  at = list.find_where(it => it.project == project) else return false
+  asked = list[at]
+  ms_of(price.before.handed_in) == max(ms_of(asked.due), asked.clock_stops(now))
+    and ms_of(price.after.handed_in) == ms_of(price.before.handed_in) + days * day_length
+    and price.mark_assumed == asked.mark
+    and is_outcome(state, list, at, allowance, price.mark_assumed, price.before)
+    and is_outcome(state, list, at, allowance, price.mark_assumed, price.after)
+    and price.cost.units == price.before.total.units - price.after.total.units
+    and is_free_until(state, list, at, allowance, price.before, price.free_until)
+}
+
+// Work that's in at `until` keeps the total that there was before, and a moment later it doesn't.
+pub spec fn is_free_until(
+  state: State,
+  list: [Assignment],
+  at: Int,
+  allowance: Int,
+  before: Outcome,
+  until: zone.LocalTime?,
+) -> Bool {
+  (from, total) = (ms_of(before.handed_in), before.total.units)
+  last = until else return is_free(state, list, at, allowance, total, from + 365 * day_length)
+  from <= ms_of(last) < from + 365 * day_length
+    and is_free(state, list, at, allowance, total, ms_of(last))
+    and not is_free(state, list, at, allowance, total, ms_of(last) + 1)
+}
+
+// Some placement still gives this total if `list[at]` comes in at this time.
+pub spec fn is_free(
+  state: State,
+  list: [Assignment],
+  at: Int,
+  allowance: Int,
+  total: Int,
+  handed_in: Int,
+) -> Bool {
+  asked = list.get(at) else return false
+  project = state.projects.row(asked.project) else return false
+  any days: Days {
+    is_lateness(state, project, ms_of(asked.due), handed_in, days)
+      and can_keep(list.map(it => it.so_far()), at, days, allowance, total)
+  }
+}
+
+// `list` has the forecast's projects.
+pub fn forecast_price(
+  state: State,
+  student: Student,
+  list: [Assignment],
   id: Str,
   days: Delay,
   now: Time,
 ) -> ForecastPrice {
+  proved require every it in list {
+    it.mark is not none and has_terms(state, student.id, now, it)
+  }
+
+  claim succeeds == list.any(it => it.project == id)
+  claim if succeeds {
+    is_price(state, list, student.allowance, id, days, now, result)
+  }
+
+  // It starts from the forecast's total.
+  claim if succeeds {
+    result.before.total == standing.standing(list, student.allowance).total
+  }
+
   at = error.found(list.find_where(it => it.project == id))
   Quote { cost, mark_assumed, before, after, .. } =
-    quotes.quote_at(state, list, at, allowance, Question { days, mark: none }, now)
-  free_until = last_free_time(state, list, at, allowance, ms_of(before.handed_in))
-  ForecastPrice {
-    cost,
-    mark_assumed,
-    before,
-    after,
-    free_until: free_until.map(time => calendar.shown(time)),
-  }
+    quotes.quote_at(state, list, at, student.allowance, Question { days, mark: none }, now)
+  free_until = last_free_time(state, list, at, student.allowance, before)
+  ForecastPrice { cost, mark_assumed, before, after, free_until }
 }
 
 // This finds how many days late is free, and then when those run out. Searching by time alone would
@@ -54,13 +118,29 @@ fn last_free_time(
   list: [Assignment],
   at: Size,
   allowance: Allowance,
-  from: Time,
-) -> Time? {
+  before: Outcome,
+) -> zone.LocalTime? {
+  proved require at < list.size
+    and list[at].mark is some(mark)
+    and before.days_late == list[at].days_late
+    and is_outcome(state, list, at, allowance, mark, before)
+  claim is_free_until(state, list, at, allowance, before, result)
+
   asked = list[at]
   project = state.projects.get(asked.project) else panic("no work or plan outlasts its project")
   (due, closed) = (ms_of(asked.due), state.closed_days(project))
+  from = ms_of(before.handed_in)
   to = from + longest_delay * day_length
+  limit = lateness.days_late(due, to, closed)
   works = list.map(it => it.so_far())
-  days = try price.most_free_days(works, at, lateness.days_late(due, to, closed), allowance)
-  lateness.last_time_within(days, due, from, to, closed)
+  proof lateness_is_settled(state, project, due, from, closed)
+  proof relief_never_hurts(due, to, closed, due, from, closed)
+  prove is_lateness(state, project, due, to, limit)
+  days = try price.most_free_days(works, at, limit, allowance, before.total)
+
+  last = lateness.last_time_within(days, due, from, to, closed)
+  proof lateness_is_settled(state, project, due, last, closed)
+  proof lateness_is_settled(state, project, due, last + 1, closed)
+  prove is_lateness(state, project, due, last, real_days_late(due, last, closed))
+  calendar.shown(last)
 }

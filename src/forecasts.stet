@@ -102,8 +102,12 @@ pub spec fn Known.is_due_before(self, other: Known) -> Bool {
   @due < other.due or (@due == other.due and @project < other.project)
 }
 
-// `list` is what's forecast for the student, and `known` is what that's based on.
-pub spec fn are_expected(
+// This is what's forecast for the student.
+pub spec fn are_expected(state: State, student: Text, now: Int, list: [Expected]) -> Bool {
+  any known: List<Known> { follow_from(state, student, now, known, list) }
+}
+
+pub spec fn follow_from(
   state: State,
   student: Text,
   now: Int,
@@ -160,7 +164,7 @@ pub fn forecast(expected: [Expected], allowance: Allowance) -> Forecast {
 }
 
 pub fn expected_of(state: State, student: Student, now: Time) -> List<Expected> {
-  claim any known: List<Known> { are_expected(state, student.id, now, known, result) }
+  claim are_expected(state, student.id, now, result)
 
   known = known_of(state, student)
   usual = usual_mark(known)

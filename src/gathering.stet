@@ -2,7 +2,7 @@
 // terms of the stored rows, and the claims on a standing and a price start from them.
 import ./access { granted, Student }
 import ./calendar { ms_of }
-import ./lateness { closed_days_are_free, day_length, real_days_late, Time }
+import ./lateness { closed_days_are_free, day_length, real_days_late, relief_never_hurts, Time }
 import ./marks { Mark }
 import ./standing { Assignment }
 import ./state { Project, State, Work }
@@ -64,6 +64,30 @@ pub spec fn is_lateness(
 ) -> Bool {
   any closed: Set<Int> {
     state.are_closed_days(project, closed) and days == real_days_late(due, handed_in, closed)
+  }
+}
+
+// Any set of the project's closed days gives the same lateness.
+pub proof fn lateness_is_settled(
+  state: State,
+  project: Project,
+  due: Int,
+  handed_in: Int,
+  closed: Set<Int>,
+) {
+  require state.are_closed_days(project, closed)
+  claim every days: Int {
+    is_lateness(state, project, due, handed_in, days)
+      == (days == real_days_late(due, handed_in, closed))
+  }
+
+  prove every other: Set<Int> {
+    if state.are_closed_days(project, other) {
+      real_days_late(due, handed_in, other) == real_days_late(due, handed_in, closed)
+    }
+  } by {
+    relief_never_hurts(due, handed_in, closed, due, handed_in, other)
+    relief_never_hurts(due, handed_in, other, due, handed_in, closed)
   }
 }
 

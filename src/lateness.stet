@@ -51,10 +51,18 @@ pub fn days_late(due: Time, handed_in: Time, closed: Set<Int>) -> Days {
   open.ceil_div(day_length)
 }
 
-// The last time at which work is at most this many days late. It is at `from`, and isn't at `to`.
+// The last time at which work is at most this many days late.
 pub fn last_time_within(days: Days, due: Time, from: Time, to: Time, closed: Set<Int>) -> Time {
+  proved require from < to
+  proved require real_days_late(due, from, closed) <= days < real_days_late(due, to, closed)
+  claim from <= result < to
+  claim real_days_late(due, result, closed) <= days < real_days_late(due, result + 1, closed)
+
   var in_time = from, too_late = to
   while too_late - in_time > 1 {
+    invariant from <= in_time < too_late <= to
+    invariant real_days_late(due, in_time, closed) <= days < real_days_late(due, too_late, closed)
+
     middle = (in_time + too_late) / 2
     if days_late(due, middle, closed) <= days { in_time = middle } else { too_late = middle }
   }

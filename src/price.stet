@@ -41,32 +41,88 @@ pub fn price_of_delay(works: [Marked], at: Size, days_late: Days, allowance: All
   Price { before, after, cost: before.total - after.total }
 }
 
-// The most days late that `works[at]` can be at no cost, or none if even `limit` days are free.
-pub fn most_free_days(works: [Marked], at: Size, limit: Days, allowance: Allowance) -> Days? {
-  require at < works.size and limit >= works[at].days_late
+// Some placement still gives this total, in millionths of a mark, if `works[at]` is this late.
+pub spec fn can_keep(
+  works: [Marked],
+  at: Int,
+  days_late: Days,
+  allowance: Int,
+  total: Int,
+) -> Bool {
+  0 <= at < works.size and any days: [Int] {
+    is_allowed(delayed(works, at, days_late), allowance, days)
+      and total_with(delayed(works, at, days_late), days) >= total
+  }
+}
 
-  total = best_placement(works, allowance).total
-  if total_if_late(works, at, limit, allowance) == total { return none }
+// The most days late that `works[at]` can be and keep the total, or none if even `limit` days do.
+pub fn most_free_days(
+  works: [Marked],
+  at: Size,
+  limit: Days,
+  allowance: Allowance,
+  total: Total,
+) -> Days? {
+  require at < works.size and limit >= works[at].days_late
+  proved require can_keep(works, at, works[at].days_late, allowance, total.units)
+  claim (result is none) == can_keep(works, at, limit, allowance, total.units)
+  claim if result is some(most) {
+    works[at].days_late <= most < limit and every days: Days {
+      can_keep(works, at, days, allowance, total.units) == (days <= most)
+    }
+  }
+
+  if keeps(works, at, limit, allowance, total) { return none }
 
   var free: Days = works[at].days_late, costly: Days = limit
   while costly - free > 1 {
+    invariant works[at].days_late <= free < costly <= limit
+    invariant can_keep(works, at, free, allowance, total.units)
+    invariant not can_keep(works, at, costly, allowance, total.units)
+
     middle = (free + costly) / 2
-    if total_if_late(works, at, middle, allowance) == total {
-      free = middle
-    } else {
-      costly = middle
-    }
+    if keeps(works, at, middle, allowance, total) { free = middle } else { costly = middle }
+  }
+
+  prove every days: Days {
+    can_keep(works, at, days, allowance, total.units) == (days <= free)
+  } by {
+    sooner_keeps_too(works, at, days, free, allowance, total.units)
+    sooner_keeps_too(works, at, costly, days, allowance, total.units)
   }
 
   free
 }
 
-fn total_if_late(works: [Marked], at: Size, days_late: Days, allowance: Allowance) -> Total {
+fn keeps(works: [Marked], at: Size, days_late: Days, allowance: Allowance, total: Total) -> Bool {
   require at < works.size
+  claim result == can_keep(works, at, days_late, allowance, total.units)
 
   var later = copy works
   later[at].days_late = days_late
-  best_placement(later, allowance).total
+  best_placement(later, allowance).total >= total
+}
+
+pub proof fn sooner_keeps_too(
+  works: [Marked],
+  at: Int,
+  sooner: Days,
+  later: Days,
+  allowance: Int,
+  total: Int,
+) {
+  require 0 <= at < works.size
+  claim if sooner <= later and can_keep(works, at, later, allowance, total) {
+    can_keep(works, at, sooner, allowance, total)
+  }
+
+  prove every days: [Int] {
+    if sooner <= later and days.size == works.size {
+      total_with(delayed(works, at, later), days) <= total_with(delayed(works, at, sooner), days)
+    }
+  } by {
+    delay_never_gains(delayed(works, at, sooner), at, later, days)
+  }
 }
 
 // Changing one piece of work, and the days that it gets, changes only its own part of the total.

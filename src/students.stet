@@ -1,10 +1,10 @@
 // What a student, or an adviser, can ask about that student's late days.
 import server/http { Request, SignedIn }
 import server/verbs { Verbs }
-import ./access { may_ask_about }
+import ./access { may_ask_about, planned }
 import ./calendar
-import ./forecast_prices { forecast_price, ForecastPrice, Wait }
-import ./forecasts { are_expected, expected_of, Forecast, Known }
+import ./forecast_prices { forecast_price, ForecastPrice, is_price, Wait }
+import ./forecasts { are_expected, Expected, expected_of, Forecast, has_work_in }
 import ./gathering { are_assignments, assignments_of }
 import ./lateness { Time }
 import ./quotes { Delay, is_quote, Question, Quote }
@@ -111,10 +111,7 @@ pub fn forecast_of(state: State, caller: SignedIn<Text>, id: Str, now: Time) -> 
   claim succeeds == may_ask_about(state, caller.id, id)
 
   // It's the standing for that student's own allowance, and what's expected of their own projects.
-  claim if succeeds {
-    any known: List<Known> { are_expected(state, id, now, known, result.expected()) }
-  }
-
+  claim if succeeds { are_expected(state, id, now, result.expected()) }
   claim if succeeds { state.people.row(id)?.late_days == result.late_days }
   claim if succeeds {
     result.shows(standing.standing(result.assignments(), result.late_days))
@@ -157,7 +154,27 @@ pub fn forecast_price_of(
   days: Delay,
   now: Time,
 ) -> ForecastPrice {
+  claim succeeds
+    == (may_ask_about(state, caller.id, id)
+      and (has_work_in(state, id, project) or planned(state.plans, id, project) is not none))
+
+  // It's the right price for that student's own forecast and allowance.
+  claim if succeeds {
+    state.people.row(id) is some(person) and any list: List<Expected> {
+      are_expected(state, id, now, list)
+        and is_price(
+          state,
+          list.map(it => it.assignment),
+          person.late_days,
+          project,
+          days,
+          now,
+          result,
+        )
+    }
+  }
+
   student = access.student(state, caller, id)
   list = expected_of(state, student, now).map(it => it.assignment)
-  forecast_price(state, list, student.allowance, project, days, now)
+  forecast_price(state, student, list, project, days, now)
 }
