@@ -55,7 +55,7 @@ fn school_time(local: zone.LocalTime) -> SchoolTime {
   SchoolTime { date, time: local.time }
 }
 
-pub fn ms_of(local: zone.LocalTime) -> Int {
+pub spec fn ms_of(local: zone.LocalTime) -> Int {
   local.date.day_number() * day_length + local.time.ms_since_midnight()
 }
 
@@ -63,4 +63,10 @@ pub fn shown(at: Time) -> zone.LocalTime {
   claim ms_of(result) == at
 
   zone.Zone.new_utc().to_local(Moment.from_ms(at))
+}
+
+pub fn time_of(local: zone.LocalTime) -> Time {
+  claim result == ms_of(local)
+
+  local.date.day_number() * day_length + local.time.ms_since_midnight()
 }

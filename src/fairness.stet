@@ -1,33 +1,44 @@
-// Proves two rules that compare the replies from different states of the tables: that nothing of
-// anyone else's changes a student's marks, and that a quote comes true. Nothing calls this code.
-part proofs/fairness
+// Proves the rules that compare the replies from different states of the tables: that nothing of
+// anyone else's changes a student's marks, and that a quote, a forecast and its `free_until` come
+// true. Nothing calls this code.
+part proofs/fairness, proofs/forecasts
 
 import time
+import zone
 import server/http { SignedIn }
-import ./access { granted }
+import ./access { granted, planned }
 import ./calendar { ms_of }
-import ./gathering { are_assignments, has_terms, has_work, is_lateness }
-import ./lateness { real_days_late, relief_never_hurts, Time }
+import ./forecast_prices { ForecastPrice, is_free, is_free_until, is_price }
+import ./forecasts { are_expected, are_known, Expected, follow_from, Forecast, is_known, Known }
+import ./gathering {
+  are_assignments, has_terms, has_work, is_due_before, is_lateness, misses_no_work,
+}
+import ./lateness { day_length, Days, real_days_late, relief_never_hurts, Time }
 import ./marks { Mark, Marked }
 import ./placement { Placement }
-import ./price { is_best }
-import ./quotes { is_best_for, is_outcome, is_quote, Outcome, Question, Quote }
-import ./standing { Assignment, Standing }
+import ./price { can_keep, delayed, is_best, sooner_keeps_too }
+import ./quotes { Delay, is_best_for, is_outcome, is_quote, Outcome, Question, Quote }
+import ./standing { Assignment, has_best_total, Standing }
 import ./state { Project, State, Work }
-import ./students { quote_of, standing_of }
+import ./students { forecast_of, forecast_price_of, quote_of, standing_of }
 
-// The two states have the same projects and closures, and give this student the same allowance,
-// extensions and pieces of work. Everyone else's rows may differ, and so may who is in each group.
-spec fn have_same_terms(a: State, b: State, student: Text) -> Bool {
+// The two states have the same projects and closures, and give this student the same allowance and
+// extensions.
+spec fn have_same_school(a: State, b: State, student: Text) -> Bool {
   every id: Text { a.projects.row(id) == b.projects.row(id) }
     and have_same_closures(a, b)
     and a.people.row(student) == b.people.row(student)
     and every project: Text {
       granted(a.extensions, student, project) == granted(b.extensions, student, project)
     }
-    and every key: (Text, Text) {
-      (a.own_work(student, key) is none) == (b.own_work(student, key) is none)
-    }
+}
+
+// They give the student the same pieces of work too. Everyone else's rows may differ, and so may
+// who is in each group, and anyone's plan.
+spec fn have_same_terms(a: State, b: State, student: Text) -> Bool {
+  have_same_school(a, b, student) and every key: (Text, Text) {
+    (a.own_work(student, key) is none) == (b.own_work(student, key) is none)
+  }
 }
 
 spec fn have_same_closures(a: State, b: State) -> Bool {
@@ -167,4 +178,159 @@ spec fn was_entered(
 ) -> Bool {
   work = state.own_work(student, key) else return false
   work.mark == mark and work.handed_in is some(at) and at.ms() == ms_of(outcome.handed_in)
+}
+
+pub spec fn have_same_plan(a: State, b: State, student: Text) -> Bool {
+  every project: Text {
+    planned(a.plans, student, project) == planned(b.plans, student, project)
+  }
+}
+
+// Nothing that a teammate or anyone else has, or plans, changes any part of a student's forecast.
+pub proof fn others_change_no_forecast(
+  a: State,
+  b: State,
+  caller: SignedIn<Text>,
+  student: Text,
+  now: Time,
+) {
+  require differ_only_for_others(a, b, student), have_same_plan(a, b, student)
+  claim if forecast_of(a, caller, student, now) returns first
+      and forecast_of(b, caller, student, now) returns second {
+    first == second
+  }
+
+  if forecast_of(a, caller, student, now) returns first
+      and forecast_of(b, caller, student, now) returns second {
+    same_expected(a, b, student, now, first.expected(), second.expected())
+    same_forecast(first, second, standing.standing(first.assignments(), first.late_days))
+  }
+}
+
+// Nor does it change any part of its price.
+pub proof fn others_change_no_price(
+  a: State,
+  b: State,
+  caller: SignedIn<Text>,
+  student: Text,
+  project: Text,
+  days: Delay,
+  now: Time,
+) {
+  require differ_only_for_others(a, b, student), have_same_plan(a, b, student)
+  claim if forecast_price_of(a, caller, student, project, days, now) returns first
+      and forecast_price_of(b, caller, student, project, days, now) returns second {
+    first == second
+  }
+
+  if forecast_price_of(a, caller, student, project, days, now) returns first
+      and forecast_price_of(b, caller, student, project, days, now) returns second
+      and a.people.row(student) is some(person) {
+    prove every one: List<Expected> {
+      if are_expected(a, student, now, one)
+          and is_price(
+            a,
+            one.map(it => it.assignment),
+            person.late_days,
+            project,
+            days,
+            now,
+            first,
+          ) {
+        first == second
+      }
+    } by {
+      spec list = one.map(it => it.assignment)
+      price_is_for(b, a, student, one, person.late_days, project, days, now, second)
+      same_price(a, b, student, list, person.late_days, project, days, now, first, second)
+    }
+  }
+}
+
+// The student's work is just these projects, with these hand-ins and marks.
+spec fn were_entered(state: State, student: Text, list: [Assignment]) -> Bool {
+  every it in list { has_work(state, student, it) } and misses_no_work(state, student, list)
+}
+
+// Say that a student gets a forecast in state `a`, and then tutors enter its hand-ins and marks,
+// which makes state `b`. Whenever the student looks, every field of their standing is as forecast.
+pub proof fn forecast_comes_true(
+  a: State,
+  b: State,
+  caller: SignedIn<Text>,
+  student: Text,
+  now: Time,
+  later: Time,
+) {
+  require have_same_school(a, b, student)
+  claim if forecast_of(a, caller, student, now) returns forecast
+      and were_entered(b, student, forecast.assignments())
+      and standing_of(b, caller, student, later) returns standing {
+    forecast.shows(standing)
+  }
+
+  if forecast_of(a, caller, student, now) returns forecast
+      and were_entered(b, student, forecast.assignments())
+      and standing_of(b, caller, student, later) returns standing {
+    stays_as_expected(a, b, student, now, later, forecast.expected())
+    same_assignments(b, b, student, later, forecast.assignments(), standing.assignments())
+  }
+}
+
+spec fn with_hand_in(list: [Assignment], at: Int, handed_in: zone.LocalTime) -> [Assignment] {
+  require 0 <= at < list.size
+
+  list.with_item_at(at, Assignment { ..list[at], handed_in })
+}
+
+// A hand-in is free just if it's by `free_until`. With none, so is any delay of up to 365 days.
+spec fn foretells(price: ForecastPrice, handed_in: Int, was_free: Bool) -> Bool {
+  match price.free_until {
+    some(last) => was_free == (handed_in <= ms_of(last))
+    none => was_free or handed_in > ms_of(price.before.handed_in) + 365 * day_length
+  }
+}
+
+// Say that tutors enter the forecast as above, except that the project that was priced comes in at
+// any time at all. The price said rightly whether the student would still have the forecast's
+// total.
+pub proof fn free_until_comes_true(
+  a: State,
+  b: State,
+  caller: SignedIn<Text>,
+  student: Text,
+  project: Text,
+  days: Delay,
+  now: Time,
+  later: Time,
+  handed_in: zone.LocalTime,
+) {
+  require have_same_school(a, b, student)
+  claim if forecast_of(a, caller, student, now) returns forecast
+      and forecast_price_of(a, caller, student, project, days, now) returns price
+      and forecast.assignments().find_where(it => it.project == project) is some(at)
+      and were_entered(b, student, with_hand_in(forecast.assignments(), at, handed_in))
+      and standing_of(b, caller, student, later) returns standing {
+    foretells(price, ms_of(handed_in), was_free: standing.total >= forecast.total)
+  }
+
+  if forecast_of(a, caller, student, now) returns forecast
+      and forecast_price_of(a, caller, student, project, days, now) returns price
+      and forecast.assignments().find_where(it => it.project == project) is some(at)
+      and were_entered(b, student, with_hand_in(forecast.assignments(), at, handed_in))
+      and standing_of(b, caller, student, later) returns standing {
+    spec list = forecast.assignments()
+    spec allowance = forecast.late_days
+    spec total = price.before.total.units
+    price_is_for(a, a, student, forecast.expected(), allowance, project, days, now, price)
+    prove forecast.total.units == total
+
+    stays_as_expected(a, b, student, now, later, forecast.expected())
+    is_free_in_standing(b, student, later, list, at, handed_in, total, standing)
+    free_just_until(a, b, student, list, at, allowance, price, ms_of(handed_in))
+    prove standing.late_days == allowance
+    prove is_free(b, list, at, allowance, total, ms_of(handed_in))
+      == (standing.total >= forecast.total)
+    prove foretells(price, ms_of(handed_in), standing.total >= forecast.total)
+  }
 }

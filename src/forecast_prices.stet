@@ -9,7 +9,7 @@ import ./gathering { has_terms, is_lateness, lateness_is_settled }
 import ./lateness { day_length, Days, real_days_late, relief_never_hurts, Time }
 import ./marks { Mark, Total }
 import ./placement { Allowance }
-import ./quotes { Delay, is_outcome, longest_delay, Outcome, Question, Quote }
+import ./quotes { Delay, is_best_for, is_outcome, longest_delay, Outcome, Question, Quote }
 import ./standing { Assignment }
 import ./state { State }
 import ./price { can_keep }
@@ -45,6 +45,7 @@ pub spec fn is_price(
     and is_outcome(state, list, at, allowance, price.mark_assumed, price.before)
     and is_outcome(state, list, at, allowance, price.mark_assumed, price.after)
     and price.cost.units == price.before.total.units - price.after.total.units
+    and is_best_for(list.map(it => it.so_far()), allowance, price.before)
     and is_free_until(state, list, at, allowance, price.before, price.free_until)
 }
 
@@ -128,8 +129,8 @@ fn last_free_time(
 
   asked = list[at]
   project = state.projects.get(asked.project) else panic("no work or plan outlasts its project")
-  (due, closed) = (ms_of(asked.due), state.closed_days(project))
-  from = ms_of(before.handed_in)
+  (due, closed) = (calendar.time_of(asked.due), state.closed_days(project))
+  from = calendar.time_of(before.handed_in)
   to = from + longest_delay * day_length
   limit = lateness.days_late(due, to, closed)
   works = list.map(it => it.so_far())

@@ -23,7 +23,7 @@ pub spec fn has_work(state: State, student: Text, it: Assignment) -> Bool {
   }
 }
 
-spec fn misses_no_work(state: State, student: Text, list: [Assignment]) -> Bool {
+pub spec fn misses_no_work(state: State, student: Text, list: [Assignment]) -> Bool {
   every key: (Text, Text) {
     if state.own_work(student, key) is some(work) {
       any it in list { shows(it, key, work) }
@@ -118,7 +118,7 @@ pub proof fn closed_since_due_is_on_time(
 }
 
 // Ids rise, so the project that was entered first wins a tie.
-spec fn is_due_before(a: Assignment, b: Assignment) -> Bool {
+pub spec fn is_due_before(a: Assignment, b: Assignment) -> Bool {
   ms_of(a.due) < ms_of(b.due) or (ms_of(a.due) == ms_of(b.due) and a.project < b.project)
 }
 

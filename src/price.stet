@@ -13,7 +13,7 @@ pub spec fn is_best(works: [Marked], allowance: Int, placement: Placement) -> Bo
 }
 
 // The same work, but with the piece at `at` this late.
-spec fn delayed(works: [Marked], at: Int, days_late: Days) -> [Marked] {
+pub spec fn delayed(works: [Marked], at: Int, days_late: Days) -> [Marked] {
   require 0 <= at < works.size
 
   works.with_item_at(at, Marked { ..works[at], days_late })

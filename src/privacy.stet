@@ -1,5 +1,5 @@
-// Proves that no GET reveals anything about an extension or a mark that its caller may not see,
-// even by a count, an order or a refusal. Nothing calls this code.
+// Proves that no GET reveals anything about an extension, a mark or a plan that its caller may not
+// see, even by a count, an order or a refusal. Nothing calls this code.
 //
 // It covers the functions that `reply_to` calls, so a GET's handler should only pass its inputs on.
 import error
@@ -14,7 +14,7 @@ import ./people
 import ./plans
 import ./projects
 import ./quotes { Delay, Question }
-import ./state { Extension, State, Work }
+import ./state { Extension, PlanEntry, State, Work }
 import ./students
 import ./work
 import ./workshops
@@ -124,16 +124,74 @@ pub fn marks_are_hidden(
 
   after = answer_to(state, caller, get)
   proof others_are_hidden(old state, state, caller, get)
+  prove identical(before, after) by { cases get }
   proof_only(identical(before, after))
 }
 
 fn is_in(student: Text, entry: Work?) -> Bool { entry is some(it) and it.students.has(student) }
 
-// The caller's own standing and quotes are the same in both states, and anyone else's are refused.
+// Saving or removing a plan's entry makes no difference to any GET, unless the caller is that
+// student or an adviser.
+pub fn plans_are_hidden(
+  edit state: State,
+  caller: SignedIn<Text>,
+  get: Get,
+  student: Text,
+  project: Text,
+  entry: PlanEntry?,
+) -> ProofOnly<Bool> fails nothing {
+  claim result
+
+  if caller.id == student or state.people.get(caller.id)?.role == :adviser {
+    return proof_only(true)
+  }
+
+  // As with extensions, the caller's own list is left to the claim on `plans.listing`.
+  if get is :plan(whose, _) and whose == caller.id { return proof_only(true) }
+
+  before = answer_to(state, caller, get)
+  set_entry(edit state, student, project, entry)
+  after = answer_to(state, caller, get)
+  proof others_are_hidden(old state, state, caller, get)
+  prove if get is :plan(_, _) { identical(before, after) }
+  proof_only(identical(before, after))
+}
+
+// Even for them, it makes no difference to any GET but a plan, a forecast or a forecast's price.
+pub fn plans_change_no_marks(
+  edit state: State,
+  caller: SignedIn<Text>,
+  get: Get,
+  student: Text,
+  project: Text,
+  entry: PlanEntry?,
+) -> ProofOnly<Bool> fails nothing {
+  claim result
+
+  if get is :plan(_, _) | :forecast(_, _) | :forecast_price(_, _, _, _) { return proof_only(true) }
+
+  before = answer_to(state, caller, get)
+  set_entry(edit state, student, project, entry)
+  proof_only(identical(before, answer_to(state, caller, get)))
+}
+
+fn set_entry(edit state: State, student: Text, project: Text, entry: PlanEntry?) {
+  match entry {
+    some(saved) => state.plans.put((student, project), Private(student, saved))
+    none => state.plans.remove((student, project))
+  }
+}
+
+// The caller's own standing, forecast and prices are the same in both states, and anyone else's are
+// refused.
 proof fn others_are_hidden(a: State, b: State, caller: SignedIn<Text>, get: Get) {
   require fairness.differ_only_for_others(a, b, caller.id),
+    fairness.have_same_plan(a, b, caller.id),
     a.people.row(caller.id)?.role != :adviser
-  claim if get is :standing(_, _) | :another_day(_, _, _, _)
+  claim if get is :standing(_, _)
+        | :another_day(_, _, _, _)
+        | :forecast(_, _)
+        | :forecast_price(_, _, _, _)
       and answer_to(a, caller, get) returns first
       and answer_to(b, caller, get) returns second {
     identical(first, second)
@@ -145,5 +203,13 @@ proof fn others_are_hidden(a: State, b: State, caller: SignedIn<Text>, get: Get)
 
   if get is :another_day(_, project, question, now) {
     fairness.others_change_no_quote(a, b, caller, caller.id, project, question, now)
+  }
+
+  if get is :forecast(_, now) {
+    fairness.others_change_no_forecast(a, b, caller, caller.id, now)
+  }
+
+  if get is :forecast_price(_, project, days, now) {
+    fairness.others_change_no_price(a, b, caller, caller.id, project, days, now)
   }
 }

@@ -115,7 +115,7 @@ pub fn quote_at(
 
   // The days before the deadline are free anyway, so the question is about one after it.
   due = deadline(project, asked.extension_days)
-  from = max(due, asked.handed_in.map(time => ms_of(time)) else now)
+  from = max(due, asked.handed_in.map(local => calendar.time_of(local)) else now)
   to = from + question.days * day_length
   days_late = lateness.days_late(due, to, state.closed_days(project))
 

@@ -66,6 +66,17 @@ pub spec fn Standing.assignments(self) -> [Assignment] {
   @projects.map(line => line.assignment.value)
 }
 
+// Some placement gives this total, in millionths of a mark, and none gives more.
+pub spec fn has_best_total(list: [Assignment], allowance: Int, total: Int) -> Bool {
+  works = list.map(it => it.so_far())
+  any days: [Int] {
+    is_allowed(works, allowance, days) and total_with(works, days) == total
+  }
+    and every days: [Int] {
+      if is_allowed(works, allowance, days) { total_with(works, days) <= total }
+    }
+}
+
 pub fn standing(assignments: [Assignment], allowance: Allowance) -> Standing {
   spec marked = assignments.map(it => it.so_far())
   spec shown = result.projects.map(line => line.late_days_spent)

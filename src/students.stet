@@ -8,7 +8,7 @@ import ./forecasts { are_expected, Expected, expected_of, Forecast, has_work_in 
 import ./gathering { are_assignments, assignments_of }
 import ./lateness { Time }
 import ./quotes { Delay, is_quote, Question, Quote }
-import ./standing { Assignment, Standing }
+import ./standing { Assignment, has_best_total, Standing }
 import ./state { database, State }
 
 pub fn add_routes(edit router: http.Router<Text>) {
@@ -43,6 +43,10 @@ pub fn standing_of(state: State, caller: SignedIn<Text>, id: Str, now: Time) -> 
   // It shows that student's own projects and allowance, and all the rest follows from those.
   claim if succeeds { are_assignments(state, id, now, result.assignments()) }
   claim if succeeds { state.people.row(id)?.late_days == result.late_days }
+  claim if succeeds {
+    has_best_total(result.assignments(), result.late_days, result.total.units)
+  }
+
   claim if succeeds {
     result == standing.standing(result.assignments(), result.late_days)
   }
@@ -113,6 +117,10 @@ pub fn forecast_of(state: State, caller: SignedIn<Text>, id: Str, now: Time) -> 
   // It's the standing for that student's own allowance, and what's expected of their own projects.
   claim if succeeds { are_expected(state, id, now, result.expected()) }
   claim if succeeds { state.people.row(id)?.late_days == result.late_days }
+  claim if succeeds {
+    has_best_total(result.assignments(), result.late_days, result.total.units)
+  }
+
   claim if succeeds {
     result.shows(standing.standing(result.assignments(), result.late_days))
   }

@@ -205,7 +205,7 @@ proof fn same_terms(
   first: Assignment,
   second: Assignment,
 ) {
-  require have_same_terms(a, b, student), first.project == second.project
+  require have_same_school(a, b, student), first.project == second.project
   require has_terms(a, student, now, first), has_terms(b, student, later, second)
   claim second == Assignment {
     ..first,
