@@ -292,8 +292,7 @@ spec fn foretells(price: ForecastPrice, handed_in: Int, was_free: Bool) -> Bool 
 }
 
 // Say that tutors enter the forecast as above, except that the project that was priced comes in at
-// any time at all. The price said rightly whether the student would still have the forecast's
-// total.
+// any time at all. The price was right about whether that would lower the forecast's total.
 pub proof fn free_until_comes_true(
   a: State,
   b: State,

@@ -6,13 +6,13 @@ import server/http
 import ./access { Student }
 import ./calendar { ms_of }
 import ./gathering { has_terms, is_lateness, lateness_is_settled }
-import ./lateness { day_length, Days, real_days_late, relief_never_hurts, Time }
+import ./lateness { day_length, Days, real_days_late, Time }
 import ./marks { Mark, Total }
 import ./placement { Allowance }
+import ./price { can_keep }
 import ./quotes { Delay, is_best_for, is_outcome, longest_delay, Outcome, Question, Quote }
 import ./standing { Assignment }
 import ./state { State }
-import ./price { can_keep }
 
 pub data Wait is http.Query { days: Delay = 1 }
 
@@ -107,7 +107,7 @@ pub fn forecast_price(
 
   at = error.found(list.find_where(it => it.project == id))
   Quote { cost, mark_assumed, before, after, .. } =
-    quotes.quote_at(state, list, at, student.allowance, Question { days, mark: none }, now)
+    quotes.quote_at(state, student, list, at, Question { days, mark: none }, now)
   free_until = last_free_time(state, list, at, student.allowance, before)
   ForecastPrice { cost, mark_assumed, before, after, free_until }
 }
@@ -135,12 +135,9 @@ fn last_free_time(
   limit = lateness.days_late(due, to, closed)
   works = list.map(it => it.so_far())
   proof lateness_is_settled(state, project, due, from, closed)
-  proof relief_never_hurts(due, to, closed, due, from, closed)
-  prove is_lateness(state, project, due, to, limit)
   days = try price.most_free_days(works, at, limit, allowance, before.total)
 
   last = lateness.last_time_within(days, due, from, to, closed)
-  proof lateness_is_settled(state, project, due, last, closed)
   proof lateness_is_settled(state, project, due, last + 1, closed)
   prove is_lateness(state, project, due, last, real_days_late(due, last, closed))
   calendar.shown(last)

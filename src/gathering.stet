@@ -80,15 +80,6 @@ pub proof fn lateness_is_settled(
     is_lateness(state, project, due, handed_in, days)
       == (days == real_days_late(due, handed_in, closed))
   }
-
-  prove every other: Set<Int> {
-    if state.are_closed_days(project, other) {
-      real_days_late(due, handed_in, other) == real_days_late(due, handed_in, closed)
-    }
-  } by {
-    relief_never_hurts(due, handed_in, closed, due, handed_in, other)
-    relief_never_hurts(due, handed_in, other, due, handed_in, closed)
-  }
 }
 
 // Work that was due by the end of a day isn't late, if a workshop that it needs was closed on every

@@ -60,6 +60,7 @@ pub fn last_time_within(days: Days, due: Time, from: Time, to: Time, closed: Set
 
   var in_time = from, too_late = to
   while too_late - in_time > 1 {
+    // The moment when the days run out is always between these two.
     invariant from <= in_time < too_late <= to
     invariant real_days_late(due, in_time, closed) <= days < real_days_late(due, too_late, closed)
 

@@ -76,6 +76,7 @@ pub fn most_free_days(
 
   var free: Days = works[at].days_late, costly: Days = limit
   while costly - free > 1 {
+    // Being later never pays, so the last free day is always between these two.
     invariant works[at].days_late <= free < costly <= limit
     invariant can_keep(works, at, free, allowance, total.units)
     invariant not can_keep(works, at, costly, allowance, total.units)

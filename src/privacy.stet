@@ -124,6 +124,8 @@ pub fn marks_are_hidden(
 
   after = answer_to(state, caller, get)
   proof others_are_hidden(old state, state, caller, get)
+
+  // There are too many routes for the proof to take them all at once.
   prove identical(before, after) by { cases get }
   proof_only(identical(before, after))
 }

@@ -5,10 +5,10 @@ import zone
 import server/http
 import ./access { Student }
 import ./calendar { ms_of }
-import ./gathering { assignments_of, deadline, is_lateness }
+import ./gathering { assignments_of, deadline, has_terms, is_lateness }
 import ./lateness { day_length, Days, Time }
 import ./marks { Mark, Marked, Total }
-import ./placement { Allowance, Placement }
+import ./placement { Placement }
 import ./price { is_best }
 import ./standing { Assignment }
 import ./state { State }
@@ -40,7 +40,19 @@ pub spec fn is_quote(
   quote: Quote,
 ) -> Bool {
   at = list.find_where(it => it.project == project) else return false
-  asked = list[at]
+  is_quote_at(state, list, at, allowance, question, now, quote)
+}
+
+spec fn is_quote_at(
+  state: State,
+  list: [Assignment],
+  at: Int,
+  allowance: Int,
+  question: Question,
+  now: Int,
+  quote: Quote,
+) -> Bool {
+  asked = list.get(at) else return false
   ms_of(quote.before.handed_in) == max(ms_of(asked.due), asked.clock_stops(now))
     and ms_of(quote.after.handed_in) == ms_of(quote.before.handed_in) + question.days * day_length
     and quote.mark_assumed == (question.mark else asked.mark else 100)
@@ -98,18 +110,26 @@ pub fn quote(state: State, student: Student, id: Str, question: Question, now: T
 
   assignments = assignments_of(state, student, now)
   at = error.found(assignments.find_where(it => it.project == id))
-  quote_at(state, assignments, at, student.allowance, question, now)
+  quote_at(state, student, assignments, at, question, now)
 }
 
 // The quote for `assignments[at]`, which may be a standing's or a forecast's.
 pub fn quote_at(
   state: State,
+  student: Student,
   assignments: [Assignment],
   at: Size,
-  allowance: Allowance,
   question: Question,
   now: Time,
 ) -> Quote {
+  proved require at < assignments.size and has_terms(state, student.id, now, assignments[at])
+  claim is_quote_at(state, assignments, at, student.allowance, question, now, result)
+
+  // With the mark that the work has, it starts from the best total for all of the work as it is.
+  claim if question.mark is none and assignments[at].mark is not none {
+    is_best_for(assignments.map(it => it.so_far()), student.allowance, result.before)
+  }
+
   asked = assignments[at]
   project = state.projects.get(asked.project) else panic("no work or plan outlasts its project")
 
@@ -124,7 +144,8 @@ pub fn quote_at(
   var works = assignments.map(it => it.so_far())
   works[at] = Assignment { ..asked, mark }.so_far()
   prove if asked.mark == mark { works == assignments.map(it => it.so_far()) }
-  price.Price { before, after, cost } = price.price_of_delay(works, at, days_late, allowance)
+  price.Price { before, after, cost } =
+    price.price_of_delay(works, at, days_late, student.allowance)
   Quote {
     cost,
     mark_assumed: mark,
@@ -132,13 +153,13 @@ pub fn quote_at(
       handed_in: calendar.shown(from),
       days_late: asked.days_late,
       total: before.total,
-      late_days_left: allowance - before.spent,
+      late_days_left: student.allowance - before.spent,
     },
     after: Outcome {
       handed_in: calendar.shown(to),
       days_late,
       total: after.total,
-      late_days_left: allowance - after.spent,
+      late_days_left: student.allowance - after.spent,
     },
     other_late_work_unmarked: assignments.count(
       it => it.project != asked.project and it.days_late > 0 and it.mark is none

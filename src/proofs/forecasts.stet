@@ -7,6 +7,7 @@ proof fn same_known(a: State, b: State, student: Text, first: [Known], second: [
   require are_known(a, student, first), are_known(b, student, second)
   claim first == second
 
+  // Each list has all of the other's projects, and those have only one sorted order.
   prove every it in first { second.has(it) } by { is_also_known(a, b, student, it, second) }
   prove every it in second { first.has(it) } by { is_also_known(b, a, student, it, first) }
 
@@ -48,12 +49,6 @@ proof fn same_expected(
 proof fn same_forecast(first: Forecast, second: Forecast, shown: Standing) {
   require first.expected() == second.expected(), first.shows(shown), second.shows(shown)
   claim first == second
-
-  prove every at in 0..first.projects.size { first.projects[at] == second.projects[at] } by {
-    prove first.expected()[at] == second.expected()[at]
-    prove first.projects[at].line.value == shown.projects[at]
-    prove second.projects[at].line.value == shown.projects[at]
-  }
 }
 
 // A price that's right for some forecast in one state is right for this one, from the other.
@@ -147,7 +142,6 @@ proof fn sooner_is_free_too(
       spec days = real_days_late(due, sooner, closed)
       sooner_keeps_too(works, at, days, real_days_late(due, later, closed), allowance, total)
       prove b.are_closed_days(project, closed)
-      prove is_lateness(b, project, due, sooner, days)
     }
   }
 }
@@ -204,7 +198,6 @@ proof fn is_free_in_standing(
 
   spec shown = standing.assignments()
   spec asked = with_hand_in(list, at, handed_in)[at]
-  prove has_work(state, student, asked)
   prove any it in shown {
     it.project == asked.project and it.handed_in == handed_in and it.mark == asked.mark
   }
@@ -259,7 +252,6 @@ proof fn is_free_if_kept(
 
   spec works = list.map(it => it.so_far())
   prove list.with_item_at(at, moved).map(it => it.so_far()) == delayed(works, at, moved.days_late)
-  prove can_keep(works, at, moved.days_late, allowance, total) == (best >= total)
   if state.projects.row(moved.project) is some(project) {
     spec due = ms_of(moved.due)
     prove every days: Days {
