@@ -68,15 +68,13 @@ None.
   project deletes its extensions and plan entries without a word, and deleting a workshop deletes
   its closures.
 - Removing a student deletes their extensions, plan and solo work. Their groups keep theirs.
-- Only the student writes their plan, and what a tutor enters overrides an entry but never alters it.
+- What a tutor enters overrides a plan's entry, but never alters it.
 - A plan's 200 projects are counted apart from the student's work, so a forecast may have 400. A
   full plan refuses another project with 409, but its entries can still be replaced.
 - A plan is listed in the order that its projects were entered, with null for what an entry leaves
   out. Saving or removing an entry gets 204, and removing one that isn't there gets 404.
-- In a group, each member's forecast uses their own plan alone.
 - A planned time that has passed gives way to now, and not to the deadline, even if that's still to
   come. One that's exactly now hasn't passed.
-- A forecast's assumed mark is the mean of tutors' marks alone. A planned mark never counts in it.
 - `free_until` is exact to the millisecond, and runs on through closed days. It's in the past if a
   tutor has entered a hand-in whose free time has since run out.
 - A person's name and role never change. Names, and workshops' names, are unique whatever their case.

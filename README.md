@@ -3,7 +3,8 @@
 An HTTP service that spends each art student's late days where they save the most marks. Tutors enter
 projects, hand-in times and marks, technicians record the days when a workshop was closed, and
 advisers grant private extensions. A student sees their best placement, worked out afresh from the
-latest marks, and can ask what another day would cost.
+latest marks, and can ask what another day would cost. They can also plan the rest of their year,
+and see how late is free.
 
 SPEC.md is the brief. NOTES.md has the rules that must always hold, and the finer ones.
 
@@ -46,6 +47,29 @@ api $ann GET /students/$ann_id/standing                    # 5 days late, all co
 api $ann GET /students/$ann_id/projects/$pots/another-day  # a sixth would cost 2
 ```
 
+## Planning the rest of the year
+
+Ann can plan any project, even before a tutor has entered work for her. To go on from above:
+
+```sh
+film=$(api $tutor POST /projects '{"title":"Film","due":"2098-03-03T16:00","weight":20,
+  "penalties":[0,5]}' | field id)
+api $ann PUT /students/$ann_id/plan/$film '{"mark":70}'
+
+api $ann GET /students/$ann_id/forecast | field total  # 38, with Film in at its deadline
+api $ann GET /students/$ann_id/forecast/$film/another-day | field free_until  # 2098-03-04T16:00:00
+```
+
+Pots has all of her late days, so only Film's first day, which has no penalty, is free.
+
+There are two prices for another day:
+
+- **To decide when to hand something in, use the forecast's,** `/forecast/:project/another-day`. It
+  counts the late days that unmarked and planned work will want, so it's as good as the plan.
+- **To see what a day does to the marks so far, use the standing's,**
+  `/projects/:project/another-day`. It guesses nothing about other work, so it can say 0 for a day
+  that unmarked work will need. It's only for a project in which the student has work.
+
 ## Replacing the administrator
 
 When `ADMIN_NAME` is a working administrator, whatever its case, every other administrator is shut
@@ -82,6 +106,10 @@ stay, as does the school's data. So if the administrator's account is lost or st
 | `POST /projects/:id/work`, `PATCH`, `DELETE /projects/:id/work/:id` | tutor | `students` (several for a group), `handed_in`, `mark`. A null clears either of the last two |
 | `GET /students/:id/standing` | that student, adviser | Each project's lateness, late days and final mark, and the total |
 | `GET /students/:id/projects/:id/another-day` | that student, adviser | `?days=` (1) and `?mark=` |
+| `GET /students/:id/plan` | that student, adviser | |
+| `PUT`, `DELETE /students/:id/plan/:project` | that student | `handed_in` and `mark`, both optional. It replaces the whole entry |
+| `GET /students/:id/forecast` | that student, adviser | A standing as if all work and planned projects were in and marked |
+| `GET /students/:id/forecast/:project/another-day` | that student, adviser | `?days=` (1). The reply has `free_until` |
 | `GET /students/:id/extensions` | that student, adviser | |
 | `PUT`, `DELETE /students/:id/extensions/:project` | adviser | `days`, `reason` |
 
@@ -98,10 +126,19 @@ A list has `items` and `next`, which is the `?from=` of the following page. `?li
   student's deadline if that's later. Its `cost` is the fall in the total once the late days have
   been placed again. It uses `?mark=`, or else the tutor's mark, or else 100. Other unmarked work
   isn't counted, so `other_late_work_unmarked` warns when some of it may yet want the days.
-- **Limits:** 100 late days and 200 projects for a student, 200 students in a group, 10 workshops and
-  100 penalties for a project, 2,000 closed days for a workshop, 365 days for an extension or a
-  delay, 200 bytes for a title or a workshop's name, 2,000 bytes for a reason, and the years from
-  2000 to 2099. With all of the counts at their limits, a standing takes about 0.6 seconds.
+- **A forecast** uses the tutor's hand-in, or else the planned time, or else the student's deadline,
+  but now in place of either of the last two once it has passed. It uses the tutor's mark, or else
+  the planned one, or else the mean of the student's marks from tutors, before penalties and rounded
+  down, or else 100. `handed_in_from` and `mark_from` are `tutor`, `plan` or `assumed`.
+- **A forecast's price** starts from its hand-in, or from the student's deadline if that's later, and
+  uses its mark. `free_until` is the latest time at which the work could come in without lowering the
+  forecast's total, or null if 365 more days would cost nothing. It's for one project with the rest
+  as forecast, so two projects' free time may rely on the same spare days.
+- **Limits:** 100 late days, 200 projects with work and 200 in a plan for a student, 200 students in
+  a group, 10 workshops and 100 penalties for a project, 2,000 closed days for a workshop, 365 days
+  for an extension or a delay, 200 bytes for a title or a workshop's name, 2,000 bytes for a reason,
+  and the years from 2000 to 2099. With all of the counts at their limits, a standing takes about
+  0.6 seconds, and a forecast or its price about 1.5.
 
 ## What's proved, and what's only tested
 
@@ -116,23 +153,35 @@ Proved, whatever the tables hold:
 - **No other placement** gives a higher total than the one in the standing, or the same total for
   fewer days. If that still ties, the work that's due first gets the days. The days shown are whole,
   are within the allowance, and give the final marks and the total that are shown.
-- **Nothing of a teammate's** changes any field of a student's standing or quotes: not their
-  allowance, their extensions, their other work, or their joining or leaving the group.
+- **Nothing of a teammate's** changes any field of a student's standing, forecast or prices: not
+  their allowance, extensions, plan or other work, or their joining or leaving the group.
 - **A quote** uses the times and the mark that are described above, and its cost is the difference
   between its two totals. If one of those times and that mark are then entered, and nothing else
   changes for that student, their standing has the total and the days left that were quoted. The cost
   is never negative, and it's 0 while the student has the days left to cover the delay.
-- **Who may read.** A standing, a quote or a list of extensions is given to that student and to
-  advisers, and a project's list of marks to tutors and advisers. Anyone else is refused. Each piece
-  of work in that list has the students, the hand-in and the mark that are stored for it.
-- **Nothing leaks through a GET.** An extension makes no difference to the reply or the refusal, for
-  anyone but its student and the advisers. Nor does a piece of work or its mark, for anyone but its
-  students, tutors and advisers. The exception is a student's own list of extensions. Each item there
-  is proved to be theirs, but that other people's extensions don't affect its pages is only tested.
+- **A forecast** has each project in which the student has work or a plan's entry once, and no
+  others, with the hand-in, the mark and the sources that are described above. If tutors enter those
+  hand-ins and marks, and nothing else changes for that student, every field of their standing is as
+  forecast.
+- **A forecast's price** starts from the forecast's total, with the times and the mark that are
+  described above, and its cost is the fall in the best total. With the rest entered as forecast,
+  work that's in by `free_until` leaves the student's standing with at least that total, and work
+  that's any later leaves it with less. It's null just if a delay of 365 days would be free.
+- **A plan changes no GET's reply,** even for its own student, but a plan, a forecast or its price.
+- **Who may read.** A standing, a forecast, either price, a plan or a list of extensions is given to
+  that student and to advisers, and a project's list of marks to tutors and advisers. Anyone else is
+  refused. Each piece of work in that list has the students, the hand-in and the mark that are stored
+  for it.
+- **Nothing leaks through a GET.** An extension or a plan makes no difference to the reply or the
+  refusal, for anyone but its student and the advisers. Nor does a piece of work or its mark, for
+  anyone but its students, tutors and advisers. The exceptions are a student's own lists of
+  extensions and plan entries. Each item there is proved to be theirs, but that other people's rows
+  don't affect its pages is only tested.
 - **Who may write.** No route, even one that's added later, lets anyone but the administrator change
-  people, a technician workshops and closures, a tutor projects and work, or an adviser extensions.
-  But someone who has been removed is taken off their work, and an extension goes with its student
-  or its project. New work's project exists, and so do the workshops that a project is given.
+  people, a technician workshops and closures, a tutor projects and work, an adviser extensions, or
+  a student their own plan. But someone who has been removed is taken off their work, and an
+  extension or a plan's entry goes with its student or its project. The project of new work or a new
+  entry exists, and so do the workshops that a project is given.
 
 Where the proofs stop:
 
@@ -144,17 +193,19 @@ Where the proofs stop:
   doesn't cover a handler's own lines around that call, or a write.
 
 Checked on every change, as the server runs: that nobody is in two groups for one project, that a
-project stays while it has work and a workshop while it's needed, and the limits on a student's
-projects and a workshop's closed days.
+project stays while it has work and a workshop while it's needed, that no plan's entry outlasts its
+project or its student, and the limits on a student's projects, a plan and a workshop's closed days.
 
 Only tested:
 
 - That a write saves what was sent, and the reading and writing of JSON, dates and the school's
-  clock. Every field of a standing or a quote is compared with a slow model that tries every
-  placement, for two students and three projects, while groups, hand-ins, marks, projects, closures,
-  extensions and allowances change, days pass and the server crashes.
-- That no reply from any route, including writes, tells an outsider of an extension or a mark. The
-  server is run in two worlds that differ in that secret, and the replies are compared byte for byte.
+  clock. Every field of a standing, a forecast or a price is compared with a slow model that tries
+  every placement, for two students and three projects, while groups, hand-ins, marks, projects,
+  closures, extensions, plans and allowances change, days pass and the server crashes.
+- That no reply from any route, including writes, tells an outsider of an extension, a mark or a
+  plan. The server is run in two worlds that differ in that secret, and the replies are compared byte
+  for byte.
+- That a plan never stops its project or its student being deleted.
 - That a list has all of its rows, and that a project's list of work has no other project's.
 - That a valid write is accepted, and invitations, passwords and sessions.
 - That a start shuts out every other administrator and never the last one, through random runs of
