@@ -167,7 +167,8 @@ Proved, whatever the tables hold:
   described above, and its cost is the fall in the best total. With the rest entered as forecast,
   work that's in by `free_until` leaves the student's standing with at least that total, and work
   that's any later leaves it with less. It's null just if a delay of 365 days would be free.
-- **A plan changes no GET's reply,** even for its own student, but a plan, a forecast or its price.
+- **A plan changes no standing or mark,** even its own student's. It makes no difference to any GET
+  except a plan, a forecast and a forecast's price.
 - **Who may read.** A standing, a forecast, either price, a plan or a list of extensions is given to
   that student and to advisers, and a project's list of marks to tutors and advisers. Anyone else is
   refused. Each piece of work in that list has the students, the hand-in and the mark that are stored
