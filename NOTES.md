@@ -2,7 +2,12 @@
 
 ## Open questions about the spec
 
-None.
+- **Should a tutor's overdue list allow for extensions?** The ticket for `GET /overdue` asks for
+  `due` and `days_late` as in the student's standing. A tutor knows the project's deadline, so a
+  later `due`, fewer days or a missing item would tell them of an extension, which rule 5 forbids.
+  Rule 5 is kept: a tutor's list ignores extensions, and only an adviser's matches the standing. So a
+  tutor may chase a student whose extension hasn't run out. To avoid that, either advisers do the
+  chasing, or the owner relaxes rule 5.
 
 ## Rules that must always hold
 
@@ -27,6 +32,9 @@ None.
     something.
 12. My plan changes nobody's standing or marks, and nobody but me and the advisers can tell that I
     have one.
+13. Once my hand-in has been entered, I'm not listed as overdue for that project, however late it
+    was.
+14. If I have work that's late and still not in, I'm listed as overdue for it exactly once.
 
 ## Other rules
 
@@ -77,6 +85,8 @@ None.
   come. One that's exactly now hasn't passed.
 - `free_until` is exact to the millisecond, and runs on through closed days. It's in the past if a
   tutor has entered a hand-in whose free time has since run out.
+- A page of the overdue list carries on after the last item of the page before, even if that item has
+  since left the list. As in other lists, a `?from=` that isn't one of its own gets the first page.
 - A person's name and role never change. Names, and workshops' names, are unique whatever their case.
 - An administrator leaves only by being shut out at a start. No request removes one or resets their
   password. If shutting them out can't be saved, the start fails and nothing is served.
