@@ -16,6 +16,7 @@ import ./access
 import ./accounts
 import ./extensions
 import ./fairness
+import ./overdue
 import ./people
 import ./plans
 import ./privacy
@@ -40,6 +41,7 @@ fn add_routes(edit router: http.Router<Text>) {
   workshops.add_routes(edit router)
   projects.add_routes(edit router)
   work.add_routes(edit router)
+  overdue.add_routes(edit router)
   students.add_routes(edit router)
   extensions.add_routes(edit router)
   plans.add_routes(edit router)

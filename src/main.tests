@@ -664,6 +664,7 @@ fn set_up_student(name: Str) -> Customer {
     staff: [school.admin, school.adviser, school.tutor, school.technician],
     staff_only: [
       "/people/*",
+      "GET /overdue",
       "/projects/:project/work/*",
       "POST PUT PATCH DELETE /projects/*",
       "POST PUT DELETE /workshops/*",

@@ -9,6 +9,7 @@ import server/private_rows { Private }
 import ./extensions
 import ./fairness
 import ./lateness { Time }
+import ./overdue
 import ./paging { Wanted }
 import ./people
 import ./plans
@@ -27,6 +28,7 @@ pub type Get =
   | projects(Wanted)
   | project(Text)
   | work(project: Text, wanted: Wanted)
+  | overdue(wanted: Wanted, now: Time)
   | extensions(student: Text, wanted: Wanted)
   | plan(student: Text, wanted: Wanted)
   | standing(student: Text, now: Time)
@@ -40,7 +42,7 @@ pub spec fn covers(route: Text) -> Bool {
     | "GET /projects/:project" | "GET /projects/:project/work" | "GET /students/:student/extensions"
     | "GET /students/:student/standing" | "GET /students/:student/projects/:project/another-day"
     | "GET /students/:student/plan" | "GET /students/:student/forecast"
-    | "GET /students/:student/forecast/:project/another-day"
+    | "GET /students/:student/forecast/:project/another-day" | "GET /overdue"
 }
 
 fn reply_to(state: State, caller: SignedIn<Text>, get: Get) -> Text {
@@ -51,6 +53,7 @@ fn reply_to(state: State, caller: SignedIn<Text>, get: Get) -> Text {
     :projects(wanted) => json.encode(projects.listing(state, wanted))
     :project(id) => json.encode(projects.find(state, id))
     :work(project, wanted) => json.encode(work.listing(state, caller, project, wanted))
+    :overdue(wanted, now) => json.encode(overdue.listing(state, caller, wanted, now))
     :extensions(student, wanted) => json.encode(extensions.listing(state, caller, student, wanted))
     :plan(student, wanted) => json.encode(plans.listing(state, caller, student, wanted))
     :standing(student, now) => json.encode(students.standing_of(state, caller, student, now))

@@ -55,9 +55,10 @@ pub fn School.add_project(
   weight: Int,
   penalties: [Int],
   workshops: [Text] = [],
+  title: Str = "Study",
 ) -> Text {
   body = json.object()
-    .put("title", "Study")
+    .put("title", title)
     .put("due", due)
     .put("weight", weight)
     .put("penalties", penalties)

@@ -163,6 +163,12 @@ pub fn State.work_of(self, student: Text) -> List<((Text, Text), Work)> {
   rows
 }
 
+// The students who have work in this project with no hand-in, each once, in the order of their ids.
+pub fn State.yet_to_hand_in(self, project: Text) -> List<Text> {
+  missing = @work.all().under(project).values().filter(work => work.handed_in is none)
+  Set.of(missing.flat_map(work => work.students)).keys().sorted()
+}
+
 // The projects in a student's plan, in the order that they were entered.
 pub fn State.planned_projects(self, student: Text) -> List<Text> {
   claim every id: Text { result.has(id) == (@plans.row((student, id)) is not none) }
