@@ -71,6 +71,12 @@ pub fn Student.extension(self, extensions: Extensions, project: Str) -> Extensio
   stored.read(@reader) else panic("an extension belongs to the student whom it's for")
 }
 
+// The extensions that a list of many students may allow for. Anyone but an adviser gets none.
+pub fn extensions_known_to(state: State, user_id: Str) -> read Extensions? {
+  if state.role_of(user_id) is some(role) and may(role, :advise) { return state.extensions }
+  none
+}
+
 pub type Plans = store.Table<(Text, Text), Private<PlanEntry>, store.InMemory, PlanIndexes>
 
 // What a student has planned. As with `granted`, only a claim can call this.

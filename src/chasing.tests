@@ -131,6 +131,44 @@ test "a hand-in takes a group off the list, and late days or a plan don't" with 
   })
 }
 
+fn Term.extend_pots(self, student: User, days: Int) {
+  path = "/students/{student.id}/extensions/{@pots}"
+  expect @school.adviser.put(path, json.object().put("days", days).finish()).status() == 204
+}
+
+test "an adviser's overdue list has the figures in the student's standing" with scenarios {
+  with_term(term => {
+    Term { school, ann, .. } = term
+    term.extend_pots(ann, 2)
+    expect chased(school.adviser) == ["Ann Pots 3", "Bob Pots 5", "Cy Prints 2"]
+    expect school.adviser.get("/overdue").text_at("items.0.due") == "2027-01-10T16:00:00"
+
+    // The first of these is inside her extension, so it only helps Bob.
+    for date in ["2027-01-09", "2027-01-11"] { school.close(term.kiln, date) }
+    expect chased(school.adviser) == ["Ann Pots 2", "Bob Pots 3", "Cy Prints 2"]
+    for field in ["due", "days_late"] {
+      expect school.adviser.get("/overdue").json_at("items.0.{field}")
+        == ann.standing().json_at("projects.0.{field}")
+    }
+
+    term.extend_pots(ann, 5)
+    expect chased(school.adviser) == ["Bob Pots 3", "Cy Prints 2"]
+    expect chased(school.adviser, "?limit=1") == ["Bob Pots 3"]
+  })
+}
+
+test "an extension changes no byte of a tutor's overdue list, even if the student isn't late"
+    with scenarios {
+  with_term(term => {
+    paths = [1, 2, 3].map(limit => "/overdue?limit={limit}")
+    before = paths.map(path => term.school.tutor.get(path).body)
+    for days in [2, 365] {
+      term.extend_pots(term.ann, days)
+      expect paths.map(path => term.school.tutor.get(path).body) == before
+    }
+  })
+}
+
 test "a page of overdue work can end in the middle of a group" with scenarios {
   with_term(term => {
     tutor = term.school.tutor

@@ -397,7 +397,7 @@ fn extend_some(school: School, student: User, project_ids: [Text], chosen: [Bool
   extended
 }
 
-// This runs in two worlds, and Ann gets her extension in only one. Then the outsiders try every
+// This runs in two worlds, and Ann gets her extensions in only one. Then the outsiders try every
 // route, and the test fails if they're sent anything different.
 test "no teammate, tutor, technician or administrator can tell that Ann has an extension"
     with scenarios {
@@ -409,15 +409,16 @@ test "no teammate, tutor, technician or administrator can tell that Ann has an e
     mural = school.set_work(project, [ann.id, bo.id])
     school.hand_in(mural, "2027-02-10T12:00")
     school.mark(mural, 70)
+    overdue = school.add_project("2027-02-27T16:00", 10, [5])
+    _ = school.set_work(overdue, [ann.id, bo.id])
     outsiders = [bo.client, school.tutor, school.technician, school.admin, anonymous()]
-    _ = worlds.secretly(
-      owner: school.adviser,
-      outsiders,
-      () => school.adviser.put(
-        "/students/{ann.id}/extensions/{project}",
-        `{"days":2,"reason":"flu"}`,
-      ),
-    )
+    _ = worlds.secretly(owner: school.adviser, outsiders, () => {
+      (extensions, flu) = ("/students/{ann.id}/extensions", `{"days":2,"reason":"flu"}`)
+      expect school.adviser.put("{extensions}/{overdue}", flu).status() == 204
+      school.adviser.put("{extensions}/{project}", flu)
+    })
+
+    worlds.also_get(["/overdue?limit=1"])
     pry(edit worlds, school, outsiders, [ann.id, bo.id], [project])
   })
 }

@@ -1,10 +1,14 @@
 // The list of work that's late and still not in, for the staff who chase it.
+//
+// A later deadline, fewer days or a missing item would each give an extension away. So only an
+// adviser's list allows for extensions, and a tutor's goes by each project's own deadline.
 import json { Json }
 import zone
 import server/http { Request, SignedIn }
 import server/verbs { Verbs }
-import ./access
+import ./access { Extensions }
 import ./calendar
+import ./gathering { deadline }
 import ./lateness { Days, Time }
 import ./paging { Listing, Wanted }
 import ./state { database, Project, State }
@@ -49,7 +53,8 @@ pub fn listing(
   now: Time,
 ) -> Listing<Overdue> {
   access.permit(state, caller.id, :see_work)
-  var items = items_after(state, place_of(wanted.from), wanted.limit, now)
+  known = access.extensions_known_to(state, caller.id)
+  var items = items_after(state, caller, known, place_of(wanted.from), wanted.limit, now)
   if items.size <= wanted.limit { return Listing { items, next: none } }
 
   items.truncate(wanted.limit)
@@ -58,27 +63,67 @@ pub fn listing(
 }
 
 // This takes a project at a time, until it has more than `limit` items or there are no more.
-fn items_after(state: State, after: Place, limit: Int, now: Time) -> List<Overdue> {
+fn items_after(
+  state: State,
+  caller: SignedIn<Text>,
+  known: read Extensions?,
+  after: Place,
+  limit: Int,
+  now: Time,
+) -> List<Overdue> {
   var items = List<Overdue>()
   for id in state.projects.all().from(after.0).keys() {
     if items.size > limit { break }
-    items.append(overdue_in(state, id, now).filter(it => it.place() > after))
+    items.append(overdue_in(state, caller, known, id, now).filter(it => it.place() > after))
   }
 
   items
 }
 
-fn overdue_in(state: State, id: Text, now: Time) -> List<Overdue> {
+fn overdue_in(
+  state: State,
+  caller: SignedIn<Text>,
+  known: read Extensions?,
+  id: Text,
+  now: Time,
+) -> List<Overdue> {
   students = state.yet_to_hand_in(id)
   if students.is_empty() { return [] }
 
   project = state.projects.get(id) else panic("no work outlasts its project")
-  days_late = lateness.days_late(project.due.ms(), now, state.closed_days(project))
-  if days_late == 0 { return [] }
+  closed = state.closed_days(project)
+  usual_days_late = lateness.days_late(project.due.ms(), now, closed)
+  if usual_days_late == 0 { return [] }  // An extension makes nobody later.
 
-  students.map(student => {
+  items = students.map(student => {
     person = state.people.get(student) else panic("a student who leaves is taken off their work")
-    due = calendar.shown(project.due.ms())
-    Overdue { student, name: person.name, project: id, title: project.title, due, days_late }
+    extra = extension_days(state, caller, known, student, id)
+    due = deadline(project, extra)
+    Overdue {
+      student,
+      name: person.name,
+      project: id,
+      title: project.title,
+      due: calendar.shown(due),
+      days_late: if extra == 0 { usual_days_late } else { lateness.days_late(due, now, closed) },
+    }
   })
+
+  items.filter(it => it.days_late > 0)
+}
+
+fn extension_days(
+  state: State,
+  caller: SignedIn<Text>,
+  known: read Extensions?,
+  student: Text,
+  project: Text,
+) -> Int {
+  extensions = known else return 0
+  if not extensions.has((student, project)) { return 0 }
+  found = access.student(state, caller, student) catch _ {
+    panic("only a student has an extension, and only an adviser knows of it")
+  }
+
+  found.extension(extensions, project)?.days else 0
 }
