@@ -699,7 +699,7 @@ test "no sequence of requests breaks a rule" (seed: request_search.Seed) with sc
 }
 
 // A step often only matters after some others, so this takes an array, which is never short.
-test "every field of a standing, a forecast or a price agrees with a plain model" (
+test "every field of a standing, a forecast, a price or an overdue list agrees with a plain model" (
   steps: [Step; 24],
 ) with scenarios {
   set_time_limit(2m)
@@ -761,5 +761,14 @@ test "the server agrees with the model through a term that has every kind of ste
     :move(0, 2, 0),
     :hand_in(0, 2, 8, :four, :full),
     :unplan(1, 2),
+
+    // All of their work is overdue, over several pages. Extensions shorten that, and then end it.
+    :move(1, 2, 1),
+    :take_back(0, 0),
+    :take_back(0, 2),
+    :set_due(0, 8, :four),
+    :set_due(2, 5, :last_minute),
+    :extend(0, 0, 1),
+    :extend(0, 0, 4),
   ]))
 }

@@ -1,7 +1,7 @@
 // Takes the same steps on the real server and on the plain model, and compares their replies.
 import json { Json }
-import server/scenarios { Reply, day, kill, start, wait }
-import ./model { Brief, date_text, Hundredths, Model, Piece, Planned, Step, time_text }
+import server/scenarios { Reply, TestClient, day, kill, start, wait }
+import ./model { Brief, date_text, Hundredths, Model, Overdue, Piece, Planned, Step, time_text }
 import ./school { open_school, School, User }
 
 // Ann is in all three projects, and Bo shares the first two with her. They're short of late days,
@@ -170,6 +170,21 @@ fn Mirror.compare(self) {
         @model.forecast_price(number, project),
       )
     }
+  }
+
+  people: List<(Text, Text)> = [(@students[0].id, "ann"), (@students[1].id, "bo")]
+  expect_overdue(@school.adviser, @model.overdue(people), limit: 2)
+  expect_overdue(@school.tutor, @model.without_extensions().overdue(people), limit: 3)
+}
+
+// Every page but the last is full, and only an empty list has an empty page.
+fn expect_overdue(client: TestClient, items: [Overdue], limit: Size, from: Str = "") {
+  page = client.get("/overdue?limit={limit}&from={from}")
+  expect page.json_at("items") == json.encode(items.first_items(limit))
+  if items.size > limit {
+    expect_overdue(client, items[limit..], limit, page.text_at("next"))
+  } else {
+    expect page.json_at("next") == "null"
   }
 }
 

@@ -253,6 +253,37 @@ pub fn Model.standing(self, student: Int) -> Standing {
   standings.sorted_by(it => (-it.total, -it.late_days_left))[0]
 }
 
+pub data Overdue is Json {
+  student: Text,
+  name: Text,
+  project: Text,
+  title: Text,
+  due: Text,
+  days_late: Int,
+}
+
+// An adviser's list, read off the students' standings. `people` has their ids and names.
+pub fn Model.overdue(self, people: [(Text, Text)]) -> List<Overdue> {
+  standings = [0, 1].map(student => @standing(student))
+  var items = List<Overdue>()
+  for brief in @briefs {
+    for number, (student, name) in people {
+      Line { project, title, due, days_late, handed_in, .. } =
+        standings[number].projects.first_where(it => it.project == brief.id) else continue
+      if handed_in is none and days_late >= 1 {
+        items.push(Overdue { student, name, project, title, due, days_late })
+      }
+    }
+  }
+
+  items
+}
+
+// The school as a tutor knows it.
+pub fn Model.without_extensions(self) -> Model {
+  Model { ..self, briefs: @briefs.map(brief => Brief { ..brief, extensions: [0, 0] }) }
+}
+
 pub data Outcome { handed_in: Text, days_late: Int, total: Millionths, late_days_left: Int }
 
 pub data Quote is Json {
