@@ -15,6 +15,9 @@ type Total = Decimal(6)
 data Standing is Json { total: Total, late_days_left: Int }
 data Quote is Json { cost: Total }
 data ForecastPrice is Json { cost: Total, free_until: Text }
+data Overdue is Json { student: Text, project: Text }
+data Listing<T: Owned> { items: List<T>, next: Text? }
+Listing<T: Json + Owned> is Json
 
 const password = "a long password"
 
@@ -99,6 +102,21 @@ fn plan_late_project(tutor: web.Client, workshops: [Text], student: web.Client, 
   _ = student.request("/students/{id}/plan/{project}", entry)
 }
 
+fn clear_hand_in(tutor: web.Client, project: Str) {
+  work = tutor.get_json<Listing<Added>>("/projects/{project}/work").items[0].id
+  change = web.Request { method: "PATCH", body: :json(`{"handed_in":null,"mark":null}`) }
+  _ = tutor.request("/projects/{project}/work/{work}", change)
+}
+
+fn all_overdue(staff: web.Client) -> List<Overdue> {
+  var items = List<Overdue>(), from = ""
+  loop {
+    page = staff.get_json<Listing<Overdue>>("/overdue?limit=200&from={from}")
+    items.extend(page.items)
+    from = page.next else return items
+  }
+}
+
 fn timed<T: Owned, E>(what: Str, ask: fn() -> T fails E) -> T {
   began = Clock.monotonic()
   answer = ask()
@@ -149,6 +167,13 @@ fn main() {
 
   _ = timed("a plan", () => student.get("/students/{id}/plan?limit=200"))
   _ = timed("a tutor's list", () => tutor.get("/projects/{projects[0]}/work?limit=200"))
+
+  // With no hand-ins, every student is decades overdue in every project.
+  for project in projects { clear_hand_in(tutor, project) }
+  students = group.map(it => it.id).sorted()
+  everyone = projects.flat_map(project => students.map(it => Overdue { student: it, project }))
+  if timed("40,000 overdue", () => all_overdue(tutor)) != everyone { panic("the list is wrong") }
+
   _ = timed("removal", () => admin.request("/people/{id}", web.Request { method: "DELETE" }))
   if exec.stop(server, :term, 10s) is not :exited(0) { panic("the server didn't stop cleanly") }
 }
