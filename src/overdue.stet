@@ -6,12 +6,14 @@ import json { Json }
 import zone
 import server/http { Request, SignedIn }
 import server/verbs { Verbs }
-import ./access { Extensions }
-import ./calendar
-import ./gathering { deadline }
-import ./lateness { Days, Time }
+import ./access { Extensions, granted }
+import ./calendar { ms_of }
+import ./gathering { are_assignments, deadline, is_lateness, lateness_is_settled }
+import ./lateness { day_length, Days, real_days_late, relief_never_hurts, Time }
 import ./paging { Listing, Wanted }
-import ./state { database, Project, State }
+import ./standing { Assignment }
+import ./state { database, State }
+import ./students
 
 pub fn add_routes(edit router: http.Router<Text>) {
   // A page may have to look through every project, which a busy server would cut off.
@@ -41,7 +43,68 @@ fn place_of(cursor: Str) -> Place {
   (project, student)
 }
 
+spec fn days_known(known: Extensions?, student: Text, project: Text) -> Int {
+  if known is some(extensions) and granted(extensions, student, project) is some(extension) {
+    Int(extension.days)
+  } else {
+    0
+  }
+}
+
+// The student's work isn't in, and wouldn't be on time if it came in now.
+spec fn is_overdue(state: State, known: Extensions?, now: Int, id: Text, student: Text) -> Bool {
+  project = state.projects.row(id) else return false
+  due = project.due.ms() + days_known(known, student, id) * day_length
+  state.owes_work(student, id) and not is_lateness(state, project, due, now, 0)
+}
+
+// The item is for work that isn't in and is late, and each of its fields is right.
+spec fn is_item(state: State, known: Extensions?, now: Int, it: Overdue) -> Bool {
+  project = state.projects.row(it.project) else return false
+  state.owes_work(it.student, it.project)
+    and state.people.row(it.student)?.name == it.name
+    and it.title == project.title
+    and ms_of(it.due) == project.due.ms() + days_known(known, it.student, it.project) * day_length
+    and is_lateness(state, project, ms_of(it.due), now, it.days_late)
+    and it.days_late >= 1
+}
+
+// Go by what the student sees in their standing. Work that's in is on no list, and work that's late
+// and not in is overdue for tutors and advisers alike.
+pub proof fn agrees_with_standing(
+  state: State,
+  student: Text,
+  now: Int,
+  standing: [Assignment],
+  line: Assignment,
+) {
+  require are_assignments(state, student, now, standing), standing.has(line)
+  claim if line.handed_in is not none { not state.owes_work(student, line.project) }
+  claim if line.handed_in is none and line.days_late > 0 {
+    is_overdue(state, some(state.extensions), now, line.project, student)
+      and is_overdue(state, none, now, line.project, student)
+  }
+
+  if state.projects.row(line.project) is some(project) {
+    prove every closed: Set<Int> {
+      real_days_late(ms_of(line.due), now, closed) <= real_days_late(project.due.ms(), now, closed)
+    } by {
+      relief_never_hurts(project.due.ms(), now, closed, ms_of(line.due), now, closed)
+    }
+  }
+}
+
+spec fn lists(items: [Overdue], project: Text, student: Text) -> Bool {
+  any it in items { it.project == project and it.student == student }
+}
+
 fn list(caller: SignedIn<Text>, request: Request, wanted: Wanted) -> Listing<Overdue> {
+  claim if succeeds {
+    any listing(_, asker, asked, at) returned reply {
+      asker.id == caller.id and asked == wanted and students.is_now(at) and reply == result
+    }
+  }
+
   now = calendar.now().ms()
   database.read(request, state => listing(state, caller, wanted, now))
 }
@@ -52,6 +115,39 @@ pub fn listing(
   wanted: Wanted,
   now: Time,
 ) -> Listing<Overdue> {
+  spec role = state.people.row(caller.id)?.role
+  spec counted = if role == :adviser { some(state.extensions) } else { none }
+  spec after = place_of(wanted.from)
+  claim succeeds == (role is some(:tutor | :adviser))
+
+  // Everyone on the page is overdue, and is there once, in order.
+  claim if succeeds {
+    every it in result.items { is_item(state, counted, now, it) and it.place() > after }
+  }
+
+  claim if succeeds {
+    result.items.strictly_sorted((a, b) => a.place() < b.place())
+  }
+
+  // Anyone else who is overdue belongs on an earlier page or a later one.
+  claim if succeeds {
+    every project: Text {
+      every student: Text {
+        if is_overdue(state, counted, now, project, student) and (project, student) > after {
+          lists(result.items, project, student)
+            or (result.next is not none
+              and every it in result.items { it.place() < (project, student) })
+        }
+      }
+    }
+  }
+
+  // A page that isn't the last is full, and the next one starts after its last item.
+  claim if succeeds { result.items.size <= wanted.limit }
+  claim if succeeds and result.next is some(next) {
+    result.items.size == wanted.limit and next == cursor_at(result.items[wanted.limit - 1].place())
+  }
+
   access.permit(state, caller.id, :see_work)
   known = access.extensions_known_to(state, caller.id)
   var items = items_after(state, caller, known, place_of(wanted.from), wanted.limit, now)
@@ -71,8 +167,31 @@ fn items_after(
   limit: Int,
   now: Time,
 ) -> List<Overdue> {
+  claim every it in result { is_item(state, known, now, it) and it.place() > after }
+  claim result.strictly_sorted((a, b) => a.place() < b.place())
+  claim every project: Text {
+    every student: Text {
+      if is_overdue(state, known, now, project, student) and (project, student) > after {
+        lists(result, project, student)
+          or (result.size > limit and every it in result { it.project < project })
+      }
+    }
+  }
+
+  ids = state.projects.all().from(after.0).keys()
   var items = List<Overdue>()
-  for id in state.projects.all().from(after.0).keys() {
+  for at, id in ids {
+    invariant every it in items { is_item(state, known, now, it) and it.place() > after }
+    invariant every it in items { at > 0 and it.project <= ids[at - 1] }
+    invariant items.strictly_sorted((a, b) => a.place() < b.place())
+    invariant every done in 0..at {
+      every student: Text {
+        if is_overdue(state, known, now, ids[done], student) and (ids[done], student) > after {
+          lists(items, ids[done], student)
+        }
+      }
+    }
+
     if items.size > limit { break }
     items.append(overdue_in(state, caller, known, id, now).filter(it => it.place() > after))
   }
@@ -87,15 +206,36 @@ fn overdue_in(
   id: Text,
   now: Time,
 ) -> List<Overdue> {
-  students = state.yet_to_hand_in(id)
-  if students.is_empty() { return [] }
+  claim every it in result { is_item(state, known, now, it) and it.project == id }
+  claim result.strictly_sorted((a, b) => a.student < b.student)
+  claim every student: Text {
+    if is_overdue(state, known, now, id, student) { lists(result, id, student) }
+  }
+
+  owing = state.yet_to_hand_in(id)
+  if owing.is_empty() { return [] }
 
   project = state.projects.get(id) else panic("no work outlasts its project")
   closed = state.closed_days(project)
   usual_days_late = lateness.days_late(project.due.ms(), now, closed)
-  if usual_days_late == 0 { return [] }  // An extension makes nobody later.
+  if usual_days_late == 0 {
+    // An extension makes nobody later.
+    prove every student: Text { not is_overdue(state, known, now, id, student) } by {
+      spec due = project.due.ms()
+      relief_never_hurts(
+        due,
+        now,
+        closed,
+        due + days_known(known, student, id) * day_length,
+        now,
+        closed,
+      )
+    }
 
-  items = students.map(student => {
+    return []
+  }
+
+  items = owing.map(student => {
     person = state.people.get(student) else panic("a student who leaves is taken off their work")
     extra = extension_days(state, caller, known, student, id)
     due = deadline(project, extra)
@@ -119,6 +259,8 @@ fn extension_days(
   student: Text,
   project: Text,
 ) -> Int {
+  claim result == days_known(known, student, project)
+
   extensions = known else return 0
   if not extensions.has((student, project)) { return 0 }
   found = access.student(state, caller, student) catch _ {

@@ -163,10 +163,25 @@ pub fn State.work_of(self, student: Text) -> List<((Text, Text), Work)> {
   rows
 }
 
+pub spec fn State.owes_work(self, student: Text, project: Text) -> Bool {
+  any key: (Text, Text) {
+    key.0 == project and @own_work(student, key) is some(work) and work.handed_in is none
+  }
+}
+
 // The students who have work in this project with no hand-in, each once, in the order of their ids.
 pub fn State.yet_to_hand_in(self, project: Text) -> List<Text> {
-  missing = @work.all().under(project).values().filter(work => work.handed_in is none)
-  Set.of(missing.flat_map(work => work.students)).keys().sorted()
+  claim every student: Text { result.has(student) == @owes_work(student, project) }
+  claim result.strictly_sorted((a, b) => a < b)
+
+  missing = @work.all().under(project).to_list().filter(((_, work)) => work.handed_in is none)
+  students = missing.flat_map(((_, work)) => work.students)
+  prove every (_, work) in missing {
+    every student in work.students { @owes_work(student, project) }
+  }
+
+  prove every student in students { @owes_work(student, project) }
+  Set.of(students).keys().sorted()
 }
 
 // The projects in a student's plan, in the order that they were entered.

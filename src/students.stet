@@ -22,7 +22,7 @@ pub fn add_routes(edit router: http.Router<Text>) {
   })
 }
 
-spec fn is_now(at: Time) -> Bool {
+pub spec fn is_now(at: Time) -> Bool {
   any calendar.now() returned present { present.ms() == at }
 }
 
