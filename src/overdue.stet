@@ -8,7 +8,7 @@ import server/http { Request, SignedIn }
 import server/verbs { Verbs }
 import ./access { Extensions, granted }
 import ./calendar { ms_of }
-import ./gathering { are_assignments, deadline, is_lateness, lateness_is_settled }
+import ./gathering { are_assignments, deadline, is_lateness }
 import ./lateness { day_length, Days, real_days_late, relief_never_hurts, Time }
 import ./paging { Listing, Wanted }
 import ./standing { Assignment }
@@ -220,18 +220,7 @@ fn overdue_in(
   usual_days_late = lateness.days_late(project.due.ms(), now, closed)
   if usual_days_late == 0 {
     // An extension makes nobody later.
-    prove every student: Text { not is_overdue(state, known, now, id, student) } by {
-      spec due = project.due.ms()
-      relief_never_hurts(
-        due,
-        now,
-        closed,
-        due + days_known(known, student, id) * day_length,
-        now,
-        closed,
-      )
-    }
-
+    prove every student: Text { not is_overdue(state, known, now, id, student) }
     return []
   }
 

@@ -176,10 +176,6 @@ pub fn State.yet_to_hand_in(self, project: Text) -> List<Text> {
 
   missing = @work.all().under(project).to_list().filter(((_, work)) => work.handed_in is none)
   students = missing.flat_map(((_, work)) => work.students)
-  prove every (_, work) in missing {
-    every student in work.students { @owes_work(student, project) }
-  }
-
   prove every student in students { @owes_work(student, project) }
   Set.of(students).keys().sorted()
 }
