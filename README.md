@@ -4,7 +4,7 @@ An HTTP service that spends each art student's late days where they save the mos
 projects, hand-in times and marks, technicians record the days when a workshop was closed, and
 advisers grant private extensions. A student sees their best placement, worked out afresh from the
 latest marks, and can ask what another day would cost. They can also plan the rest of their year,
-and see how late is free.
+and see how late is free. Tutors and advisers can list the work that's overdue.
 
 SPEC.md is the brief. NOTES.md has the rules that must always hold, and the finer ones.
 
@@ -104,6 +104,7 @@ stay, as does the school's data. So if the administrator's account is lost or st
 | `POST /projects`, `PATCH`, `DELETE /projects/:id` | tutor | `title`, `due`, `weight`, `penalties`, `workshops` |
 | `GET /projects/:id/work` | tutor, adviser | Its `days_late` allows for closures, but not extensions |
 | `POST /projects/:id/work`, `PATCH`, `DELETE /projects/:id/work/:id` | tutor | `students` (several for a group), `handed_in`, `mark`. A null clears either of the last two |
+| `GET /overdue` | tutor, adviser | Late work that isn't in: `student`, `name`, `project`, `title`, `due`, `days_late`. Only an adviser's list allows for extensions |
 | `GET /students/:id/standing` | that student, adviser | Each project's lateness, late days and final mark, and the total |
 | `GET /students/:id/projects/:id/another-day` | that student, adviser | `?days=` (1) and `?mark=` |
 | `GET /students/:id/plan` | that student, adviser | |
@@ -122,6 +123,11 @@ A list has `items` and `next`, which is the `?from=` of the following page. `?li
 - **Penalties** are the marks lost for the first late day, the second and so on, and the last one
   repeats. So `[5]` is five a day, `[10, 0]` is a flat ten, and `[5, 5, 100]` leaves nothing after two
   days. A late day makes the work one day less late, and a mark never falls below 0.
+- **The overdue list** has an item for each student and project where the work has no hand-in and is
+  at least a day late, before any late days are spent. It's in the order of `GET /projects`, and then
+  of `GET /people`. An adviser sees the `due` and `days_late` in the student's standing. Extensions
+  are private, so a tutor's list goes by the project's deadline, and **may have a student who isn't
+  late because they have an extension.**
 - **Another day** is 24 hours after the hand-in, or after now if there's none yet, or after the
   student's deadline if that's later. Its `cost` is the fall in the total once the late days have
   been placed again. It uses `?mark=`, or else the tutor's mark, or else 100. Other unmarked work
@@ -138,7 +144,9 @@ A list has `items` and `next`, which is the `?from=` of the following page. `?li
   a group, 10 workshops and 100 penalties for a project, 2,000 closed days for a workshop, 365 days
   for an extension or a delay, 200 bytes for a title or a workshop's name, 2,000 bytes for a reason,
   and the years from 2000 to 2099. With all of the counts at their limits, a standing takes about
-  0.6 seconds, and a forecast or its price about 1.5.
+  0.6 seconds, and a forecast or its price about 1.5. With 200 students in 200 projects, a page of
+  the overdue list takes about 0.01 seconds, or 0.6 if it has to look through every project. An
+  adviser's took 3.6 when all of that work had an extension followed by 27 years of closures.
 
 ## What's proved, and what's only tested
 
@@ -169,10 +177,15 @@ Proved, whatever the tables hold:
   that's any later leaves it with less. It's null just if a delay of 365 days would be free.
 - **A plan changes no standing or mark,** even its own student's. It makes no difference to any GET
   except a plan, a forecast and a forecast's price.
+- **A page of the overdue list** has only work that's late and not in, each student once for a
+  project, in order, with the fields that are described above. It misses nobody between where it
+  starts and its last item, and the last page misses nobody after that. Work that a student's standing
+  shows as in is on no list, and work that it shows as late and not in is on a tutor's and an
+  adviser's. That `?from=` reads back the place that `next` wrote is only tested.
 - **Who may read.** A standing, a forecast, either price, a plan or a list of extensions is given to
-  that student and to advisers, and a project's list of marks to tutors and advisers. Anyone else is
-  refused. Each piece of work in that list has the students, the hand-in and the mark that are stored
-  for it.
+  that student and to advisers, and the overdue list and a project's list of marks to tutors and
+  advisers. Anyone else is refused. Each piece of work in a project's list has the students, the
+  hand-in and the mark that are stored for it.
 - **Nothing leaks through a GET.** An extension or a plan makes no difference to the reply or the
   refusal, for anyone but its student and the advisers. Nor does a piece of work or its mark, for
   anyone but its students, tutors and advisers. The exceptions are a student's own lists of
@@ -202,7 +215,8 @@ Only tested:
 - That a write saves what was sent, and the reading and writing of JSON, dates and the school's
   clock. Every field of a standing, a forecast or a price is compared with a slow model that tries
   every placement, for two students and three projects, while groups, hand-ins, marks, projects,
-  closures, extensions, plans and allowances change, days pass and the server crashes.
+  closures, extensions, plans and allowances change, days pass and the server crashes. So is each
+  page of a tutor's and an adviser's overdue list.
 - That no reply from any route, including writes, tells an outsider of an extension, a mark or a
   plan. The server is run in two worlds that differ in that secret, and the replies are compared byte
   for byte.
