@@ -162,11 +162,13 @@ Proved, whatever the tables hold:
   fewer days. If that still ties, the work that's due first gets the days. The days shown are whole,
   are within the allowance, and give the final marks and the total that are shown.
 - **Nothing of a teammate's** changes any field of a student's standing, forecast or prices: not
-  their allowance, extensions, plan or other work, or their joining or leaving the group.
+  their allowance, extensions, plan or other work, or their joining or leaving the group. All that a
+  group shares is its hand-in and its mark.
 - **A quote** uses the times and the mark that are described above, and its cost is the difference
   between its two totals. If one of those times and that mark are then entered, and nothing else
   changes for that student, their standing has the total and the days left that were quoted. The cost
-  is never negative, and it's 0 while the student has the days left to cover the delay.
+  is never negative, and it's 0 if the quote's own `before.late_days_left` covers the delay. A
+  standing may show more days left than that, since it spends none on unmarked work.
 - **A forecast** has each project in which the student has work or a plan's entry once, and no
   others, with the hand-in, the mark and the sources that are described above. If tutors enter those
   hand-ins and marks, and nothing else changes for that student, every field of their standing is as
@@ -174,41 +176,48 @@ Proved, whatever the tables hold:
 - **A forecast's price** starts from the forecast's total, with the times and the mark that are
   described above, and its cost is the fall in the best total. With the rest entered as forecast,
   work that's in by `free_until` leaves the student's standing with at least that total, and work
-  that's any later leaves it with less. It's null just if a delay of 365 days would be free.
+  that's any later leaves it with less. `free_until` is null exactly when 365 more days are free.
 - **A plan changes no standing or mark,** even its own student's. It makes no difference to any GET
   except a plan, a forecast and a forecast's price.
 - **A page of the overdue list** has only work that's late and not in, each student once for a
-  project, in order, with the fields that are described above. It misses nobody between where it
-  starts and its last item, and the last page misses nobody after that. Work that a student's standing
-  shows as in is on no list, and work that it shows as late and not in is on a tutor's and an
-  adviser's. That `?from=` reads back the place that `next` wrote is only tested.
+  project, in order, with the fields that are described above. For an adviser, late means past the
+  student's own deadline. For a tutor it means past the project's, even if the student has an
+  extension. A page misses nobody between where it starts and its last item, and the last page misses
+  nobody after that. Where a page starts is only tested.
+- **Who is overdue.** Work that a student's standing shows as in isn't overdue. Work that it shows
+  as late and not in is overdue for both tutors and advisers.
 - **Who may read.** A standing, a forecast, either price, a plan or a list of extensions is given to
   that student and to advisers, and the overdue list and a project's list of marks to tutors and
   advisers. Anyone else is refused. Each piece of work in a project's list has the students, the
   hand-in and the mark that are stored for it.
-- **Nothing leaks through a GET.** An extension or a plan makes no difference to the reply or the
-  refusal, for anyone but its student and the advisers. Nor does a piece of work or its mark, for
-  anyone but its students, tutors and advisers. The exceptions are a student's own lists of
-  extensions and plan entries. Each item there is proved to be theirs, but that other people's rows
-  don't affect its pages is only tested.
-- **Who may write.** No route, even one that's added later, lets anyone but the administrator change
-  people, a technician workshops and closures, a tutor projects and work, an adviser extensions, or
-  a student their own plan. But someone who has been removed is taken off their work, and an
-  extension or a plan's entry goes with its student or its project. The project of new work or a new
-  entry exists, and so do the workshops that a project is given.
+- **No GET gives away an extension, a plan or a mark.** An extension or a plan makes no difference to
+  the reply or the refusal, for anyone but its student and the advisers. Nor does a piece of work or
+  its mark, for anyone but its students, tutors and advisers. Less is proved of a student's own lists
+  of extensions and plan entries: each item is theirs, but that other people's rows don't affect the
+  pages is only tested.
+- **Who may write.** On every route, even one that's added later, only the administrator changes the
+  list of people, with their roles and late days. Only technicians change workshops and closures,
+  only tutors change projects and work, only advisers change extensions, and only a student changes
+  their plan. There are two exceptions: removing a student may take them off their work, and removing
+  a student or a project may delete its extensions and plan entries.
+- **New work and plan entries are for a project that exists,** and a project is only given workshops
+  that exist.
 
 Where the proofs stop:
 
 - They trust the library's store, sign-in and routing, and are about requests that don't panic or run
   out of time or memory. They say nothing of how long a reply takes.
+- They don't cover accounts: who can get an invitation code, set a password or be the administrator.
 - They start from the stored rows and a request's parsed inputs, and end at the reply's fields.
 - The proof about leaks covers the functions that src/privacy.stet lists, which today is one for each
-  GET that reads the tables. A new route that only reads fails the proof until it's named there. It
-  doesn't cover a handler's own lines around that call, or a write.
+  GET that reads the tables. A new route that only reads fails the proof until it's named there, but
+  nothing checks that its function is listed too. The proof doesn't cover a handler's own lines
+  around that call, or a write.
 
 Checked on every change, as the server runs: that nobody is in two groups for one project, that a
 project stays while it has work and a workshop while it's needed, that no plan's entry outlasts its
 project or its student, and the limits on a student's projects, a plan and a workshop's closed days.
+Every standing, forecast and price checks the first of these again, so that no project counts twice.
 
 Only tested:
 
@@ -220,9 +229,12 @@ Only tested:
 - That no reply from any route, including writes, tells an outsider of an extension, a mark or a
   plan. The server is run in two worlds that differ in that secret, and the replies are compared byte
   for byte.
-- That a plan never stops its project or its student being deleted.
-- That a list has all of its rows, and that a project's list of work has no other project's.
-- That a valid write is accepted, and invitations, passwords and sessions.
+- That the overdue list's first page starts at the top, and that each `next` leads on from the page
+  before. So it's only tested that the pages together have everyone who is overdue, exactly once.
+- That a student who is removed is taken off their work, that a deleted project's extensions go with
+  it, and that a plan never stops its project or its student being deleted.
+- That any other list has all of its rows, and that a project's list of work has no other project's.
+- That a valid write is accepted, who may list people, and invitations, passwords and sessions.
 - That a start shuts out every other administrator and never the last one, through random runs of
   starts, and with crashes and disk faults.
 - That what was acknowledged survives crashes and disk faults, and that two tutors can write at once.
