@@ -2,12 +2,7 @@
 
 ## Open questions about the spec
 
-- **Should a tutor's overdue list allow for extensions?** The ticket for `GET /overdue` asks for
-  `due` and `days_late` as in the student's standing. A tutor knows the project's deadline, so a
-  later `due`, fewer days or a missing item would tell them of an extension, which rule 5 forbids.
-  Rule 5 is kept: a tutor's list ignores extensions, and only an adviser's matches the standing. So a
-  tutor may chase a student whose extension hasn't run out. To avoid that, either advisers do the
-  chasing, or the owner relaxes rule 5.
+None.
 
 ## Rules that must always hold
 
@@ -18,7 +13,8 @@
 4. The price that I'm told for another day is what that day really takes off my total. For a
    forecast's price, that's once the rest has turned out as forecast.
 5. Nobody but me and the advisers can tell that I have an extension, and no other student sees my
-   marks.
+   marks. So a tutor's overdue list goes by the project's deadline, and only an adviser's allows for
+   extensions.
 6. Only tutors change projects, hand-ins and marks, only technicians record closures, and only
    advisers grant extensions.
 7. If my work was due by the end of a day, and a workshop that I needed was closed on every day from
