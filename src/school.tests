@@ -41,6 +41,13 @@ pub fn open_school() -> School {
 
 pub fn School.student(self, name: Str) -> User { invite(@admin, name, "student") }
 
+pub fn School.student_with(self, name: Str, late_days: Int) -> User {
+  student = @student(name)
+  allowance = json.object().put("late_days", late_days).finish()
+  expect @admin.patch("/people/{student.id}", allowance).status() == 200
+  student
+}
+
 pub fn School.add_workshop(self, name: Str) -> Text {
   @technician.post("/workshops", json.object().put("name", name).finish()).text_at("id")
 }
@@ -79,6 +86,16 @@ pub fn School.hand_in(self, work: Str, at: Str) {
 pub fn School.mark(self, work: Str, mark: Int) {
   expect @tutor.patch(work, json.object().put("mark", mark).finish()).status() == 200
 }
+
+// Returns the path of the extension.
+pub fn School.extend(self, student: User, project: Str, days: Int) -> Text {
+  path = "/students/{student.id}/extensions/{project}"
+  extension = json.object().put("days", days).put("reason", "ill").finish()
+  expect @adviser.put(path, extension).status() == 204
+  path
+}
+
+pub fn User.extensions(self) -> Reply { @client.get("/students/{@id}/extensions") }
 
 pub fn User.standing(self) -> Reply { @client.get("/students/{@id}/standing") }
 
