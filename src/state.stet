@@ -250,6 +250,16 @@ pub State is saved_state.Stored {
     )
     proved require kept_marks
 
+    kept_hand_ins = tx.keeps_rule(
+      "once work is in, only a tutor deletes it or changes its hand-in or mark",
+      work.all_changes(before.work, (_, was, now) => {
+        role == :tutor
+          or was?.handed_in is none
+          or (now?.handed_in == was?.handed_in and now?.mark == was?.mark)
+      }),
+    )
+    proved require kept_hand_ins
+
     // Its closures would go with it, and those days would count as late again.
     tx.guard_rule(
       "a workshop stays while a project needs it",

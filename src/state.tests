@@ -25,8 +25,9 @@ fn plan(edit state: State, student: Str, project: Str) {
 }
 
 // Returns everyone whom the rules let make this edit.
-fn who_may(make_edit: fn(edit State)) -> List<Text> {
-  before = school()
+fn who_may(make_edit: fn(edit State)) -> List<Text> { who_may_in(school(), make_edit) }
+
+fn who_may_in(before: State, make_edit: fn(edit State)) -> List<Text> {
   var after = copy before
   make_edit(edit after)
   everyone: List<Text> = ["admin", "student", "tutor", "technician", "adviser", ""]
@@ -61,6 +62,18 @@ test "a workshop has at most 2,000 closed days" {
 test "only tutors change projects and work" {
   expect who_may(state => state.work.remove(("bronze", "1"))) == ["tutor"]
   expect who_may(state => _ = state.projects.update("bronze", it => it.weight = 30)) == ["tutor"]
+}
+
+test "once work is in, only a tutor deletes it, even if its student leaves" {
+  var before = school()
+  handed_in = SchoolTime { date: nth_day(0), time: time.time_of_day(Moment.epoch()) }
+  mark: Mark? = each(none, 60)
+  before.work.put(("bronze", "1"), Work { students: ["student"], handed_in, mark })
+  expect who_may_in(before, state => state.work.remove(("bronze", "1"))) == ["tutor"]
+  expect who_may_in(before, state => {
+    state.work.remove(("bronze", "1"))
+    state.remove_person("student")
+  }).is_empty()
 }
 
 test "a workshop stays while a project needs it" {
