@@ -31,6 +31,7 @@ None.
 13. Once my hand-in has been entered, I'm not listed as overdue for that project, however late it
     was.
 14. If I have work that's late and still not in, I'm listed as overdue for it exactly once.
+15. Once work has been handed in, only a tutor can delete it or its mark.
 
 ## Other rules
 
@@ -71,7 +72,6 @@ None.
 - A project can't be deleted while it has work, nor a workshop while a project needs it. Deleting a
   project deletes its extensions and plan entries without a word, and deleting a workshop deletes
   its closures.
-- Removing a student deletes their extensions, plan and solo work. Their groups keep theirs.
 - What a tutor enters overrides a plan's entry, but never alters it.
 - A plan's 200 projects are counted apart from the student's work, so a forecast may have 400. A
   full plan refuses another project with 409, but its entries can still be replaced.

@@ -70,6 +70,16 @@ There are two prices for another day:
   `/projects/:project/another-day`. It guesses nothing about other work, so it can say 0 for a day
   that unmarked work will need. It's only for a project in which the student has work.
 
+## Removing a student
+
+`DELETE /people/:id` deletes a student's extensions, their plan and any solo work that isn't in.
+Their groups keep their work. If they're the only one on any work that has a hand-in, as the last of
+a group may be, it gets 409 and changes nothing, until a tutor has deleted that work. The refusal
+doesn't say which project it is.
+
+To shut such a student out and keep their marks, invite them again (`POST /people/:id/invitation`)
+and keep the code. That ends their password and their sessions.
+
 ## Replacing the administrator
 
 When `ADMIN_NAME` is a working administrator, whatever its case, every other administrator is shut
@@ -200,6 +210,8 @@ Proved, whatever the tables hold:
   only tutors change projects and work, only advisers change extensions, and only a student changes
   their plan. There are two exceptions: removing a student may take them off their work, and removing
   a student or a project may delete its extensions and plan entries.
+- **Work that's in stays in.** On every route, only a tutor deletes work that has a hand-in, or
+  changes that hand-in or its mark. Removing a student is no exception.
 - **New work and plan entries are for a project that exists,** and a project is only given workshops
   that exist.
 
@@ -233,6 +245,7 @@ Only tested:
   before. So it's only tested that the pages together have everyone who is overdue, exactly once.
 - That a student who is removed is taken off their work, that a deleted project's extensions go with
   it, and that a plan never stops its project or its student being deleted.
+- That a removal gets 409 just if the student is alone on work that's in, and then changes nothing.
 - That any other list has all of its rows, and that a project's list of work has no other project's.
 - That a valid write is accepted, who may list people, and invitations, passwords and sessions.
 - That a start shuts out every other administrator and never the last one, through random runs of

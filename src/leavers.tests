@@ -1,5 +1,6 @@
 // Removing a student, on the real server.
-import server/scenarios { Reply }
+import tasks
+import server/scenarios { anonymous, Reply }
 import ./main
 import ./school { open_school, School, school_settings, User }
 
@@ -37,5 +38,72 @@ test "a student with solo work that's in can't be removed until a tutor deletes 
 
     expect school.tutor.delete(work).status() == 204
     expect remove(school, ann).status() == 204
+  })
+}
+
+test "a student who can't be removed is shut out by a new invitation, and keeps their marks"
+    with scenarios {
+  with_server(() => {
+    school = open_school()
+    ann = school.student("ann")
+    work = school.set_work(project_called(school, "Pots"), [ann.id])
+    school.hand_in(work, "2026-11-02T12:00")
+    school.mark(work, 60)
+    standing = ann.standing().body
+
+    expect school.admin.post("/people/{ann.id}/invitation", "").status() == 201
+    expect ann.standing().status() == 401
+    expect anonymous().post("/login", "name=ann&password=ann+password", :form).status() == 401
+    expect school.adviser.get("/students/{ann.id}/standing").body == standing
+  })
+}
+
+type Progress = set | handed_in | marked
+data Piece { is_solo: Bool, progress: Progress }
+
+fn school_rows() -> List<scenarios.StoredRow> {
+  ["people", "work", "extensions", "plans"].flat_map(name => scenarios.stored_rows(name))
+}
+
+test "a removal is refused just if some solo work is in, and then it changes nothing" (
+  pieces: [Piece; 3],
+) with scenarios {
+  with_server(() => {
+    school = open_school()
+    (ann, bob) = (school.student("ann"), school.student("bob"))
+    for piece in pieces {
+      project = project_called(school, "Study")
+      students: List<Text> = if piece.is_solo { [ann.id] } else { [bob.id, ann.id] }
+      work = school.set_work(project, students)
+      if piece.progress is not :set { school.hand_in(work, "2026-11-02T12:00") }
+      if piece.progress is :marked { school.mark(work, 60) }
+      _ = school.extend(ann, project, 7)
+      ann.plan(project, `{}`)
+    }
+
+    (rows, bobs_standing) = (school_rows(), bob.standing().body)
+    if pieces.any(it => it.is_solo and it.progress is not :set) {
+      expect remove(school, ann).status() == 409
+      expect school_rows() == rows and ann.standing().status() == 200
+    } else {
+      expect remove(school, ann).status() == 204
+      expect ann.standing().status() == 401
+    }
+
+    expect bob.standing().body == bobs_standing
+  })
+}
+
+test "of a group's last two who are removed at once, one stays with the mark" with scenarios {
+  with_server(() => {
+    school = open_school()
+    (pair, pots) = ([school.student("ann"), school.student("bob")], project_called(school, "Pots"))
+    work = school.set_work(pots, pair.map(it => it.id))
+    school.hand_in(work, "2026-11-02T12:00")
+    school.mark(work, 60)
+
+    statuses = simulate(only: [], () => tasks.map(pair, it => remove(school, it).status()))
+    expect statuses.sorted() == [204, 409]
+    expect school.tutor.get("/projects/{pots}/work").json_at("items.0.mark") == "60.00"
   })
 }

@@ -167,8 +167,9 @@ test "an entry outlasts a crash, and goes silently with its project or its stude
     expect deleted.status() == unplanned.status() and deleted.body == unplanned.body
     expect ann.plan_entries().int_at("items.size") == 0 and ann.forecast().body == without_plan
 
-    ann.plan(prints, `{}`)
-    expect school.admin.delete("/people/{ann.id}").status() == 204
+    bob = year.add_bob()
+    bob.plan(prints, `{}`)
+    expect school.admin.delete("/people/{bob.id}").status() == 204
   })
 }
 

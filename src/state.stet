@@ -1,4 +1,5 @@
 // The stored data, and the rules that every change to it has to pass.
+import error
 import json { Json }
 import time
 import unicode
@@ -188,7 +189,8 @@ pub fn State.planned_projects(self, student: Text) -> List<Text> {
   @plans.all().under(student).keys().map(key => key.1)
 }
 
-// A student's extensions, plan and solo work go with them, and their groups keep the rest.
+// A student's extensions, plan and solo work go with them, and their groups keep the rest. This
+// fails if any of that solo work is in, and the change then has to fail too.
 pub fn State.remove_person(edit self, id: Str) {
   @people.remove(id)
   _ = @extensions.remove_range(:under(id))
@@ -196,7 +198,10 @@ pub fn State.remove_person(edit self, id: Str) {
   for (key, work) in @work.all_with_key(it => it.student, id).to_list() {
     match StudentIds.of(work.students.filter(student => @people.has(student))) {
       some(students) => @work.put(key, Work { ..work, students })
-      none => @work.remove(key)
+      none if work.handed_in is none => @work.remove(key)
+      none => fail error.conflict(
+        "that student is alone on work that's in, so a tutor has to delete that work first"
+      )
     }
   }
 }
