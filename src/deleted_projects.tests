@@ -1,0 +1,80 @@
+// What becomes of an extension when its project is deleted, on the real server.
+import json { Json }
+import server/scenarios { kill, start }
+import ./main
+import ./school { open_school, School, school_settings, User }
+
+data Granted { school: School, ann: User, pots: Text, extension: Text }
+
+// Ann has no late days, a 7-day extension on Pots, and no work.
+fn with_extension(scene: fn(Granted)) {
+  scenarios.run(main.main, settings: school_settings, () => {
+    school = open_school()
+    ann = school.student_with("ann", late_days: 0)
+    pots = school.add_project("2026-11-02T16:00", 40, [5], title: "Pots")
+    scene(Granted { school, ann, pots, extension: school.extend(ann, pots, 7) })
+  })
+}
+
+data Item is Json {
+  project: Text,
+  title: Text,
+  days: Int = 7,
+  reason: Text = "ill",
+  project_deleted: Bool,
+}
+
+fn Granted.expect_list(self, items: [Item]) {
+  for client in [@ann.client, @school.adviser] {
+    expect client.get("/students/{@ann.id}/extensions").json_at("items") == json.encode(items)
+  }
+}
+
+fn Granted.rename_and_delete(self) {
+  expect @school.tutor.patch("/projects/{@pots}", `{"title":"Jugs"}`).status() == 200
+  deleted = @school.tutor.delete("/projects/{@pots}")
+  expect deleted.status() == 204 and deleted.body == ""
+}
+
+test "a deleted project's extension is still listed, with its last title" with scenarios {
+  with_extension(granted => {
+    Granted { school, pots, .. } = granted
+    granted.expect_list([Item { project: pots, title: "Pots", project_deleted: false }])
+
+    granted.rename_and_delete()
+    kept = Item { project: pots, title: "Jugs", project_deleted: true }
+    granted.expect_list([kept])
+    kill()
+    start([])
+    granted.expect_list([kept])
+    expect school.tutor.get("/projects").int_at("items.size") == 0
+    expect school.tutor.get("/projects/{pots}").status() == 404
+    expect school.tutor.delete("/projects/{pots}").status() == 404
+  })
+}
+
+test "a deleted project's extension moves no deadline, and can only be withdrawn" with scenarios {
+  with_extension(granted => {
+    Granted { school, ann, pots, extension } = granted
+    granted.rename_and_delete()
+    jugs = school.add_project("2026-11-02T16:00", 40, [5], title: "Jugs")
+    work = school.set_work(jugs, [ann.id])
+    school.hand_in(work, "2026-11-09T12:00")
+    school.mark(work, 60)
+    late = ann.standing()
+    expect late.int_at("projects.0.extension_days") == 0
+    expect late.json_at("projects.0.final_mark") == "25.00" and late.json_at("total") == "10.000000"
+
+    _ = school.extend(ann, jugs, 7)
+    expect ann.standing().json_at("projects.0.final_mark") == "60.00"
+    expect ann.standing().json_at("total") == "24.000000"
+    expect school.adviser.put(extension, `{"days":2}`).status() == 404
+    new = Item { project: jugs, title: "Jugs", project_deleted: false }
+    granted.expect_list([Item { project: pots, title: "Jugs", project_deleted: true }, new])
+
+    expect school.adviser.delete(extension).status() == 204
+    expect school.adviser.delete(extension).status() == 404
+    granted.expect_list([new])
+    expect ann.standing().json_at("total") == "24.000000"
+  })
+}
