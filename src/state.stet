@@ -317,9 +317,9 @@ pub State is saved_state.Stored {
     )
 
     kept_extensions = tx.keeps_rule(
-      "only advisers change extensions, though one goes with its project or its student",
-      extensions.all_changes(before.extensions, ((student, project), _, new) => {
-        role == :adviser or (new is none and not (projects.has(project) and people.has(student)))
+      "only advisers change extensions, though one goes with its student",
+      extensions.all_changes(before.extensions, ((student, _), _, new) => {
+        role == :adviser or (new is none and not people.has(student))
       }),
     )
     proved require kept_extensions

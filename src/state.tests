@@ -114,7 +114,7 @@ fn extend(edit state: State, owner: Str) {
   state.extensions.put(("student", "bronze"), Private(owner, Extension { days: 2 }))
 }
 
-test "only advisers change extensions, though one goes with its project or its student" {
+test "only advisers change extensions, though one goes with its student" {
   expect who_may(state => state.extensions.put(("student", "print"), Private("student", Extension {
     days: 9,
   }))) == ["adviser"]
@@ -123,7 +123,7 @@ test "only advisers change extensions, though one goes with its project or its s
   expect who_may(state => {
     state.extensions.remove(("student", "print"))
     state.projects.remove("print")
-  }) == ["tutor"]
+  }).is_empty()
 }
 
 test "an extension belongs to the student whom it's for" {
