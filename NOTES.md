@@ -32,6 +32,8 @@ None.
     was.
 14. If I have work that's late and still not in, I'm listed as overdue for it exactly once.
 15. Once work has been handed in, only a tutor can delete it or its mark.
+16. My extension stays in my list until an adviser withdraws or replaces it, and none is kept once
+    I've been removed.
 
 ## Other rules
 
@@ -70,8 +72,9 @@ None.
 - An extension is in calendar days, so a closure inside it doesn't lengthen it. It can be granted
   before the student has work for the project, and it moves with the project's deadline.
 - A project can't be deleted while it has work, nor a workshop while a project needs it. Deleting a
-  project deletes its extensions and plan entries without a word, and deleting a workshop deletes
-  its closures.
+  project deletes its plan entries without a word, and deleting a workshop deletes its closures.
+- A deleted project's last title is stored for good, whether or not it had extensions. It's only
+  shown in a list of extensions.
 - What a tutor enters overrides a plan's entry, but never alters it.
 - A plan's 200 projects are counted apart from the student's work, so a forecast may have 400. A
   full plan refuses another project with 409, but its entries can still be replaced.

@@ -121,7 +121,7 @@ stay, as does the school's data. So if the administrator's account is lost or st
 | `PUT`, `DELETE /students/:id/plan/:project` | that student | `handed_in` and `mark`, both optional. It replaces the whole entry |
 | `GET /students/:id/forecast` | that student, adviser | A standing as if all work and planned projects were in and marked |
 | `GET /students/:id/forecast/:project/another-day` | that student, adviser | `?days=` (1). The reply has `free_until` |
-| `GET /students/:id/extensions` | that student, adviser | |
+| `GET /students/:id/extensions` | that student, adviser | Each has `project`, `title`, `days`, `reason` and `project_deleted` |
 | `PUT`, `DELETE /students/:id/extensions/:project` | adviser | `days`, `reason` |
 
 A list has `items` and `next`, which is the `?from=` of the following page. `?limit=` is up to 200.
@@ -138,7 +138,11 @@ A list has `items` and `next`, which is the `?from=` of the following page. `?li
   of `GET /people`. An adviser sees the `due` and `days_late` in the student's standing. Extensions
   are private, so a tutor's list goes by the project's deadline, and **may have a student who isn't
   late because they have an extension.**
-- **Another day** is 24 hours after the hand-in, or after now if there's none yet, or after the
+- **A deleted project's extension** stays in the same place in its student's list, with the project's
+  last title and `project_deleted` true, until an adviser withdraws it or the student is removed.
+  Replacing it gets 404. It moves no deadline, so if a tutor enters the project again, even with the
+  same title, **an adviser has to grant the extension again.**
+ 24 hours after the hand-in, or after now if there's none yet, or after the
   student's deadline if that's later. Its `cost` is the fall in the total once the late days have
   been placed again. It uses `?mark=`, or else the tutor's mark, or else 100. Other unmarked work
   isn't counted, so `other_late_work_unmarked` warns when some of it may yet want the days.
@@ -208,12 +212,15 @@ Proved, whatever the tables hold:
 - **Who may write.** On every route, even one that's added later, only the administrator changes the
   list of people, with their roles and late days. Only technicians change workshops and closures,
   only tutors change projects and work, only advisers change extensions, and only a student changes
-  their plan. There are two exceptions: removing a student may take them off their work, and removing
-  a student or a project may delete its extensions and plan entries.
+  their plan. There are two exceptions: removing a student may take them off their work and delete
+  their extensions and plan, and deleting a project may delete its plan entries.
 - **Work that's in stays in.** On every route, only a tutor deletes work that has a hand-in, or
   changes that hand-in or its mark. Removing a student is no exception.
-- **New work and plan entries are for a project that exists,** and a project is only given workshops
-  that exist.
+- **Deleting a project leaves its extensions stored,** and saves its last title. Each item in a list
+  of extensions has its project's title, or that last one, and says whether the project was deleted.
+  That the list misses none of them is only tested.
+- **New work, extensions and plan entries are for a project that exists,** and a project is only
+  given workshops that exist.
 
 Where the proofs stop:
 
@@ -243,8 +250,8 @@ Only tested:
   for byte.
 - That the overdue list's first page starts at the top, and that each `next` leads on from the page
   before. So it's only tested that the pages together have everyone who is overdue, exactly once.
-- That a student who is removed is taken off their work, that a deleted project's extensions go with
-  it, and that a plan never stops its project or its student being deleted.
+- That a student who is removed is taken off their work, and that an extension or a plan never stops
+  its project or its student being deleted.
 - That a removal gets 409 just if the student is alone on work that's in, and then changes nothing.
 - That any other list has all of its rows, and that a project's list of work has no other project's.
 - That a valid write is accepted, who may list people, and invitations, passwords and sessions.

@@ -4,7 +4,7 @@ import server/http { SignedIn }
 import server/private_rows { Private, Reader }
 import server/store
 import ./placement { Allowance }
-import ./state { admin_role, Extension, ExtensionIndexes, PlanEntry, PlanIndexes, Role, State }
+import ./state { admin_role, Extension, PlanEntry, PlanIndexes, Role, State }
 
 pub type Action = keep_workshops | keep_projects | keep_work | see_work | see_people | advise | plan
 
@@ -54,8 +54,7 @@ pub fn student(state: State, caller: SignedIn<Text>, id: Str) -> Student {
   Student { id, allowance: person.late_days, reader: private_rows.read_as(id) }
 }
 
-pub type Extensions =
-  store.Table<(Text, Text), Private<Extension>, store.InMemory, ExtensionIndexes>
+pub type Extensions = store.Table<(Text, Text), Private<Extension>>
 
 // What an adviser has granted. Only a claim can call this, so it gives nothing away.
 pub spec fn granted(extensions: Extensions, student: Text, project: Text) -> Extension? {

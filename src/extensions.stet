@@ -1,5 +1,5 @@
 // Extensions, which advisers grant. Each moves one project's deadline for one student, and only
-// that student and the advisers know of it.
+// that student and the advisers know of it. It stays in their list even if the project is deleted.
 import error
 import json { Json }
 import server/http { Request, Response, SignedIn }
@@ -16,7 +16,14 @@ pub fn add_routes(edit router: http.Router<Text>) {
 }
 
 data NewExtension is Json { days: ExtensionDays, reason: Reason = "" }
-pub data ExtensionView is Json { project: Text, days: Int, reason: Text }
+
+pub data ExtensionView is Json {
+  project: Text,
+  title: Text,
+  days: Int,
+  reason: Text,
+  project_deleted: Bool,
+}
 
 fn list(
   caller: SignedIn<Text>,
@@ -50,13 +57,27 @@ pub fn listing(
     }
   }
 
+  // Each has its project's title, or the one that was saved when the project was deleted.
+  claim if succeeds {
+    every item in result.items {
+      if state.projects.row(item.project) is some(project) {
+        not item.project_deleted and item.title == project.title
+      } else {
+        item.project_deleted
+          and state.deleted_projects.row(item.project) is some(deleted)
+          and item.title == deleted.title
+      }
+    }
+  }
+
   found = access.student(state, caller, student)
   extensions = state.extensions
   rows = extensions.all().under(found.id)
   paging.listing(rows.page(wanted.from, wanted.limit, ((_, project), _) => {
-    // This skips no row. A panic here would keep the claim above from being proved.
-    extension = try found.extension(extensions, project)
-    ExtensionView { project, days: extension.days, reason: extension.reason }
+    // Neither `try` skips a row. A panic here would keep the claims above from being proved.
+    Extension { days, reason } = try found.extension(extensions, project)
+    title = state.projects.get(project)?.title else try state.deleted_projects.get(project)?.title
+    ExtensionView { project, title, days, reason, project_deleted: not state.projects.has(project) }
   }))
 }
 

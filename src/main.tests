@@ -360,7 +360,7 @@ test "an extension moves one student's deadline, and frees their late days" with
     expect ann.placement() == [0]
     expect school.tutor.delete(mural).status() == 204
     expect school.tutor.delete("/projects/{project}").status() == 204
-    expect ann.client.get(extensions).int_at("items.size") == 0
+    expect ann.client.get(extensions).int_at("items.0.days") == 365
   })
 }
 
@@ -411,13 +411,18 @@ test "no teammate, tutor, technician or administrator can tell that Ann has an e
     school.mark(mural, 70)
     overdue = school.add_project("2027-02-27T16:00", 10, [5])
     _ = school.set_work(overdue, [ann.id, bo.id])
+    dropped = school.add_project("2027-05-01T16:00", 5, [5])
     outsiders = [bo.client, school.tutor, school.technician, school.admin, anonymous()]
     _ = worlds.secretly(owner: school.adviser, outsiders, () => {
       (extensions, flu) = ("/students/{ann.id}/extensions", `{"days":2,"reason":"flu"}`)
-      expect school.adviser.put("{extensions}/{overdue}", flu).status() == 204
+      for id in [overdue, dropped] {
+        expect school.adviser.put("{extensions}/{id}", flu).status() == 204
+      }
+
       school.adviser.put("{extensions}/{project}", flu)
     })
 
+    expect school.tutor.delete("/projects/{dropped}").status() == 204
     worlds.also_get(["/overdue?limit=1"])
     pry(edit worlds, school, outsiders, [ann.id, bo.id], [project])
   })

@@ -50,6 +50,10 @@ pub ProjectIndexes is store.Indexes<Text, Project> {
   }
 }
 
+// All that's left of a project, so that its extensions can still be listed. Every deletion saves
+// one, and so does the same whether or not there's an extension.
+pub data DeletedProject { title: Name }
+
 pub type StudentIds = List<Text> where 1 <= it.size <= 200
 
 // One student's or one group's work for a project. The mark is the tutor's, before any penalty.
@@ -76,12 +80,6 @@ pub type Reason = Text where it.size <= 2_000
 
 pub data Extension { days: ExtensionDays, reason: Reason = "" }
 
-pub data ExtensionIndexes { project: store.Index<Text> }
-
-pub ExtensionIndexes is store.Indexes<(Text, Text), Private<Extension>> {
-  fn add_keys(edit self, key: (Text, Text), _row: Private<Extension>) { @project.add(key.1) }
-}
-
 // What a student expects of one project. With neither field, it only says that they're taking it.
 pub data PlanEntry { handed_in: SchoolTime? = none, mark: Mark? = none }
 
@@ -96,13 +94,13 @@ pub type State {
   pub workshops: store.Table<Text, Workshop, store.InMemory, WorkshopIndexes> = store.Table(),
   pub closures: store.Table<(Text, time.Date), Closure> = store.Table(),
   pub projects: store.Table<Text, Project, store.InMemory, ProjectIndexes> = store.Table(),
+  pub deleted_projects: store.Table<Text, DeletedProject> = store.Table(),
 
   // By project, and then its own id.
   pub work: store.Table<(Text, Text), Work, store.InMemory, WorkIndexes> = store.Table(),
 
   // These two are by student and project. Only access.stet can look inside a row.
-  pub extensions: store.Table<(Text, Text), Private<Extension>, store.InMemory, ExtensionIndexes> =
-    store.Table(),
+  pub extensions: store.Table<(Text, Text), Private<Extension>> = store.Table(),
   pub plans: store.Table<(Text, Text), Private<PlanEntry>, store.InMemory, PlanIndexes> =
     store.Table(),
 }
@@ -223,7 +221,8 @@ pub State is saved_state.Stored {
 
   fn rules(before: State, after: State, edit tx: Tx) {
     // A new table won't compile until it's listed here.
-    State { people, workshops, closures, projects, work, extensions, plans } = after
+    State { people, workshops, closures, projects, deleted_projects, work, extensions, plans } =
+      after
     role = before.role_of(tx.user_id)
 
     by_admin = tx.role >= admin_role
@@ -332,6 +331,26 @@ pub State is saved_state.Stored {
       }),
     )
     proved require kept_owner
+
+    // With the next rule, this gives every extension a title.
+    kept_granted = tx.keeps_rule(
+      "an extension is granted for a project that exists",
+      extensions.all_changes(before.extensions, ((_, project), _, new) => {
+        new is none or projects.has(project)
+      }),
+    )
+    proved require kept_granted
+
+    kept_titles = tx.keeps_rule(
+      "a project's last title is saved as it's deleted, and then left alone",
+      projects.all_changes(before.projects, (id, was, now) => {
+        now is not none or deleted_projects.get(id)?.title == was?.title
+      })
+        and deleted_projects.all_changes(before.deleted_projects, (id, _, _) => {
+          before.projects.has(id) and not projects.has(id)
+        }),
+    )
+    proved require kept_titles
 
     kept_plans = tx.keeps_rule(
       "only a student changes their plan, though an entry goes with its project or its student",

@@ -24,6 +24,12 @@ fn plan(edit state: State, student: Str, project: Str) {
   state.plans.put((student, project), Private(student, PlanEntry {}))
 }
 
+fn delete_project(edit state: State, id: Str) {
+  project = state.projects.get(id) else panic("the school has that project")
+  state.projects.remove(id)
+  state.deleted_projects.put(id, DeletedProject { title: project.title })
+}
+
 // Returns everyone whom the rules let make this edit.
 fn who_may(make_edit: fn(edit State)) -> List<Text> { who_may_in(school(), make_edit) }
 
@@ -81,7 +87,7 @@ test "a workshop stays while a project needs it" {
 }
 
 test "a project stays while it has work" {
-  expect who_may(state => state.projects.remove("bronze")).is_empty()
+  expect who_may(state => delete_project(edit state, "bronze")).is_empty()
 }
 
 test "a project's workshops exist" {
@@ -122,13 +128,31 @@ test "only advisers change extensions, though one goes with its student" {
   expect who_may(state => state.extensions.remove(("student", "print"))) == ["adviser"]
   expect who_may(state => {
     state.extensions.remove(("student", "print"))
-    state.projects.remove("print")
+    delete_project(edit state, "print")
   }).is_empty()
 }
 
 test "an extension belongs to the student whom it's for" {
   expect who_may(state => extend(edit state, "student")) == ["adviser"]
   expect who_may(state => extend(edit state, "tutor")).is_empty()
+}
+
+test "an extension is granted for a project that exists" {
+  extension = Private("student", Extension { days: 2 })
+  expect who_may(state => state.extensions.put(("student", "none"), extension)).is_empty()
+}
+
+test "a project's last title is saved as it's deleted, and then left alone" {
+  expect who_may(state => delete_project(edit state, "print")) == ["tutor"]
+  expect who_may(state => state.projects.remove("print")).is_empty()
+  expect who_may(state => {
+    state.projects.remove("print")
+    state.deleted_projects.put("print", DeletedProject { title: "Film" })
+  }).is_empty()
+
+  var before = school()
+  delete_project(edit before, "print")
+  expect who_may_in(before, state => state.deleted_projects.remove("print")).is_empty()
 }
 
 test "removing a student takes them off their work, and lets nothing else about it change" {
@@ -146,7 +170,7 @@ test "only a student changes their plan, though an entry goes with its project o
   expect who_may(state => state.plans.remove(("student", "film"))) == ["student"]
   expect who_may(state => {
     state.plans.remove(("student", "film"))
-    state.projects.remove("film")
+    delete_project(edit state, "film")
   }) == ["tutor"]
 }
 
@@ -157,6 +181,6 @@ test "a plan's entry belongs to its student, and is for a project that exists" {
 }
 
 test "no plan's entry outlasts its project or its student" {
-  expect who_may(state => state.projects.remove("film")).is_empty()
+  expect who_may(state => delete_project(edit state, "film")).is_empty()
   expect who_may(state => state.people.remove("student")).is_empty()
 }
