@@ -244,7 +244,7 @@ Only tested:
   clock. Every field of a standing, a forecast or a price is compared with a slow model that tries
   every placement, for two students and three projects, while groups, hand-ins, marks, projects,
   closures, extensions, plans and allowances change, days pass and the server crashes. So is each
-  page of a tutor's and an adviser's overdue list.
+  page of a tutor's and an adviser's overdue list, and each student's list of extensions.
 - That no reply from any route, including writes, tells an outsider of an extension, a mark or a
   plan. The server is run in two worlds that differ in that secret, and the replies are compared byte
   for byte.

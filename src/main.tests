@@ -775,5 +775,13 @@ test "the server agrees with the model through a term that has every kind of ste
     :set_due(2, 5, :last_minute),
     :extend(0, 0, 1),
     :extend(0, 0, 4),
+
+    // Ann's extension stays in its place when its project is entered again, and her plan doesn't.
+    :extend(0, 1, 2),
+    :plan(0, 0, none, :four, :ten),
+    :rename(0),
+    :enter_again(0),
+    :extend(0, 2, 1),
+    :rename(2),
   ]))
 }

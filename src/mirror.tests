@@ -67,6 +67,8 @@ fn Mirror.project_body(self, brief: Brief) -> Text {
 fn Mirror.apply(edit self, step: Step) {
   was = copy @model
   @model.apply(step)
+  if step is :enter_again(project) { return @enter_again(was.briefs[project]) }
+
   for at, brief in copy @model.briefs {
     earlier = was.briefs[at]
     if @project_body(brief) != @project_body(earlier) {
@@ -108,6 +110,17 @@ fn Mirror.apply(edit self, step: Step) {
     kill()
     start([])
   }
+}
+
+// The new project is the model's last.
+fn Mirror.enter_again(edit self, brief: Brief) {
+  in_use = [0, 1].filter(n => not brief.pieces[n].students.is_empty())
+  for n in in_use { @send_piece(brief.id, n, Piece {}) }
+  expect @school.tutor.delete("/projects/{brief.id}").status() == 204
+
+  id = @school.tutor.post("/projects", @project_body(brief)).text_at("id")
+  @model.briefs[@model.briefs.size - 1].id = id
+  for n in in_use { @send_piece(id, n, brief.pieces[n]) }
 }
 
 data Entry { students: List<Text>, handed_in: Text?, mark: Hundredths? }
@@ -162,6 +175,7 @@ fn Mirror.compare(self) {
     .join("&")
   for number, student in @students {
     expect student.standing().body == json.encode(@model.standing(number))
+    expect student.extensions().json_at("items") == json.encode(@model.extensions(number))
     expect with_now_rounded_up(student.forecast().body) == json.encode(@model.forecast(number))
     for project, brief in @model.briefs {
       expect_price(student.another_day(brief.id, "?{query}"), @model.quote(number, project))

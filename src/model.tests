@@ -56,6 +56,8 @@ pub type Step =
   | set_weight(ProjectNumber, Amount)
   | set_penalties(ProjectNumber, Amount, Amount?, Amount?)
   | set_workshops(ProjectNumber, [Bool; 2])
+  | rename(ProjectNumber)
+  | enter_again(ProjectNumber)  // deletes the project and its work, and enters them again
   | close(WorkshopNumber, Day)
   | reopen(Few)                                // one of the days that are closed
   | extend(StudentNumber, ProjectNumber, Few)  // 0 withdraws the extension
@@ -95,6 +97,7 @@ pub data Model {
     },
     Brief { title: "Essay", due: tick(3, :half_past_nine), weight: 50, penalties: [2, 2, 100] },
   ],
+  deleted: List<Brief> = [],
   closed: List<(Int, Int)> = [],
   allowances: [Int; 2] = [5, 5],
   asked_days: Int? = none,
@@ -142,6 +145,12 @@ pub fn Model.apply(edit self, step: Step) {
       @briefs[project].penalties = [some(first), second, third].filter_map(it => it?.value)
     }
     :set_workshops(project, needs) => @briefs[project].workshops = [0, 1].filter(at => needs[at])
+    :rename(project) => @briefs[project].title += " II"
+    :enter_again(project) => {
+      brief = @briefs.remove(project)
+      @briefs.push(Brief { ..brief, id: "", extensions: [0, 0], plans: [none, none] })
+      @deleted.push(brief)
+    }
     :close(workshop, day) => @closed.push_unique((workshop, day))
     :reopen(which) => if not @closed.is_empty() { @closed.remove(which % @closed.size) }
     :extend(student, project, days) => @briefs[project].extensions[student] = days
@@ -277,6 +286,25 @@ pub fn Model.overdue(self, people: [(Text, Text)]) -> List<Overdue> {
   }
 
   items
+}
+
+pub data Extension is Json {
+  project: Text,
+  title: Text,
+  days: Int,
+  reason: Text = "",
+  project_deleted: Bool,
+}
+
+// Ids rise, so these are in the order that their projects were entered.
+pub fn Model.extensions(self, student: Int) -> List<Extension> {
+  extended = (@briefs + @deleted).filter(brief => brief.extensions[student] > 0)
+  extended.sorted_by(brief => brief.id[..]).map(brief => Extension {
+    project: brief.id,
+    title: brief.title,
+    days: brief.extensions[student],
+    project_deleted: @deleted.has(brief),
+  })
 }
 
 // The school as a tutor knows it.
