@@ -219,6 +219,8 @@ Proved, whatever the tables hold:
 - **Deleting a project leaves its extensions stored,** and saves its last title. Each item in a list
   of extensions has its project's title, or that last one, and says whether the project was deleted.
   That the list misses none of them is only tested.
+- **A student who is removed has no extension left** in the tables, even for a deleted project. The
+  store's files may still hold it for a day, and backups for longer.
 - **New work, extensions and plan entries are for a project that exists,** and a project is only
   given workshops that exist.
 

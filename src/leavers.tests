@@ -41,6 +41,31 @@ test "a student with solo work that's in can't be removed until a tutor deletes 
   })
 }
 
+test "a leaver's extensions go, even for a deleted project, and their group keeps its work"
+    with scenarios {
+  with_server(() => {
+    school = open_school()
+    (ann, bob) = (school.student_with("ann", late_days: 0), school.student("bob"))
+    group_work = school.set_work(project_called(school, "Pots"), [ann.id, bob.id])
+    school.hand_in(group_work, "2026-11-02T12:00")
+    school.mark(group_work, 60)
+    (film, prints) = (project_called(school, "Film"), project_called(school, "Prints"))
+    _ = school.set_work(film, [ann.id])
+    extensions = [film, prints].map(project => school.extend(ann, project, 7))
+    expect school.tutor.delete("/projects/{prints}").status() == 204
+    expect scenarios.stored_rows("extensions").size == 2
+
+    bobs_standing = bob.standing().body
+    expect remove(school, ann).status() == 204
+    expect school.tutor.get("/projects/{film}/work").int_at("items.size") == 0
+    expect bob.standing().body == bobs_standing
+    expect scenarios.stored_rows("extensions").is_empty()
+    for path in extensions { expect school.adviser.delete(path).status() == 404 }
+
+    expect remove(school, bob).status() == 409
+  })
+}
+
 test "a student who can't be removed is shut out by a new invitation, and keeps their marks"
     with scenarios {
   with_server(() => {

@@ -332,6 +332,18 @@ pub State is saved_state.Stored {
     )
     proved require kept_owner
 
+    // A reason may be medical.
+    kept_none_for_leavers = tx.keeps_rule(
+      "no extension outlasts its student",
+      people.all_changes(before.people, (id, _, _) => {
+        people.has(id) or extensions.count_under(id) == 0
+      })
+        and extensions.all_changes(before.extensions, ((student, _), _, new) => {
+          new is none or people.has(student)
+        }),
+    )
+    proved require kept_none_for_leavers
+
     // With the next rule, this gives every extension a title.
     kept_granted = tx.keeps_rule(
       "an extension is granted for a project that exists",

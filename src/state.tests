@@ -137,6 +137,16 @@ test "an extension belongs to the student whom it's for" {
   expect who_may(state => extend(edit state, "tutor")).is_empty()
 }
 
+test "no extension outlasts its student" {
+  expect who_may(state => {
+    state.remove_person("student")
+    state.extensions.put(("student", "print"), Private("student", Extension { days: 1 }))
+  }).is_empty()
+
+  extension = Private("leaver", Extension { days: 1 })
+  expect who_may(state => state.extensions.put(("leaver", "print"), extension)).is_empty()
+}
+
 test "an extension is granted for a project that exists" {
   extension = Private("student", Extension { days: 2 })
   expect who_may(state => state.extensions.put(("student", "none"), extension)).is_empty()
@@ -182,5 +192,8 @@ test "a plan's entry belongs to its student, and is for a project that exists" {
 
 test "no plan's entry outlasts its project or its student" {
   expect who_may(state => delete_project(edit state, "film")).is_empty()
-  expect who_may(state => state.people.remove("student")).is_empty()
+  expect who_may(state => {
+    state.people.remove("student")
+    state.extensions.remove(("student", "print"))
+  }).is_empty()
 }
