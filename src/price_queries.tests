@@ -52,3 +52,53 @@ test "a price refuses a mistyped name just as it does a bad value" with scenario
     expect ann.client.get("/projects?day=3").status() == 200
   })
 }
+
+type Name = days | mark | around_days(Text, Text) | around_mark(Text, Text) | other(Text)
+
+fn Name.typed(self) -> Text {
+  match self {
+    :days => "days"
+    :mark => "mark"
+    :around_days(prefix, suffix) => "{prefix}days{suffix}"
+    :around_mark(prefix, suffix) => "{prefix}mark{suffix}"
+    :other(text) => text
+  }
+}
+
+fn with_every_byte_escaped(name: Str) -> Text {
+  name.bytes.map(byte => "%{Int(byte).hex(2)}").join("")
+}
+
+test "a price uses every name in its query, or refuses the first that it doesn't know" (
+  price: Price,
+  drawn: [Name?; 3],
+  escapes_all: Bool,
+) with scenarios {
+  names = Set.of(drawn.filter_map(it => it?.typed())).keys()
+  sent =
+    names.map(it => if escapes_all { with_every_byte_escaped(it) } else { it.percent_encode() })
+  with_price(price, (_, ann, path) => {
+    reply = ann.client.get("{path}?{sent.map(name => "{name}=3").join("&")}")
+    match names.first_where(it => not (it == "days" or (it == "mark" and price.knows_mark))) {
+      some(unknown) => expect_refused(reply, unknown)
+      none => {
+        expect reply.int_at("after.days_late") == if names.has("days") { 3 } else { 1 }
+        expect reply.json_at("mark_assumed") == if names.has("mark") { "3.00" } else { "100.00" }
+      }
+    }
+  })
+}
+
+test "a name counts even with no value, and a stray & doesn't" with scenarios {
+  with_price(each(Price.all), (_, ann, path) => {
+    for query in ["day", "day=", "&day&"] {
+      expect_refused(ann.client.get("{path}?{query}"), "day")
+    }
+
+    for query in ["=3", "?days=3", "days+=3", "days[]=3", "%ff=3", "%zz=3"] {
+      expect ann.client.get("{path}?{query}").status() == 400
+    }
+
+    for query in ["", "&", "&days=3&"] { expect ann.client.get("{path}?{query}").status() == 200 }
+  })
+}
