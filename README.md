@@ -70,6 +70,9 @@ There are two prices for another day:
   `/projects/:project/another-day`. It guesses nothing about other work, so it can say 0 for a day
   that unmarked work will need. It's only for a project in which the student has work.
 
+Both take `?days=`, and only the standing's takes `?mark=`. Any other name in the query gets 400,
+which names it as its `field`. Case matters.
+
 ## Removing a student
 
 `DELETE /people/:id` deletes a student's extensions, their plan and any solo work that isn't in.
@@ -255,6 +258,7 @@ Only tested:
 - That a student who is removed is taken off their work, and that an extension or a plan never stops
   its project or its student being deleted.
 - That a removal gets 409 just if the student is alone on work that's in, and then changes nothing.
+- That a price refuses any name in its query that it doesn't use.
 - That any other list has all of its rows, and that a project's list of work has no other project's.
 - That a valid write is accepted, who may list people, and invitations, passwords and sessions.
 - That a start shuts out every other administrator and never the last one, through random runs of

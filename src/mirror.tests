@@ -167,12 +167,8 @@ fn send_plan(student: User, project: Str, plan: Planned?) {
 }
 
 fn Mirror.compare(self) {
-  query = [
-    @model.asked_days.map(days => "days={days}"),
-    @model.asked_mark.map(mark => "mark={mark}"),
-  ]
-    .filter_map(it => it)
-    .join("&")
+  delay = @model.asked_days.map(days => "days={days}")
+  query = [delay, @model.asked_mark.map(mark => "mark={mark}")].filter_map(it => it).join("&")
   for number, student in @students {
     expect student.standing().body == json.encode(@model.standing(number))
     expect student.extensions().json_at("items") == json.encode(@model.extensions(number))
@@ -180,7 +176,7 @@ fn Mirror.compare(self) {
     for project, brief in @model.briefs {
       expect_price(student.another_day(brief.id, "?{query}"), @model.quote(number, project))
       expect_price(
-        student.forecast_price(brief.id, "?{query}"),
+        student.forecast_price(brief.id, "?{delay else ""}"),
         @model.forecast_price(number, project),
       )
     }

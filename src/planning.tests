@@ -338,7 +338,7 @@ test "a price starts from the deadline if the plan is earlier, and uses the fore
   with_year(year => {
     Year { ann, film, .. } = year
     ann.plan(film, `{"handed_in":"2098-02-01T10:00","mark":70}`)
-    price = ann.forecast_price(film, "?days=365&mark=5")
+    price = ann.forecast_price(film, "?days=365")
     expect price.text_at("before.handed_in") == "2098-03-03T16:00:00"
     expect price.text_at("after.handed_in") == "2099-03-03T16:00:00"
     expect price.json_at("mark_assumed") == "70.00" and price.json_at("cost") == "28.000000"

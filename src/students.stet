@@ -1,4 +1,6 @@
 // What a student, or an adviser, can ask about that student's late days.
+import error
+import url
 import server/http { Request, SignedIn }
 import server/verbs { Verbs }
 import ./access { may_ask_about, planned }
@@ -73,8 +75,19 @@ fn price_another_day(
     }
   }
 
+  refuse_other_names(request, ["days", "mark"])
   now = calendar.now().ms()
   database.read(request, state => quote_of(state, caller, student, project, question, now))
+}
+
+// The library ignores a query's unknown names, so `?day=3` would get the price of one day.
+fn refuse_other_names(request: Request, known: [Str]) {
+  query = request.target().cut('?').1 else return
+  for param in url.parse_query(query) {
+    if not known.has(param.name) {
+      fail error.with_field(error.bad_request("it isn't a name that this price knows"), param.name)
+    }
+  }
 }
 
 pub fn quote_of(
@@ -147,6 +160,7 @@ fn price_in_forecast(
     }
   }
 
+  refuse_other_names(request, ["days"])
   now = calendar.now().ms()
   database.read(
     request,
