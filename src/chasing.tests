@@ -1,9 +1,8 @@
 // The list of overdue work, on the real server.
 import json { Json }
-import time
 import server/scenarios { anonymous, move_clock, TestClient }
 import ./main
-import ./school { open_school, School, school_settings, User }
+import ./school { open_school, School, school_settings, set_clock, User }
 
 data Term {
   school: School,
@@ -33,16 +32,6 @@ fn with_term(scene: fn(Term)) {
     _ = school.set_work(film, [ann.id])
     scene(Term { school, ann, bob, cy, kiln, pots, prints, group_work })
   })
-}
-
-fn set_clock(to: Str) {
-  moment = time.parse("{to}:00Z") else panic("that isn't a time")
-  move_clock(Duration.from_ms(moment.ms() - server_ms()))
-  expect server_ms() == moment.ms()
-}
-
-fn server_ms() -> Int {
-  scenarios.host("server").run_function(() => Clock.now()).ms()
 }
 
 // Each item on a page, as its name, its title and its days late.

@@ -1,8 +1,20 @@
 // Helpers that set up a school on the real server, with a simulated network, disk and clock.
 import json
-import server/scenarios { Reply, TestClient, anonymous, as_user }
+import time
+import server/scenarios { Reply, TestClient, anonymous, as_user, move_clock }
 
 pub const school_settings: List<Text> = ["ADMIN_NAME=admin", "ADMIN_PASSWORD=admin password"]
+
+// Sets the server's clock to this time in UTC.
+pub fn set_clock(to: Str) {
+  moment = time.parse("{to}:00Z") else panic("that isn't a time")
+  move_clock(Duration.from_ms(moment.ms() - server_ms()))
+  expect server_ms() == moment.ms()
+}
+
+fn server_ms() -> Int {
+  scenarios.host("server").run_function(() => Clock.now()).ms()
+}
 
 pub data User { id: Text, client: TestClient }
 

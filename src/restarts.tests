@@ -1,0 +1,60 @@
+// The school's zone from one start to the next, on the real server.
+import server/scenarios { checkpoint, run_command, start, start_command, wait }
+import ./main
+import ./school { open_school, School, school_settings, set_clock }
+
+// It's 2027-01-13T03:00 in UTC, and Ann's work was due two hours ago in Tokyo. The scene is given
+// its path. `start` would pass the zone on to later starts, and `start_command` leaves it unset.
+fn in_tokyo(scene: fn(School, Text)) {
+  scenarios.run(main.main, autostart: false, settings: school_settings, () => {
+    first = start_command("PORT={scenarios.port} SCHOOL_ZONE=Asia/Tokyo")
+    wait(1s)
+    set_clock("2027-01-13T03:00")
+    school = open_school()
+    pots = school.add_project("2027-01-13T10:00", 40, [5])
+    work = school.set_work(pots, [school.student_with("ann", late_days: 0).id])
+    expect_overdue(school)
+    first.signal(:kill)
+    _ = first.wait_for_exit(1s)
+    scene(school, work)
+  })
+}
+
+fn expect_overdue(school: School) {
+  expect school.tutor.get("/overdue").int_at("items.0.days_late") == 1
+}
+
+// Returns what the start logs about the zone.
+fn start_in(zone: Str) -> List<Text> {
+  since = checkpoint()
+  start(["SCHOOL_ZONE={zone}"])
+  since.log_lines().filter(line => line.lower_ascii().contains("zone"))
+}
+
+fn expect_warning(lines: [Text], naming: [Str]) {
+  expect lines.size == 1 and lines[0].lower_ascii().contains("warn")
+  for name in naming { expect lines[0].contains(name) }
+}
+
+test "a start with the zone unset or empty leaves the school's clock alone" with scenarios {
+  in_tokyo((school, work) => {
+    start([])
+    expect_overdue(school)
+    expect start_in("").is_empty()
+    expect_overdue(school)
+    school.hand_in(work, "2027-01-13T11:00")
+  })
+}
+
+test "a bad zone changes nothing, and a new one is remembered with a warning" with scenarios {
+  in_tokyo((school, _) => {
+    expect run_command("SCHOOL_ZONE=Mars/Olympus").exit_code == 2
+    start([])
+    expect_overdue(school)
+
+    expect_warning(start_in("Europe/London"), naming: ["Asia/Tokyo", "Europe/London"])
+    expect school.tutor.get("/overdue").int_at("items.size") == 0
+    expect start_in("").is_empty()
+    expect school.tutor.get("/overdue").int_at("items.size") == 0
+  })
+}
