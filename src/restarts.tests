@@ -1,7 +1,9 @@
 // The school's zone from one start to the next, on the real server.
-import server/scenarios { checkpoint, run_command, start, start_command, wait }
+import server/scenarios {
+  checkpoint, kill, power_loss, run_command, send_sigterm, start, start_command, wait,
+}
 import ./main
-import ./school { open_school, School, school_settings, set_clock }
+import ./school { open_school, School, school_settings, set_clock, User }
 
 // It's 2027-01-13T03:00 in UTC, and Ann's work was due two hours ago in Tokyo. The scene is given
 // its path. `start` would pass the zone on to later starts, and `start_command` leaves it unset.
@@ -56,5 +58,59 @@ test "a bad zone changes nothing, and a new one is remembered with a warning" wi
     expect school.tutor.get("/overdue").int_at("items.size") == 0
     expect start_in("").is_empty()
     expect school.tutor.get("/overdue").int_at("items.size") == 0
+  })
+}
+
+// `hour` is what the zone's clocks show as a scene begins.
+table Zone | typed: Text        | hour: Text {
+  utc      | "UTC"              | "2027-03-01T09"
+  tokyo    | "Asia/Tokyo"       | "2027-03-01T18"
+  honolulu | "Pacific/Honolulu" | "2027-02-28T23"
+}
+
+// This student is overdue, so their forecast shows the time on the school's clock.
+fn clock_watcher() -> User {
+  school = open_school()
+  ann = school.student("ann")
+  _ = school.set_work(school.add_project("2027-01-13T10:00", 40, [5]), [ann.id])
+  ann
+}
+
+fn hour_seen_by(watcher: User) -> Text {
+  watcher.forecast().text_at("projects.0.handed_in").cut(':').0
+}
+
+type Stop = sigterm | kill | power_loss
+type Given = no_zone | bad_zone | zone(Zone)
+
+test "after any starts, the school is in the last zone that it was given, and was warned of a change" (
+  restarts: [(Stop, Given); 6],
+) with scenarios {
+  scenarios.run(main.main, settings: school_settings, () => {
+    ann = clock_watcher()
+    var last: Zone? = none
+    for (stop, given) in restarts {
+      match stop {
+        :sigterm => send_sigterm()
+        :kill => kill()
+        :power_loss => power_loss()
+      }
+
+      if given is :bad_zone {
+        expect run_command("SCHOOL_ZONE=Mars/Olympus").exit_code == 2
+      }
+
+      zone = if given is :zone(it) { some(it) } else { none }
+      logged = start_in(zone?.typed else "")
+      expect hour_seen_by(ann) == (zone else last else Zone.utc).hour
+      match (last, zone) {
+        (none, none) => expect_warning(logged, naming: ["SCHOOL_ZONE", "UTC"])
+        (some(from), some(to)) if from != to =>
+          expect_warning(logged, naming: [from.typed, to.typed])
+        else => expect logged.is_empty()
+      }
+
+      last = zone else last
+    }
   })
 }
