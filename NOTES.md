@@ -2,7 +2,9 @@
 
 ## Open questions about the spec
 
-None.
+- **What should follow a start whose zone couldn't be saved?** That start has to go ahead, so a later
+  one with no `SCHOOL_ZONE` goes back to the zone that was saved before, or to UTC, despite rule 17.
+  The save isn't tried again, and its warning says that the next start needs the zone too.
 
 ## Rules that must always hold
 
@@ -34,6 +36,7 @@ None.
 15. Once work has been handed in, only a tutor can delete it or its mark.
 16. My extension stays in my list until an adviser withdraws or replaces it, and none is kept once
     I've been removed.
+17. A restart changes the school's zone only if it's given a different one.
 
 ## Other rules
 
@@ -92,3 +95,6 @@ None.
 - A shut-out administrator's name never makes an administrator again, but a student or a member of
   staff can be invited by it.
 - An `ADMIN_NAME` that isn't UTF-8 gives no working administrator, since nobody can log in by it.
+- Zones are compared by name, so going from `Asia/Calcutta` to `Asia/Kolkata` warns of a change. The
+  UTC that a start falls back on isn't remembered.
+- If the remembered zone isn't one that this build knows, a start with no `SCHOOL_ZONE` fails.

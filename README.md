@@ -15,7 +15,13 @@ SPEC.md is the brief. NOTES.md has the rules that must always hold, and the fine
 
 It listens on 127.0.0.1:8080 (`HOST`, `PORT`), and keeps its data in data/ (`DATA`). Times are
 written as the school's clock shows them, with no offset. `SCHOOL_ZONE` says what time it is now on
-that clock, and is UTC if it isn't set.
+that clock. The data remembers the last zone that a start was given:
+
+- A start with `SCHOOL_ZONE` unset or empty uses that one. If there's none, it uses UTC and warns in
+  the log.
+- A start with another zone uses and remembers it, and warns, naming both.
+- If the zone can't be saved, the start still uses it, and warns. Give it to the next start too.
+- A zone that doesn't exist stops the start, and changes nothing.
 
 `ADMIN_PASSWORD` is only used the first time that the server sees that `ADMIN_NAME`, so change it by
 `POST /password`. A new `ADMIN_NAME` replaces the administrator, as described below.
@@ -263,4 +269,5 @@ Only tested:
 - That a valid write is accepted, who may list people, and invitations, passwords and sessions.
 - That a start shuts out every other administrator and never the last one, through random runs of
   starts, and with crashes and disk faults.
+- That a start uses the last zone that was given, with its warnings, in the same ways.
 - That what was acknowledged survives crashes and disk faults, and that two tutors can write at once.

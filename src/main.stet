@@ -4,8 +4,6 @@
 import cores
 import settings
 import system
-import tzdata
-import zone
 import server/auth
 import server/config
 import server/http
@@ -21,6 +19,7 @@ import ./people
 import ./plans
 import ./privacy
 import ./projects
+import ./school_zone
 import ./state { admin_role, database }
 import ./students
 import ./work
@@ -56,24 +55,25 @@ fn main() {
   system.private_file_modes()  // so that this machine's other users can't read what it saves
   host = settings.host("HOST") else "127.0.0.1"
   port = settings.port("PORT") else 8080
-  school_zone = settings.parsed("SCHOOL_ZONE", tzdata.load, "a time zone such as Europe/London")
-    else zone.Zone.new_utc()
+  given_zone = school_zone.setting()
   http_config = http.Config { max_body: 65_536, staff_role: admin_role }
 
   // Check the settings first, since opening the data may upgrade it, and that can't be undone.
   http_config.validate(host)
-  with saved_state.Store = database.open(), settings.Given = settings.give(school_zone) {
+  with saved_state.Store = database.open() {
     accounts.appoint_administrator()
-    cores.each(config.core_count(port), _ => {
-      http.serve(
-        host,
-        port,
-        http_config,
-        sign_in,
-        http.coded_errors,
-        add_routes,
-        store: database.upkeep(),
-      )
-    })
+    with settings.Given = settings.give(school_zone.settle(given_zone)) {
+      cores.each(config.core_count(port), _ => {
+        http.serve(
+          host,
+          port,
+          http_config,
+          sign_in,
+          http.coded_errors,
+          add_routes,
+          store: database.upkeep(),
+        )
+      })
+    }
   }
 }

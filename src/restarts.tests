@@ -1,6 +1,7 @@
 // The school's zone from one start to the next, on the real server.
 import server/scenarios {
-  checkpoint, kill, power_loss, run_command, send_sigterm, start, start_command, wait,
+  checkpoint, kill, power_loss, run_command, send_sigterm, set_disk_fault, start, start_command,
+  wait,
 }
 import ./main
 import ./school { open_school, School, school_settings, set_clock, User }
@@ -112,5 +113,34 @@ test "after any starts, the school is in the last zone that it was given, and wa
 
       last = zone else last
     }
+  })
+}
+
+test "a zone that can't be saved is still used, with a warning" with scenarios {
+  scenarios.run(main.main, settings: school_settings, () => {
+    ann = clock_watcher()
+    send_sigterm()
+    set_disk_fault(:full)
+    expect_warning(start_in("Asia/Tokyo"), naming: ["Asia/Tokyo", "couldn't be saved"])
+    expect hour_seen_by(ann) == Zone.tokyo.hour
+  })
+}
+
+// This runs many times, each with a different crash, power loss or disk fault inside `simulate`.
+test "whatever fails in a start, its zone is used, and is only forgotten after a warning"
+    with scenarios {
+  scenarios.run(main.main, settings: school_settings, () => {
+    _ = start_in("Asia/Tokyo")
+    ann = clock_watcher()
+    send_sigterm()
+    since = checkpoint()
+    simulate(() => start(["SCHOOL_ZONE=Pacific/Honolulu"]))
+    expect hour_seen_by(ann) == Zone.honolulu.hour
+
+    power_loss()
+    _ = start_in("")
+    hour = hour_seen_by(ann)
+    expect hour == Zone.honolulu.hour
+      or (hour == Zone.tokyo.hour and since.was_logged("couldn't be saved, so the next start"))
   })
 }

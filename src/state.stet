@@ -103,6 +103,8 @@ pub type State {
   pub extensions: store.Table<(Text, Text), Private<Extension>> = store.Table(),
   pub plans: store.Table<(Text, Text), Private<PlanEntry>, store.InMemory, PlanIndexes> =
     store.Table(),
+
+  pub school_zone: Text? = none,  // the last that a start was given, such as Europe/London
 }
 
 pub State is store.Tables
@@ -221,9 +223,25 @@ pub State is saved_state.Stored {
 
   fn rules(before: State, after: State, edit tx: Tx) {
     // A new table won't compile until it's listed here.
-    State { people, workshops, closures, projects, deleted_projects, work, extensions, plans } =
-      after
+    State {
+      people,
+      workshops,
+      closures,
+      projects,
+      deleted_projects,
+      work,
+      extensions,
+      plans,
+      school_zone,
+    } = after
+
     role = before.role_of(tx.user_id)
+
+    kept_zone = tx.keeps_rule(
+      "no user changes the school's zone, and it's never forgotten",
+      school_zone == before.school_zone or (tx.user_id == "" and school_zone is not none),
+    )
+    proved require kept_zone
 
     by_admin = tx.role >= admin_role
     kept_people = tx.keeps_rule(

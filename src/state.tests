@@ -44,6 +44,12 @@ fn who_may_in(before: State, make_edit: fn(edit State)) -> List<Text> {
   })
 }
 
+test "no user changes the school's zone, and it's never forgotten" {
+  before = State { ..school(), school_zone: "Asia/Tokyo" }
+  expect who_may_in(before, state => state.school_zone = "Europe/London") == [""]
+  expect who_may_in(before, state => state.school_zone = none).is_empty()
+}
+
 test "only the administrator changes people" {
   richer = Person { name: "student", role: :student, late_days: 9 }
   expect who_may(state => state.people.put("student", richer)) == ["admin"]
