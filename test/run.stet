@@ -16,6 +16,7 @@ data Standing is Json { total: Total, late_days_left: Int }
 data Quote is Json { cost: Total }
 data ForecastPrice is Json { cost: Total, free_until: Text }
 data Overdue is Json { student: Text, project: Text }
+data Extension is Json { project: Text, project_deleted: Bool }
 data Listing<T: Owned> { items: List<T>, next: Text? }
 Listing<T: Json + Owned> is Json
 
@@ -96,10 +97,17 @@ fn add_late_project(tutor: web.Client, workshops: [Text], students: [Text]) -> T
 }
 
 // Plans to be a century late with a new project, in which only the first 99 days lose anything.
-fn plan_late_project(tutor: web.Client, workshops: [Text], student: web.Client, id: Str) {
+fn plan_late_project(tutor: web.Client, workshops: [Text], student: web.Client, id: Str) -> Text {
   project = add_project(tutor, workshops, List.filled(99, hundredth) + [0])
   entry = web.Request { method: "PUT", body: :json(`{"handed_in":"2099-12-31T23:59"}`) }
   _ = student.request("/students/{id}/plan/{project}", entry)
+  project
+}
+
+fn extend(adviser: web.Client, student: Str, project: Str) {
+  extension = json.object().put("days", 365).put("reason", "a".repeat(2_000)).finish()
+  grant = web.Request { method: "PUT", body: :json(extension) }
+  _ = adviser.request("/students/{student}/extensions/{project}", grant)
 }
 
 fn clear_hand_in(tutor: web.Client, project: Str) {
@@ -135,10 +143,10 @@ fn main() {
   allowance = json.object().put("late_days", 100).finish()
   _ = admin.request("/people/{id}", web.Request { method: "PATCH", body: :json(allowance) })
   workshops = timed("20,000 closures", () => tasks.map_index(10, n => add_workshop(technician, n)))
-  var projects = List<Text>()
+  var projects = List<Text>(), planned = List<Text>()
   for _ in 0..200 {
     projects.push(add_late_project(tutor, workshops, group.map(it => it.id)))
-    plan_late_project(tutor, workshops, student, id)
+    planned.push(plan_late_project(tutor, workshops, student, id))
   }
 
   // It's all really on the disk.
@@ -173,6 +181,22 @@ fn main() {
   students = group.map(it => it.id).sorted()
   everyone = projects.flat_map(project => students.map(it => Overdue { student: it, project }))
   if timed("40,000 overdue", () => all_overdue(tutor)) != everyone { panic("the list is wrong") }
+
+  // Every project gets the largest extension, and then those that were only planned are deleted.
+  adviser = join(url, "ada", invite(admin, "ada", "adviser"))
+  for project in projects + planned { extend(adviser, id, project) }
+  _ = timed("200 deletions", () => {
+    planned.map(it => tutor.request("/projects/{it}", web.Request { method: "DELETE" }))
+  })
+
+  extensions = timed("200 extensions", () => {
+    student.get_json<Listing<Extension>>("/students/{id}/extensions?limit=200")
+  })
+
+  first_page = (projects + planned).sorted()[..200]
+    .map(project => { Extension { project, project_deleted: planned.has(project) } })
+
+  if extensions.items != first_page { panic("the extensions are wrong") }
 
   _ = timed("removal", () => admin.request("/people/{id}", web.Request { method: "DELETE" }))
   if exec.stop(server, :term, 10s) is not :exited(0) { panic("the server didn't stop cleanly") }
