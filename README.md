@@ -147,11 +147,11 @@ A list has `items` and `next`, which is the `?from=` of the following page. `?li
   of `GET /people`. An adviser sees the `due` and `days_late` in the student's standing. Extensions
   are private, so a tutor's list goes by the project's deadline, and **may have a student who isn't
   late because they have an extension.**
-- **A deleted project's extension** stays in the same place in its student's list, with the project's
+- **A deleted project's extension** keeps its place in its student's list, with the project's
   last title and `project_deleted` true, until an adviser withdraws it or the student is removed.
   Replacing it gets 404. It moves no deadline, so if a tutor enters the project again, even with the
   same title, **an adviser has to grant the extension again.**
- 24 hours after the hand-in, or after now if there's none yet, or after the
+- **Another day** is 24 hours after the hand-in, or after now if there's none yet, or after the
   student's deadline if that's later. Its `cost` is the fall in the total once the late days have
   been placed again. It uses `?mark=`, or else the tutor's mark, or else 100. Other unmarked work
   isn't counted, so `other_late_work_unmarked` warns when some of it may yet want the days.
@@ -269,5 +269,6 @@ Only tested:
 - That a valid write is accepted, who may list people, and invitations, passwords and sessions.
 - That a start shuts out every other administrator and never the last one, through random runs of
   starts, and with crashes and disk faults.
-- That a start uses the last zone that was given, with its warnings, in the same ways.
+- That a start uses the last zone that was given, with its warnings, through random runs of starts,
+  and with crashes and disk faults.
 - That what was acknowledged survives crashes and disk faults, and that two tutors can write at once.
