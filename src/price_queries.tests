@@ -20,9 +20,12 @@ fn with_price(price: Price, scene: fn(School, User, Text)) {
 }
 
 fn expect_refused(reply: Reply, name: Str) {
-  expect reply.status() == 400
-  expect reply.text_at("error") == "bad_request" and reply.text_at("field") == name
-  expect reply.text_at("message").starts_with("{name}: ")
+  expect reply.status() == 400 and reply.text_at("error") == "bad_request"
+  if name.is_empty() {
+    expect reply.text_at("message") == "a value in the query has no name"
+  } else {
+    expect reply.text_at("field") == name and reply.text_at("message").starts_with("{name}: ")
+  }
 }
 
 test "a price refuses a mistyped name just as it does a bad value" with scenarios {
@@ -95,7 +98,8 @@ test "a name counts even with no value, and a stray & doesn't" with scenarios {
       expect_refused(ann.client.get("{path}?{query}"), "day")
     }
 
-    for query in ["=3", "?days=3", "days+=3", "days[]=3", "%ff=3", "%zz=3"] {
+    expect_refused(ann.client.get("{path}?=3"), "")
+    for query in ["?days=3", "days+=3", "days[]=3", "%ff=3", "%zz=3"] {
       expect ann.client.get("{path}?{query}").status() == 400
     }
 

@@ -84,6 +84,7 @@ fn price_another_day(
 fn refuse_other_names(request: Request, known: [Str]) {
   query = request.target().cut('?').1 else return
   for param in url.parse_query(query) {
+    error.check(not param.name.is_empty(), "a value in the query has no name")
     if not known.has(param.name) {
       fail error.with_field(error.bad_request("it isn't a name that this price knows"), param.name)
     }
