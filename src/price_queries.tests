@@ -56,7 +56,9 @@ test "a price refuses a mistyped name just as it does a bad value" with scenario
   })
 }
 
-type Name = days | mark | around_days(Text, Text) | around_mark(Text, Text) | other(Text)
+// Three names of these parts fit in a request's 32 KB of headers, even with every byte escaped.
+type Part = Text where it.size <= 1_500
+type Name = days | mark | around_days(Part, Part) | around_mark(Part, Part) | other(Part)
 
 fn Name.typed(self) -> Text {
   match self {
@@ -104,5 +106,13 @@ test "a name counts even with no value, and a stray & doesn't" with scenarios {
     }
 
     for query in ["", "&", "&days=3&"] { expect ann.client.get("{path}?{query}").status() == 200 }
+  })
+}
+
+test "a long name is refused by name, unless the request is too long to be read" with scenarios {
+  with_price(each(Price.all), (_, ann, path) => {
+    name = "a".repeat(30_000)
+    expect_refused(ann.client.get("{path}?{name}=3"), name)
+    expect ann.client.get("{path}?{"a".repeat(33_000)}=3").status() == 414
   })
 }
