@@ -6,13 +6,8 @@ import server/scenarios {
   Reply, TestClient, anonymous, as_user, power_loss, run_command, send_sigterm, set_disk_fault,
   start, wait,
 }
-import ./main
-import ./school { invite, join, log_in, school_settings }
+import ./school { invite, join, log_in, with_server }
 import ./state { admin_role, database }
-
-fn with_server(scene: fn()) {
-  scenarios.run(main.main, settings: school_settings, other_programs: _ => add_only(), scene)
-}
 
 // All that earlier versions did about administrators at a start.
 fn add_only() -> u8 {
@@ -25,7 +20,8 @@ fn add_only() -> u8 {
   0
 }
 
-// Adds an administrator beside those that there are, as an earlier version may have.
+// Adds an administrator beside those that there are, as an earlier version may have. The scene's
+// other program has to be `add_only`.
 fn add_in_old_data(name: Str) {
   send_sigterm()
   variables = "ADMIN_NAME={name} ADMIN_PASSWORD='{name} password'"
@@ -85,7 +81,7 @@ test "a new administrator shuts out the old one for good, and everyone else stay
 }
 
 test "of two administrators in old data, only the one who is named stays" with scenarios {
-  with_server(() => {
+  with_server(other_programs: _ => add_only(), () => {
     admin = log_in("admin")
     _ = invite(admin, "tom", "tutor")
     add_in_old_data("head")
@@ -126,7 +122,7 @@ test "after any starts, the last working administrator who was named is the only
   starts: [Start; 6],
 ) with scenarios {
   set_time_limit(2m)
-  with_server(() => {
+  with_server(other_programs: _ => add_only(), () => {
     var all: List<Administrator> = [signed_in("admin", "admin password")]
     tom = invite(all[0].client, "tom", "tutor").client
     code = all[0].client.post("/people", `{"name":"ann","role":"student"}`).text_at("code")
@@ -163,7 +159,7 @@ test "after any starts, the last working administrator who was named is the only
 
 // This runs many times, each with a different crash, power loss or disk fault inside `simulate`.
 test "whatever fails in a start, no other administrator gets a request in" with scenarios {
-  with_server(() => {
+  with_server(other_programs: _ => add_only(), () => {
     admin = log_in("admin")
     _ = invite(admin, "tom", "tutor")
     add_in_old_data("head")

@@ -1,8 +1,7 @@
 // The list of overdue work, on the real server.
 import json { Json }
 import server/scenarios { anonymous, move_clock, TestClient }
-import ./main
-import ./school { open_school, School, school_settings, set_clock, User }
+import ./school { open_school, School, with_server, set_clock, User }
 
 data Term {
   school: School,
@@ -18,7 +17,7 @@ data Term {
 // It's 2027-01-13T10:00. Bob and Ann's Pots aren't in, nor are Cy's Prints, and Ann's Film isn't
 // due yet.
 fn with_term(scene: fn(Term)) {
-  scenarios.run(main.main, settings: school_settings, () => {
+  with_server(() => {
     set_clock("2027-01-13T10:00")
     school = open_school()
     (ann, bob, cy) = (school.student("Ann"), school.student("Bob"), school.student("Cy"))
@@ -109,8 +108,7 @@ test "a hand-in takes a group off the list, and late days or a plan don't" with 
     Term { school, ann, pots, group_work, .. } = term
     ann.plan(pots, `{"handed_in":"2027-01-08T12:00"}`)
     for late_days in [5, 0, 100] {
-      allowance = json.object().put("late_days", late_days).finish()
-      expect school.admin.patch("/people/{ann.id}", allowance).status() == 200
+      school.allow(ann, late_days)
       school.hand_in(group_work, "2027-01-13T09:00")
       expect chased(school.tutor) == ["Cy Prints 2"]
 
@@ -120,15 +118,10 @@ test "a hand-in takes a group off the list, and late days or a plan don't" with 
   })
 }
 
-fn Term.extend_pots(self, student: User, days: Int) {
-  path = "/students/{student.id}/extensions/{@pots}"
-  expect @school.adviser.put(path, json.object().put("days", days).finish()).status() == 204
-}
-
 test "an adviser's overdue list has the figures in the student's standing" with scenarios {
   with_term(term => {
     Term { school, ann, .. } = term
-    term.extend_pots(ann, 2)
+    school.extend(ann, term.pots, 2)
     expect chased(school.adviser) == ["Ann Pots 3", "Bob Pots 5", "Cy Prints 2"]
     expect school.adviser.get("/overdue").text_at("items.0.due") == "2027-01-10T16:00:00"
 
@@ -140,7 +133,7 @@ test "an adviser's overdue list has the figures in the student's standing" with 
         == ann.standing().json_at("projects.0.{field}")
     }
 
-    term.extend_pots(ann, 5)
+    school.extend(ann, term.pots, 5)
     expect chased(school.adviser) == ["Bob Pots 3", "Cy Prints 2"]
     expect chased(school.adviser, "?limit=1") == ["Bob Pots 3"]
   })
@@ -152,7 +145,7 @@ test "an extension changes no byte of a tutor's overdue list, even if the studen
     paths = [1, 2, 3].map(limit => "/overdue?limit={limit}")
     before = paths.map(path => term.school.tutor.get(path).body)
     for days in [2, 365] {
-      term.extend_pots(term.ann, days)
+      term.school.extend(term.ann, term.pots, days)
       expect paths.map(path => term.school.tutor.get(path).body) == before
     }
   })

@@ -1,18 +1,18 @@
 // What becomes of an extension when its project is deleted, on the real server.
 import json { Json }
 import server/scenarios { kill, start }
-import ./main
-import ./school { open_school, School, school_settings, User }
+import ./school { open_school, School, with_server, User }
 
-data Granted { school: School, ann: User, pots: Text, extension: Text }
+data Granted { school: School, ann: User, pots: Text }
 
 // Ann has no late days, a 7-day extension on Pots, and no work.
 fn with_extension(scene: fn(Granted)) {
-  scenarios.run(main.main, settings: school_settings, () => {
+  with_server(() => {
     school = open_school()
     ann = school.student_with("ann", late_days: 0)
     pots = school.add_project("2026-11-02T16:00", 40, [5], title: "Pots")
-    scene(Granted { school, ann, pots, extension: school.extend(ann, pots, 7) })
+    school.extend(ann, pots, 7, "ill")
+    scene(Granted { school, ann, pots })
   })
 }
 
@@ -55,7 +55,7 @@ test "a deleted project's extension is still listed, with its last title" with s
 
 test "a deleted project's extension moves no deadline, and can only be withdrawn" with scenarios {
   with_extension(granted => {
-    Granted { school, ann, pots, extension } = granted
+    Granted { school, ann, pots } = granted
     granted.rename_and_delete()
     jugs = school.add_project("2026-11-02T16:00", 40, [5], title: "Jugs")
     work = school.set_work(jugs, [ann.id])
@@ -65,15 +65,15 @@ test "a deleted project's extension moves no deadline, and can only be withdrawn
     expect late.int_at("projects.0.extension_days") == 0
     expect late.json_at("projects.0.final_mark") == "25.00" and late.json_at("total") == "10.000000"
 
-    _ = school.extend(ann, jugs, 7)
+    school.extend(ann, jugs, 7, "ill")
     expect ann.standing().json_at("projects.0.final_mark") == "60.00"
     expect ann.standing().json_at("total") == "24.000000"
-    expect school.adviser.put(extension, `{"days":2}`).status() == 404
+    expect school.try_to_extend(ann, pots, 2).status() == 404
     new = Item { project: jugs, title: "Jugs", project_deleted: false }
     granted.expect_list([Item { project: pots, title: "Jugs", project_deleted: true }, new])
 
-    expect school.adviser.delete(extension).status() == 204
-    expect school.adviser.delete(extension).status() == 404
+    expect school.withdraw_extension(ann, pots).status() == 204
+    expect school.withdraw_extension(ann, pots).status() == 404
     granted.expect_list([new])
     expect ann.standing().json_at("total") == "24.000000"
   })

@@ -1,10 +1,7 @@
 // Removing a student, on the real server.
 import tasks
 import server/scenarios { anonymous, Reply }
-import ./main
-import ./school { open_school, School, school_settings, User }
-
-fn with_server(scene: fn()) { scenarios.run(main.main, settings: school_settings, scene) }
+import ./school { open_school, School, with_server, User }
 
 fn project_called(school: School, title: Str) -> Text {
   school.add_project("2026-11-02T16:00", 40, [5], title: title)
@@ -28,7 +25,7 @@ test "a student with solo work that's in can't be removed until a tutor deletes 
       expect remove(school, ann).body == refusal.body
     }
 
-    _ = school.extend(ann, pots, 7)
+    school.extend(ann, pots, 7, "ill")
     ann.plan(pots, `{"mark":70}`)
     (extensions, plan) = (ann.extensions().body, ann.plan_entries().body)
     again = remove(school, ann)
@@ -51,7 +48,7 @@ test "a leaver's extensions go, even for a deleted project, and their group keep
     school.mark(group_work, 60)
     (film, prints) = (project_called(school, "Film"), project_called(school, "Prints"))
     _ = school.set_work(film, [ann.id])
-    extensions = [film, prints].map(project => school.extend(ann, project, 7))
+    for project in [film, prints] { school.extend(ann, project, 7, "ill") }
     expect school.tutor.delete("/projects/{prints}").status() == 204
     expect scenarios.stored_rows("extensions").size == 2
 
@@ -60,7 +57,9 @@ test "a leaver's extensions go, even for a deleted project, and their group keep
     expect school.tutor.get("/projects/{film}/work").int_at("items.size") == 0
     expect bob.standing().body == bobs_standing
     expect scenarios.stored_rows("extensions").is_empty()
-    for path in extensions { expect school.adviser.delete(path).status() == 404 }
+    for project in [film, prints] {
+      expect school.withdraw_extension(ann, project).status() == 404
+    }
 
     expect remove(school, bob).status() == 409
   })
@@ -102,7 +101,7 @@ test "a removal is refused just if some solo work is in, and then it changes not
       work = school.set_work(project, students)
       if piece.progress is not :set { school.hand_in(work, "2026-11-02T12:00") }
       if piece.progress is :marked { school.mark(work, 60) }
-      _ = school.extend(ann, project, 7)
+      school.extend(ann, project, 7, "ill")
       ann.plan(project, `{}`)
     }
 

@@ -9,9 +9,9 @@ import server/two_worlds
 import ./clock_changes { ClockChange }
 import ./mirror { compare_with_model }
 import ./model { Step }
-import ./school { invite, join, log_in, open_school, projects_on, School, school_settings, User }
-
-fn with_server(scene: fn()) { scenarios.run(main, settings: school_settings, scene) }
+import ./school {
+  invite, join, log_in, open_school, expect_own_pages, Rows, School, with_server, User,
+}
 
 test "an invited student has five late days, and can join once, even after a crash" with scenarios {
   with_server(() => {
@@ -339,62 +339,45 @@ test "an extension moves one student's deadline, and frees their late days" with
     school.hand_in(mural, "2027-02-04T12:00")
     school.mark(mural, 70)
 
-    extensions = "/students/{ann.id}/extensions"
-    path = "{extensions}/{project}"
+    path = ann.extension_path(project)
     for client in [ann.client, school.tutor, school.admin] {
       expect client.put(path, `{"days":2}`).status() == 403
     }
 
-    expect school.adviser.put(path, `{"days":0}`).status() == 400
-    expect school.adviser.put("{extensions}/none", `{"days":2}`).status() == 404
-    expect school.adviser.put(path, `{"days":2,"reason":"flu"}`).status() == 204
+    expect school.try_to_extend(ann, project, 0).status() == 400
+    expect school.try_to_extend(ann, "none", 2).status() == 404
+    school.extend(ann, project, 2, "flu")
     expect ann.placement() == [1] and bo.placement() == [3]
     expect ann.standing().text_at("projects.0.due") == "2027-02-03T16:00:00"
-    expect ann.client.get(extensions).text_at("items.0.reason") == "flu"
+    expect ann.extensions().text_at("items.0.reason") == "flu"
 
     expect ann.client.delete(path).status() == 403
-    expect school.adviser.delete(path).status() == 204
+    expect school.withdraw_extension(ann, project).status() == 204
     expect ann.placement() == [3]
 
-    expect school.adviser.put(path, `{"days":365}`).status() == 204
+    school.extend(ann, project, 365)
     expect ann.placement() == [0]
     expect school.tutor.delete(mural).status() == 204
     expect school.tutor.delete("/projects/{project}").status() == 204
-    expect ann.client.get(extensions).int_at("items.0.days") == 365
+    expect ann.extensions().int_at("items.0.days") == 365
   })
 }
 
-// The proof about leaks leaves out this list. Bo's rows are stored between Ann's and Cy's.
 test "a student's pages have each of their extensions once, and nobody else's changes a byte" (
-  anns: [Bool; 3],
-  bos: [Bool; 3],
-  cys: [Bool; 3],
+  rows: Rows,
 ) with scenarios {
   with_server(() => {
     school = open_school()
-    (ann, bo, cy) = (school.student("ann"), school.student("bo"), school.student("cy"))
     project_ids = List.filled_by(3, _ => school.add_project("2027-02-01T16:00", 10, [5]))
-    own = extend_some(school, bo, project_ids, bos)
-    alone = [1, 2, 3].map(limit => bo.pages("extensions", limit))
-    for pages in alone { expect pages.flat_map(page => projects_on(page)) == own }
-
-    _ = extend_some(school, ann, project_ids, anns)
-    _ = extend_some(school, cy, project_ids, cys)
-    expect [1, 2, 3].map(limit => bo.pages("extensions", limit)) == alone
+    expect_own_pages(
+      school,
+      school.student("ann"),
+      "extensions",
+      project_ids,
+      rows,
+      (student, project) => { school.extend(student, project, 2) },
+    )
   })
-}
-
-// Grants an extension for each chosen project, and returns those projects.
-fn extend_some(school: School, student: User, project_ids: [Text], chosen: [Bool]) -> List<Text> {
-  var extended = List<Text>()
-  for at, id in project_ids {
-    if not chosen[at] { continue }
-    expect school.adviser.put("/students/{student.id}/extensions/{id}", `{"days":2}`).status()
-      == 204
-    extended.push(id)
-  }
-
-  extended
 }
 
 // This runs in two worlds, and Ann gets her extensions in only one. Then the outsiders try every
@@ -414,12 +397,8 @@ test "no teammate, tutor, technician or administrator can tell that Ann has an e
     dropped = school.add_project("2027-05-01T16:00", 5, [5])
     outsiders = [bo.client, school.tutor, school.technician, school.admin, anonymous()]
     _ = worlds.secretly(owner: school.adviser, outsiders, () => {
-      (extensions, flu) = ("/students/{ann.id}/extensions", `{"days":2,"reason":"flu"}`)
-      for id in [overdue, dropped] {
-        expect school.adviser.put("{extensions}/{id}", flu).status() == 204
-      }
-
-      school.adviser.put("{extensions}/{project}", flu)
+      for id in [overdue, dropped] { school.extend(ann, id, 2, "flu") }
+      school.try_to_extend(ann, project, 2, "flu")
     })
 
     expect school.tutor.delete("/projects/{dropped}").status() == 204
@@ -536,8 +515,7 @@ test "another day is counted from the student's own deadline, and is free if it'
     (ann, bo, kiln) = (school.student("ann"), school.student("bo"), school.add_workshop("Kiln"))
     project = school.add_project("2027-03-10T16:00", 40, [5], [kiln])
     _ = school.set_work(project, [ann.id])
-    expect school.adviser.put("/students/{ann.id}/extensions/{project}", `{"days":2}`).status()
-      == 204
+    school.extend(ann, project, 2)
     quote = ann.another_day(project)
     expect quote.text_at("after.handed_in") == "2027-03-13T16:00:00"
     expect quote.json_at("cost") == "0.000000" and quote.int_at("after.late_days_left") == 4
@@ -558,7 +536,7 @@ test "the administrator changes a student's allowance, and their days move" with
     school.hand_in(drawing, "2027-02-05T12:00")
     school.mark(drawing, 70)
     expect ann.client.patch("/people/{ann.id}", `{"late_days":9}`).status() == 403
-    expect school.admin.patch("/people/{ann.id}", `{"late_days":2}`).status() == 200
+    school.allow(ann, 2)
     expect ann.placement() == [2]
 
     for client in [school.admin, school.tutor, school.adviser] {
@@ -581,7 +559,7 @@ test "a student who leaves is signed out, and their group keeps its mark" with s
     school.hand_in(mural, "2027-02-04T12:00")
     school.mark(mural, 70)
     _ = school.set_work(solo, [ann.id])
-    expect school.adviser.put("/students/{ann.id}/extensions/{solo}", `{"days":2}`).status() == 204
+    school.extend(ann, solo, 2)
 
     bos_standing = bo.standing().body
     expect school.admin.delete("/people/{ann.id}").status() == 204
@@ -659,9 +637,7 @@ fn set_up_student(name: Str) -> Customer {
     .finish()
   work = school.tutor.post("/projects/{project}/work", entry).text_at("id")
   expect school.tutor.patch("/projects/{project}/work/{work}", entry).status() == 200
-  extension = json.object().put("days", 1).put("reason", "{name} has flu").finish()
-  expect school.adviser.put("/students/{student.id}/extensions/{project}", extension).status()
-    == 204
+  school.extend(student, project, 1, "{name} has flu")
   expect student.another_day(project).status() == 200
   student.plan(project, `{"mark":65}`)
   expect student.forecast_price(project).status() == 200

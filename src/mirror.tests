@@ -100,11 +100,7 @@ fn Mirror.apply(edit self, step: Step) {
     expect @school.technician.delete(path).status() == 204
   }
 
-  if step is :allow(student, days) {
-    body = json.object().put("late_days", days).finish()
-    expect @school.admin.patch("/people/{@students[student].id}", body).status() == 200
-  }
-
+  if step is :allow(student, days) { @school.allow(@students[student], days) }
   if step is :wait_a_day { wait(day) }
   if step is :crash {
     kill()
@@ -148,11 +144,10 @@ fn Mirror.send_piece(edit self, project: Text, number: Int, piece: Piece) {
 }
 
 fn Mirror.send_extension(self, student: Int, project: Str, days: Int) {
-  path = "/students/{@students[student].id}/extensions/{project}"
   if days == 0 {
-    expect @school.adviser.delete(path).status() == 204
+    expect @school.withdraw_extension(@students[student], project).status() == 204
   } else {
-    expect @school.adviser.put(path, json.object().put("days", days).finish()).status() == 204
+    @school.extend(@students[student], project, days)
   }
 }
 

@@ -3,15 +3,14 @@ import json
 import tasks
 import time
 import server/scenarios { Reply, anonymous, day, kill, start, wait }
-import ./main
-import ./school { days_spent, open_school, projects_on, School, school_settings, User }
+import ./school { days_spent, open_school, expect_own_pages, Rows, School, with_server, User }
 
 data Year { school: School, ann: User, pots: Text, prints: Text, film: Text, prints_work: Text }
 
 // Ann's Pots were two days late, and got 60. Her Prints were four days late, and aren't marked. She
 // has no work in Film, which is due in 2098.
 fn with_year(scene: fn(Year)) {
-  scenarios.run(main.main, settings: school_settings, () => {
+  with_server(() => {
     school = open_school()
     ann = school.student("ann")
     pots = school.add_project("2026-11-02T16:00", 20, [5])
@@ -33,18 +32,8 @@ fn Year.add_bob(self) -> User {
   bob
 }
 
-fn Year.allow(self, late_days: Int) {
-  allowance = json.object().put("late_days", late_days).finish()
-  expect @school.admin.patch("/people/{@ann.id}", allowance).status() == 200
-}
-
 fn Year.change_film(self, changes: Str) {
   expect @school.tutor.patch("/projects/{@film}", changes).status() == 200
-}
-
-fn Year.extend_film(self, days: Int) {
-  extension = json.object().put("days", days).finish()
-  expect @school.adviser.put("/students/{@ann.id}/extensions/{@film}", extension).status() == 204
 }
 
 fn Year.film_free_until(self) -> Text { @ann.forecast_price(@film).text_at("free_until") }
@@ -127,30 +116,14 @@ test "advisers read a plan but can't write it, and anyone else gets the same ref
   })
 }
 
-// The proof about leaks leaves out this list. Bob's rows are stored between Ann's and Cy's.
-test "a plan's pages have each of its entries once, and nobody else's changes a byte" (
-  anns: [Bool; 3],
-  bobs: [Bool; 3],
-  cys: [Bool; 3],
-) with scenarios {
+test "a plan's pages have each of its entries once, and nobody else's changes a byte" (rows: Rows)
+    with scenarios {
   with_year(year => {
-    (bob, cy) = (year.school.student("bob"), year.school.student("cy"))
-    own = year.plan_some(bob, bobs)
-    alone = [1, 2, 3].map(limit => bob.pages("plan", limit))
-    for pages in alone { expect pages.flat_map(page => projects_on(page)) == own }
-
-    _ = year.plan_some(year.ann, anns)
-    _ = year.plan_some(cy, cys)
-    expect [1, 2, 3].map(limit => bob.pages("plan", limit)) == alone
+    Year { school, ann, pots, prints, film, .. } = year
+    expect_own_pages(school, ann, "plan", [pots, prints, film], rows, (student, project) => {
+      student.plan(project, `{}`)
+    })
   })
-}
-
-// Plans each chosen project, and returns those projects.
-fn Year.plan_some(self, student: User, chosen: [Bool]) -> List<Text> {
-  ids = [@pots, @prints, @film]
-  planned = [0, 1, 2].filter(at => chosen[at]).map(at => ids[at])
-  for id in planned { student.plan(id, `{}`) }
-  planned
 }
 
 test "an entry outlasts a crash, and goes silently with its project or its student" with scenarios {
@@ -239,7 +212,7 @@ const late_film = `{"handed_in":"2098-03-05T10:00","mark":70}`
 
 test "a late hand-in that's planned takes days from other work" with scenarios {
   with_year(year => {
-    Year { ann, film, .. } = year
+    Year { school, ann, film, .. } = year
     ann.plan(film, late_film)
     expect hand_in_at(ann.forecast(), 2) == "2098-03-05T10:00:00 plan"
     expect days_spent(ann.forecast()) == [0, 4, 1]
@@ -247,12 +220,12 @@ test "a late hand-in that's planned takes days from other work" with scenarios {
     expect ann.forecast_price(film).json_at("cost") == "2.000000"
     expect year.film_free_until() == "2098-03-05T16:00:00"
 
-    year.allow(10)
+    school.allow(ann, 10)
     expect ann.forecast().json_at("total") == "64.000000"
     expect ann.forecast().int_at("late_days_left") == 2
     expect year.film_free_until() == "2098-03-07T16:00:00"
 
-    year.allow(0)
+    school.allow(ann, 0)
     year.change_film(`{"penalties":[10,0]}`)
     expect ann.forecast().json_at("total") == "50.000000"
     expect ann.forecast_price(film).json_at("free_until") == "null"
@@ -264,14 +237,14 @@ test "a forecast allows for an end-of-day deadline, closures to come and an exte
   with_year(year => {
     Year { school, ann, film, .. } = year
     ann.plan(film, late_film)
-    year.allow(10)
+    school.allow(ann, 10)
     kiln = school.add_workshop("Kiln")
     year.change_film(json.object().put("due", "2098-03-03T23:59").put("workshops", [kiln]).finish())
     for date in ["2098-03-05", "2098-03-09"] { school.close(kiln, date) }
     expect ann.forecast().int_at("projects.2.days_late") == 1
     expect year.film_free_until() == "2098-03-10T00:00:00"
 
-    year.extend_film(2)
+    school.extend(ann, film, 2)
     expect ann.forecast().int_at("projects.2.days_late") == 0
     expect year.film_free_until() == "2098-03-11T00:00:00"
   })
@@ -314,7 +287,7 @@ test "a student with no marks is forecast 100, even for a deadline that's extend
     expect mark_at(bob.forecast(), 0) == "100.00 assumed"
 
     year.change_film(`{"due":"2099-12-31T23:59:59.999"}`)
-    year.extend_film(365)
+    year.school.extend(year.ann, year.film, 365)
     year.ann.plan(year.film, `{}`)
     expect hand_in_at(year.ann.forecast(), 2) == "2100-12-31T23:59:59.999 assumed"
     expect year.film_free_until() == "2101-01-01T00:00:00"
@@ -359,9 +332,9 @@ test "free_until is null only if all of 365 days are free" with scenarios {
     for n in 0..172 { school.close(kiln, "{time.Date.from_day_number(first + n)}") }
     ann.plan(film, `{}`)
 
-    year.allow(99)
+    school.allow(ann, 99)
     expect year.film_free_until() == "2099-03-02T16:00:00"
-    year.allow(100)
+    school.allow(ann, 100)
     expect ann.forecast_price(film).json_at("free_until") == "null"
   })
 }
@@ -370,7 +343,7 @@ test "a forecast comes true, and work is free at free_until but not a millisecon
     with scenarios {
   with_year(year => {
     Year { school, ann, film, .. } = year
-    year.allow(8)
+    school.allow(ann, 8)
     year.change_film(`{"due":"2027-03-03T16:00"}`)
     ann.plan(film, `{"handed_in":"2027-03-04T10:00"}`)
     forecast = ann.forecast()

@@ -1,7 +1,6 @@
 // The names that each price takes in its query, on the real server.
 import server/scenarios { anonymous, Reply }
-import ./main
-import ./school { open_school, School, school_settings, User }
+import ./school { open_school, School, with_server, User }
 
 table Price | path: Str  | knows_mark: Bool {
   standing  | "projects" | true
@@ -10,7 +9,7 @@ table Price | path: Str  | knows_mark: Bool {
 
 // Ann has one late day, and her work isn't in. The scene is given the path of her price for it.
 fn with_price(price: Price, scene: fn(School, User, Text)) {
-  scenarios.run(main.main, settings: school_settings, () => {
+  with_server(() => {
     school = open_school()
     ann = school.student_with("ann", late_days: 1)
     pots = school.add_project("2098-03-03T16:00", 40, [5])

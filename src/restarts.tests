@@ -3,13 +3,12 @@ import server/scenarios {
   checkpoint, kill, power_loss, run_command, send_sigterm, set_disk_fault, start, start_command,
   wait,
 }
-import ./main
-import ./school { open_school, School, school_settings, set_clock, User }
+import ./school { open_school, School, with_server, set_clock, User }
 
 // It's 2027-01-13T03:00 in UTC, and Ann's work was due two hours ago in Tokyo. The scene is given
 // its path. `start` would pass the zone on to later starts, and `start_command` leaves it unset.
 fn in_tokyo(scene: fn(School, Text)) {
-  scenarios.run(main.main, autostart: false, settings: school_settings, () => {
+  with_server(autostart: false, () => {
     first = start_command("PORT={scenarios.port} SCHOOL_ZONE=Asia/Tokyo")
     wait(1s)
     set_clock("2027-01-13T03:00")
@@ -87,7 +86,7 @@ type Given = no_zone | bad_zone | zone(Zone)
 test "after any starts, the school is in the last zone that it was given, and was warned of a change" (
   restarts: [(Stop, Given); 6],
 ) with scenarios {
-  scenarios.run(main.main, settings: school_settings, () => {
+  with_server(() => {
     ann = clock_watcher()
     var last: Zone? = none
     for (stop, given) in restarts {
@@ -117,7 +116,7 @@ test "after any starts, the school is in the last zone that it was given, and wa
 }
 
 test "a zone that can't be saved is still used, with a warning" with scenarios {
-  scenarios.run(main.main, settings: school_settings, () => {
+  with_server(() => {
     ann = clock_watcher()
     send_sigterm()
     set_disk_fault(:full)
@@ -129,7 +128,7 @@ test "a zone that can't be saved is still used, with a warning" with scenarios {
 // This runs many times, each with a different crash, power loss or disk fault inside `simulate`.
 test "whatever fails in a start, its zone is used, and is only forgotten after a warning"
     with scenarios {
-  scenarios.run(main.main, settings: school_settings, () => {
+  with_server(() => {
     _ = start_in("Asia/Tokyo")
     ann = clock_watcher()
     send_sigterm()

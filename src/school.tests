@@ -1,9 +1,19 @@
 // Helpers that set up a school on the real server, with a simulated network, disk and clock.
-import json
+import json { Json }
 import time
 import server/scenarios { Reply, TestClient, anonymous, as_user, move_clock }
+import ./main
 
-pub const school_settings: List<Text> = ["ADMIN_NAME=admin", "ADMIN_PASSWORD=admin password"]
+// Runs the scene on a new server, whose clock starts on Monday 2027-03-01 just after 09:00 UTC. The
+// other parameters are those of `scenarios.run`.
+pub fn with_server(
+  autostart: Bool = true,
+  other_programs: concurrent fn(Str) -> u8 = scenarios.no_other_programs,
+  scene: fn(),
+) {
+  settings = ["ADMIN_NAME=admin", "ADMIN_PASSWORD=admin password"]
+  scenarios.run(main.main, autostart, settings, other_programs: other_programs, scene)
+}
 
 // Sets the server's clock to this time in UTC.
 pub fn set_clock(to: Str) {
@@ -55,9 +65,13 @@ pub fn School.student(self, name: Str) -> User { invite(@admin, name, "student")
 
 pub fn School.student_with(self, name: Str, late_days: Int) -> User {
   student = @student(name)
+  @allow(student, late_days)
+  student
+}
+
+pub fn School.allow(self, student: User, late_days: Int) {
   allowance = json.object().put("late_days", late_days).finish()
   expect @admin.patch("/people/{student.id}", allowance).status() == 200
-  student
 }
 
 pub fn School.add_workshop(self, name: Str) -> Text {
@@ -99,13 +113,28 @@ pub fn School.mark(self, work: Str, mark: Int) {
   expect @tutor.patch(work, json.object().put("mark", mark).finish()).status() == 200
 }
 
-// Returns the path of the extension.
-pub fn School.extend(self, student: User, project: Str, days: Int) -> Text {
-  path = "/students/{student.id}/extensions/{project}"
-  extension = json.object().put("days", days).put("reason", "ill").finish()
-  expect @adviser.put(path, extension).status() == 204
-  path
+// With no reason, the body leaves that field out.
+data Extension is Json { days: Int, reason: Text? }
+
+pub fn School.try_to_extend(
+  self,
+  student: User,
+  project: Str,
+  days: Int,
+  reason: Str? = none,
+) -> Reply {
+  @adviser.put(student.extension_path(project), json.encode(Extension { days, reason }))
 }
+
+pub fn School.extend(self, student: User, project: Str, days: Int, reason: Str? = none) {
+  expect @try_to_extend(student, project, days, reason).status() == 204
+}
+
+pub fn School.withdraw_extension(self, student: User, project: Str) -> Reply {
+  @adviser.delete(student.extension_path(project))
+}
+
+pub fn User.extension_path(self, project: Str) -> Text { "/students/{@id}/extensions/{project}" }
 
 pub fn User.extensions(self) -> Reply { @client.get("/students/{@id}/extensions") }
 
@@ -141,7 +170,7 @@ pub fn User.forecast_price(self, project: Str, query: Str = "") -> Reply {
 }
 
 // The body of each page of one of the student's own lists.
-pub fn User.pages(self, list: Str, limit: Int) -> List<Text> {
+fn User.pages(self, list: Str, limit: Int) -> List<Text> {
   var pages = List<Text>(), from = ""
   loop {
     page = @client.get("/students/{@id}/{list}?limit={limit}&from={from}")
@@ -152,7 +181,36 @@ pub fn User.pages(self, list: Str, limit: Int) -> List<Text> {
   }
 }
 
-pub fn projects_on(page: Str) -> List<Text> {
+fn projects_on(page: Str) -> List<Text> {
   listing = json.parse(page)
   listing.at("items").items().map(item => item.at("project").text())
+}
+
+// Which of three projects each student has a row for.
+pub data Rows { anns: [Bool; 3], bobs: [Bool; 3], cys: [Bool; 3] }
+
+// Expects Bob's pages of a list to have each of his rows once, and not to change by a byte when Ann
+// and Cy get theirs, which are stored on either side. The proof about leaks leaves out a student's
+// own lists.
+pub fn expect_own_pages(
+  school: School,
+  ann: User,
+  list: Str,
+  projects: [Text],
+  rows: Rows,
+  add_row: fn(User, Text),
+) {
+  (bob, cy) = (school.student("bob"), school.student("cy"))
+  own = chosen(projects, rows.bobs)
+  for project in own { add_row(bob, project) }
+  alone = [1, 2, 3].map(limit => bob.pages(list, limit))
+  for pages in alone { expect pages.flat_map(page => projects_on(page)) == own }
+
+  for project in chosen(projects, rows.anns) { add_row(ann, project) }
+  for project in chosen(projects, rows.cys) { add_row(cy, project) }
+  expect [1, 2, 3].map(limit => bob.pages(list, limit)) == alone
+}
+
+fn chosen(projects: [Text], is_chosen: [Bool; 3]) -> List<Text> {
+  [0, 1, 2].filter(at => is_chosen[at]).map(at => projects[at])
 }

@@ -1,7 +1,6 @@
 // Starting the real server on data that an earlier build wrote.
 import server/scenarios { checkpoint, start, write_file }
-import ./main
-import ./school { join, log_in, User }
+import ./school { join, log_in, User, with_server }
 
 // The build at e846fc0 wrote this, with no zone and no table of deleted projects. Ann has no late
 // days. Her Pots came in a week late and got 60, and she has an extension and a plan for it.
@@ -11,12 +10,12 @@ const pots = `"project":"066487dfd226301c008f47fe705ac344"`
 
 test "old data opens in UTC with a warning, and keeps its marks, extension and plan"
     with scenarios {
-  // A scene can't check a real password's hash, so a new administrator invites Ann again.
-  new_admin = ["ADMIN_NAME=head", "ADMIN_PASSWORD=head password"]
-  scenarios.run(main.main, autostart: false, settings: new_admin, () => {
+  with_server(autostart: false, () => {
     for (name, bytes) in old_files { write_file("data/{name}", bytes) }
     since = checkpoint()
-    start([])
+
+    // A scene can't check a real password's hash, so a new administrator invites Ann again.
+    start(["ADMIN_NAME=head", "ADMIN_PASSWORD=head password"])
     expect since.was_logged("SCHOOL_ZONE isn't set")
     head = log_in("head")
     id = head.get("/people").text_at("items.2.id")
