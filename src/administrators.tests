@@ -6,7 +6,7 @@ import server/scenarios {
   Reply, TestClient, anonymous, as_user, power_loss, run_command, send_sigterm, set_disk_fault,
   start, wait,
 }
-import ./school { invite, join, log_in, with_server }
+import ./school { accept_invitation, enrol, logged_in, with_server }
 import ./state { admin_role, database }
 
 // All that earlier versions did about administrators at a start.
@@ -51,18 +51,18 @@ fn expect_shut_out(name: Str, client: TestClient) {
 
 test "a new administrator shuts out the old one for good, and everyone else stays" with scenarios {
   with_server(() => {
-    admin = log_in("admin")
-    tom = invite(admin, "tom", "tutor").client
+    admin = logged_in("admin")
+    tom = enrol(admin, "tom", "tutor").client
     code = admin.post("/people", `{"name":"ann","role":"student"}`).text_at("code")
     people = admin.get("/people").body
 
     start_as("head")
     expect_shut_out("admin", admin)
-    head = log_in("head")
+    head = logged_in("head")
     expect head.get("/people").body == people
-    _ = invite(head, "bo", "student")
+    _ = enrol(head, "bo", "student")
     expect tom.get("/people").status() == 200
-    expect join(code, "ann") == 204
+    expect accept_invitation(code, "ann") == 204
 
     for (name, password) in [
       ("admin", "admin password"),
@@ -82,10 +82,10 @@ test "a new administrator shuts out the old one for good, and everyone else stay
 
 test "of two administrators in old data, only the one who is named stays" with scenarios {
   with_server(other_programs: _ => add_only(), () => {
-    admin = log_in("admin")
-    _ = invite(admin, "tom", "tutor")
+    admin = logged_in("admin")
+    _ = enrol(admin, "tom", "tutor")
     add_in_old_data("head")
-    head = log_in("head")
+    head = logged_in("head")
     expect_working("admin", admin)
     expect_working("head", head)
 
@@ -124,7 +124,7 @@ test "after any starts, the last working administrator who was named is the only
   set_time_limit(2m)
   with_server(other_programs: _ => add_only(), () => {
     var all: List<Administrator> = [signed_in("admin", "admin password")]
-    tom = invite(all[0].client, "tom", "tutor").client
+    tom = enrol(all[0].client, "tom", "tutor").client
     code = all[0].client.post("/people", `{"name":"ann","role":"student"}`).text_at("code")
     people = tom.get("/people").body
 
@@ -153,17 +153,17 @@ test "after any starts, the last working administrator who was named is the only
       expect tom.get("/people").body == people
     }
 
-    expect join(code, "ann") == 204
+    expect accept_invitation(code, "ann") == 204
   })
 }
 
 // This runs many times, each with a different crash, power loss or disk fault inside `simulate`.
 test "whatever fails in a start, no other administrator gets a request in" with scenarios {
   with_server(other_programs: _ => add_only(), () => {
-    admin = log_in("admin")
-    _ = invite(admin, "tom", "tutor")
+    admin = logged_in("admin")
+    _ = enrol(admin, "tom", "tutor")
     add_in_old_data("head")
-    head = log_in("head")
+    head = logged_in("head")
     send_sigterm()
 
     simulate(() => {
@@ -187,7 +187,7 @@ test "whatever fails in a start, no other administrator gets a request in" with 
 
 test "whatever fails as a new administrator is added, exactly one of the two works" with scenarios {
   with_server(() => {
-    admin = log_in("admin")
+    admin = logged_in("admin")
     send_sigterm()
     simulate(() => start_as("head"))
     expect [admin.get("/people").status(), try_login("head").status()].sorted() == [200, 401]
@@ -196,7 +196,7 @@ test "whatever fails as a new administrator is added, exactly one of the two wor
 
 test "a name that nobody can log in by leaves the administrator in place" with scenarios {
   with_server(() => {
-    admin = log_in("admin")
+    admin = logged_in("admin")
 
     // The first stands for the bytes of a name in Latin-1.
     for name in ["Ren\u{10FEE9}", " head ", "head".repeat(20)] {
@@ -208,7 +208,7 @@ test "a name that nobody can log in by leaves the administrator in place" with s
 
 test "a full disk doesn't stop the administrator's own start" with scenarios {
   with_server(() => {
-    admin = log_in("admin")
+    admin = logged_in("admin")
     send_sigterm()
     set_disk_fault(:full, optional: true)
     start_as("admin")

@@ -1,7 +1,7 @@
 // The list of overdue work, on the real server.
 import json { Json }
 import server/scenarios { anonymous, move_clock, TestClient }
-import ./school { open_school, School, with_server, set_clock, User }
+import ./school { open_school, School, set_clock, User, with_server }
 
 data Term {
   school: School,
@@ -185,7 +185,7 @@ test "the next page skips nobody when the last one's student or project has gone
   with_term(term => {
     Term { school, ann, pots, group_work, .. } = term
     after_ann = "?from={school.tutor.get("/overdue?limit=1").text_at("next")}"
-    expect school.admin.delete("/people/{ann.id}").status() == 204
+    expect school.remove(ann).status() == 204
     expect chased(school.tutor, after_ann) == ["Bob Pots 5", "Cy Prints 2"]
 
     cys_work = school.tutor.get("/projects/{pots}/work").text_at("items.1.id")
@@ -210,7 +210,7 @@ test "a student who leaves isn't overdue, and nor is anyone once the deadlines m
     with scenarios {
   with_term(term => {
     Term { school, bob, pots, prints, .. } = term
-    expect school.admin.delete("/people/{bob.id}").status() == 204
+    expect school.remove(bob).status() == 204
     expect chased(school.tutor) == ["Ann Pots 5", "Cy Prints 2"]
 
     for id in [pots, prints] {

@@ -1,7 +1,7 @@
 // What becomes of an extension when its project is deleted, on the real server.
 import json { Json }
 import server/scenarios { kill, start }
-import ./school { open_school, School, with_server, User }
+import ./school { open_school, School, User, with_server }
 
 data Granted { school: School, ann: User, pots: Text }
 

@@ -4,239 +4,11 @@ import json
 import tasks
 import server/access_test { Customer }
 import server/request_search
-import server/scenarios { Reply, TestClient, anonymous, day, kill, move_clock, start, wait }
+import server/scenarios { TestClient, anonymous, day, kill, start, wait }
 import server/two_worlds
-import ./clock_changes { ClockChange }
 import ./mirror { compare_with_model }
 import ./model { Step }
-import ./school {
-  invite, join, log_in, open_school, expect_own_pages, Rows, School, with_server, User,
-}
-
-test "an invited student has five late days, and can join once, even after a crash" with scenarios {
-  with_server(() => {
-    invited = log_in("admin").post("/people", `{"name":"ann","role":"student"}`)
-    expect invited.status() == 201 and invited.int_at("late_days") == 5
-
-    kill()
-    start([])
-    expect join(invited.text_at("code"), "ann") == 204
-    expect join(invited.text_at("code"), "thief") == 403
-    expect log_in("ann").post("/logout", "").status() == 204
-  })
-}
-
-test "a login says what the person's role is" with scenarios {
-  with_server(() => {
-    _ = open_school()
-    for (name, role) in [("admin", "administrator"), ("tutor", "tutor")] {
-      login = anonymous().post("/login", "name={name}&password={name}+password", :form)
-      expect login.text_at("role") == role
-    }
-  })
-}
-
-test "an invitation lasts a week" with scenarios {
-  with_server(() => {
-    code = log_in("admin").post("/people", `{"name":"ann","role":"student"}`).text_at("code")
-    wait(day * 8)
-    expect join(code, "ann") == 403
-  })
-}
-
-test "only the administrator invites, and each name only once" with scenarios {
-  with_server(() => {
-    admin = log_in("admin")
-    tutor = invite(admin, "tom", "tutor").client
-    bo = `{"name":"bo","role":"adviser"}`
-    expect anonymous().post("/people", bo).status() == 401
-    expect tutor.post("/people", bo).status() == 403
-    expect admin.post("/people", bo).status() == 201
-    for name in ["bo", "Tom", "admin"] {
-      expect admin.post("/people", bo.replace("bo", name)).status() == 409
-    }
-
-    expect admin.post("/people", `{"name":"cy","role":"tutor","late_days":2}`).status() == 400
-    expect admin.post("/people", `{"name":"cy","role":"student","late_days":-1}`).status() == 400
-  })
-}
-
-test "a technician records closures, and everyone can see them" with scenarios {
-  with_server(() => {
-    school = open_school()
-    (ann, kiln) = (school.student("ann").client, school.add_workshop("Kiln"))
-    closures = "/workshops/{kiln}/closures"
-    for date in ["2027-02-09", "2027-02-02", "2027-02-09"] { school.close(kiln, date) }
-    expect ann.get(closures).json_at("items") == `["2027-02-02","2027-02-09"]`
-    next = ann.get("{closures}?limit=1").text_at("next")
-    expect ann.get("{closures}?from={next}").body == `{"items":["2027-02-09"],"next":null}`
-
-    expect school.technician.delete("{closures}/2027-02-02").status() == 204
-    expect school.technician.delete("{closures}/2027-02-02").status() == 404
-    expect ann.get(closures).json_at("items") == `["2027-02-09"]`
-
-    expect ann.put("{closures}/2027-02-03", "").status() == 403
-    expect school.technician.put("{closures}/2027-02-30", "").status() == 404
-    expect school.technician.put("{closures}/0027-02-03", "").status() == 404
-    expect school.technician.put("/workshops/none/closures/2027-02-03", "").status() == 404
-    expect school.technician.post("/workshops", `{"name":"KILN"}`).status() == 409
-
-    expect ann.get("/workshops").text_at("items.0.name") == "Kiln"
-    expect school.technician.delete("/workshops/{kiln}").status() == 204
-    expect ann.get(closures).status() == 404
-  })
-}
-
-test "a tutor enters a project, corrects it and deletes it" with scenarios {
-  with_server(() => {
-    school = open_school()
-    (ann, kiln) = (school.student("ann").client, school.add_workshop("Kiln"))
-    id = school.add_project("2027-02-01T16:00", 20, [5], [kiln, kiln])
-    path = "/projects/{id}"
-    expect school.tutor.patch(path, `{"weight":12.5}`).status() == 200
-    expect ann.patch(path, `{"weight":1}`).status() == 403
-    expect ann.get(path).json_at("weight") == "12.50"
-    expect ann.get("/projects").text_at("items.0.due") == "2027-02-01T16:00:00"
-
-    expect school.technician.delete("/workshops/{kiln}").status() == 409
-    expect school.tutor.delete(path).status() == 204
-    expect ann.get(path).status() == 404
-    expect school.technician.delete("/workshops/{kiln}").status() == 204
-  })
-}
-
-test "a project that makes no sense is refused" with scenarios {
-  with_server(() => {
-    school = open_school()
-    id = school.add_project("2027-02-01T16:00", 20, [5])
-    for mistake in [
-      `{"title":" "}`,
-      `{"due":"2027-02-01"}`,
-      `{"due":"2027-02-01T16:00:00Z"}`,
-      `{"due":"0027-02-01T16:00"}`,
-      `{"weight":100.01}`,
-      `{"weight":0.001}`,
-      `{"penalties":[]}`,
-      `{"penalties":[5,-1]}`,
-      `{"workshops":["none"]}`,
-    ] {
-      expect school.tutor.patch("/projects/{id}", mistake).status() == 400
-    }
-  })
-}
-
-test "work is late only while all of its project's workshops are open" with scenarios {
-  with_server(() => {
-    school = open_school()
-    (kiln, glaze, press) =
-      (school.add_workshop("Kiln"), school.add_workshop("Glaze"), school.add_workshop("Press"))
-    project = school.add_project("2027-02-01T16:00", 20, [5], [kiln, glaze])
-    school.hand_in(school.set_work(project, [school.student("ann").id]), "2027-02-05T10:00")
-    for (workshop, date, days_late) in [
-      (press, "2027-02-02", 4),  // The project doesn't need the press.
-      (kiln, "2027-02-02", 3),
-      (glaze, "2027-02-02", 3),  // A day only comes off once.
-      (glaze, "2027-02-04", 2),
-    ] {
-      school.close(workshop, date)
-      expect school.tutor.get("/projects/{project}/work").int_at("items.0.days_late") == days_late
-    }
-  })
-}
-
-test "work that makes no sense is refused, and a mistake can be taken back" with scenarios {
-  with_server(() => {
-    school = open_school()
-    (ann, tom) = (school.student("ann"), invite(school.admin, "tom", "tutor"))
-    project = school.add_project("2027-02-01T16:00", 20, [5])
-    work = school.set_work(project, [ann.id])
-    for students in [`[]`, `["none"]`, json.encode([tom.id]), json.encode([ann.id, ann.id])] {
-      expect school.tutor.patch(work, `{"students":` + students + "}").status() == 400
-    }
-
-    expect school.tutor.patch(work, `{"mark":60}`).status() == 400
-    expect school.tutor.patch(work, `{"handed_in":"2027-03-01T10:00"}`).status() == 400
-    school.hand_in(work, "2027-03-01T09:00")
-    expect school.tutor.patch(work, `{"mark":101}`).status() == 400
-    expect ann.client.patch(work, `{"mark":100}`).status() == 403
-    school.mark(work, 60)
-    expect school.tutor.patch(work, `{"handed_in":null}`).status() == 400
-    expect school.tutor.patch(work, `{"handed_in":null,"mark":null}`).json_at("days_late") == "null"
-
-    expect school.tutor.delete("/projects/{project}").status() == 409
-    expect school.tutor.delete(work).status() == 204
-    expect school.tutor.delete("/projects/{project}").status() == 204
-  })
-}
-
-test "the present is on the school's clock" with scenarios {
-  with_server(() => {
-    start(["SCHOOL_ZONE=Asia/Tokyo"])
-    school = open_school()
-    project = school.add_project("2027-02-01T16:00", 20, [5])
-    work = school.set_work(project, [school.student("ann").id])
-    school.hand_in(work, "2027-03-01T18:00")
-    expect school.tutor.patch(work, `{"handed_in":"2027-03-01T19:00"}`).status() == 400
-  })
-}
-
-test "work that came in just before the clocks went back can be marked just after" with scenarios {
-  with_server(() => {
-    start(["SCHOOL_ZONE=Europe/London"])
-    move_clock(day * 243 + 15h + 50m)  // to 01:50 on 31 October, ten minutes before they go back
-    school = open_school()
-    project = school.add_project("2027-10-30T16:00", 20, [5])
-    work = school.set_work(project, [school.student("ann").id])
-    school.hand_in(work, "2027-10-31T01:45")
-
-    wait(20m)
-    school.mark(work, 60)
-  })
-}
-
-test "through a clock change, a hand-in is accepted just if the clock has got that far"
-    with scenarios {
-  change = each(ClockChange.all)
-  with_server(() => {
-    start(["SCHOOL_ZONE={change.zone}"])
-    move_clock(change.moment() - 90m - Clock.now())
-    school = open_school()
-    project = school.add_project("2027-02-01T16:00", 20, [5])
-    work = school.set_work(project, [school.student("ann").id])
-    readings = List.filled_by(13, quarter => change.reading(quarter * 15 - 90))
-    for quarter in 0..readings.size {
-      for at in readings {
-        has_come = readings[..quarter + 1].any(shown => shown >= at)
-        expect school.tutor.patch(work, json.object().put("handed_in", at).finish()).status()
-          == if has_come { 200 } else { 400 }
-      }
-
-      move_clock(15m)
-    }
-  })
-}
-
-test "two tutors at once can't put a student in two groups, or undo each other" with scenarios {
-  with_server(() => {
-    school = open_school()
-    tutors = [school.tutor, invite(school.admin, "tom", "tutor").client]
-    path = "/projects/{school.add_project("2027-02-01T16:00", 20, [5])}/work"
-    entry = json.object()
-      .put("students", [school.student("ann").id])
-      .put("handed_in", "2027-02-01T12:00")
-      .finish()
-    edits = [`{"mark":60}`, `{"handed_in":"2027-02-02T12:00"}`]
-    simulate(only: [], () => {
-      expect tasks.map_index(2, i => tutors[i].post(path, entry).status()).sorted() == [201, 409]
-      id = school.tutor.get(path).text_at("items.0.id")
-      expect tasks.map_index(2, i => tutors[i].patch("{path}/{id}", edits[i]).status())
-        == [200, 200]
-    })
-
-    saved = school.tutor.get(path)
-    expect saved.json_at("items.0.mark") == "60.00" and saved.int_at("items.0.days_late") == 1
-  })
-}
+import ./school { enrol, expect_own_pages, logged_in, open_school, Rows, School, with_server }
 
 test "late days move as marks and closures arrive, and a crash loses nothing" with scenarios {
   with_server(() => {
@@ -309,23 +81,6 @@ test "only a student and the advisers see that student's standing, prices and ex
       for client in [bo.client, school.tutor, school.technician, school.admin] {
         expect client.get(path).status() == 403
       }
-    }
-  })
-}
-
-test "only tutors and advisers list a project's marks" with scenarios {
-  with_server(() => {
-    school = open_school()
-    ann = school.student("ann")
-    project = school.add_project("2027-02-01T16:00", 10, [5])
-    expect enter_marked_work(school.tutor, project, ann.id).status() == 201
-    path = "/projects/{project}/work"
-    for client in [school.tutor, school.adviser] {
-      expect client.get(path).json_at("items.0.mark") == "70.00"
-    }
-
-    for client in [ann.client, school.technician, school.admin] {
-      expect client.get(path).status() == 403
     }
   })
 }
@@ -528,98 +283,15 @@ test "another day is counted from the student's own deadline, and is free if it'
   })
 }
 
-test "the administrator changes a student's allowance, and their days move" with scenarios {
-  with_server(() => {
-    school = open_school()
-    ann = school.student("ann")
-    drawing = school.set_work(school.add_project("2027-02-01T16:00", 10, [5]), [ann.id])
-    school.hand_in(drawing, "2027-02-05T12:00")
-    school.mark(drawing, 70)
-    expect ann.client.patch("/people/{ann.id}", `{"late_days":9}`).status() == 403
-    school.allow(ann, 2)
-    expect ann.placement() == [2]
-
-    for client in [school.admin, school.tutor, school.adviser] {
-      expect client.get("/people").int_at("items.3.late_days") == 2
-    }
-
-    for client in [ann.client, school.technician] { expect client.get("/people").status() == 403 }
-    tutor_id = school.admin.get("/people").text_at("items.0.id")
-    expect school.admin.patch("/people/{tutor_id}", `{"late_days":2}`).status() == 400
-  })
-}
-
-test "a student who leaves is signed out, and their group keeps its mark" with scenarios {
-  with_server(() => {
-    school = open_school()
-    (ann, bo) = (school.student("ann"), school.student("bo"))
-    group = school.add_project("2027-02-01T16:00", 10, [5])
-    solo = school.add_project("2027-02-08T16:00", 10, [5])
-    mural = school.set_work(group, [ann.id, bo.id])
-    school.hand_in(mural, "2027-02-04T12:00")
-    school.mark(mural, 70)
-    _ = school.set_work(solo, [ann.id])
-    school.extend(ann, solo, 2)
-
-    bos_standing = bo.standing().body
-    expect school.admin.delete("/people/{ann.id}").status() == 204
-    expect ann.standing().status() == 401 and bo.standing().body == bos_standing
-    expect school.tutor.get("/projects/{group}/work").json_at("items.0.students")
-      == json.encode([bo.id])
-    expect school.tutor.get("/projects/{solo}/work").int_at("items.size") == 0
-  })
-}
-
-test "a password can be changed, or replaced by a new invitation" with scenarios {
-  with_server(() => {
-    admin = log_in("admin")
-    ann = invite(admin, "ann", "student")
-    changed = ann.client.post("/password", "password=ann+password&new_password=a+better+one", :form)
-    expect changed.text_at("role") == "student" and changed.text_at("id") == ann.id
-    expect ann.standing().status() == 401
-
-    code = admin.post("/people/{ann.id}/invitation", "").text_at("code")
-    expect anonymous().post("/login", "name=ann&password=a+better+one", :form).status() == 401
-    expect join(code, "ann") == 204
-    expect log_in("ann").get("/students/{ann.id}/standing").status() == 200
-  })
-}
-
-// This runs many times, each with a different crash, power loss or disk fault inside `simulate`.
-test "whatever fails, an acknowledged mark is kept, and a retry doesn't enter it twice"
-    with scenarios {
-  with_server(() => {
-    school = open_school()
-    ann = school.student("ann")
-    projects = List.filled_by(2, _ => school.add_project("2027-02-01T16:00", 10, [5]))
-    replies = simulate(() => tasks.map(projects, id => enter_marked_work(school.tutor, id, ann.id)))
-    for at, reply in replies {
-      if reply.end is :status(201) { expect ann.standing().contains(projects[at]) }
-    }
-
-    for id in projects {
-      expect enter_marked_work(school.tutor, id, ann.id).status() == 201
-    }
-
-    expect ann.placement() == [3, 2]
-  })
-}
-
-fn enter_marked_work(tutor: TestClient, project: Str, student: Str) -> Reply {
-  entry =
-    json.object().put("students", [student]).put("handed_in", "2027-02-04T12:00").put("mark", 70)
-  tutor.with_header("idempotency-key", project).post("/projects/{project}/work", entry.finish())
-}
-
 // A student with late work in a project, a closure, an extension and a plan, and the staff who
 // entered them.
 fn set_up_student(name: Str) -> Customer {
-  admin = log_in("admin")
+  admin = logged_in("admin")
   school = School {
     admin,
-    tutor: invite(admin, "{name}-tutor", "tutor").client,
-    technician: invite(admin, "{name}-technician", "technician").client,
-    adviser: invite(admin, "{name}-adviser", "adviser").client,
+    tutor: enrol(admin, "{name}-tutor", "tutor").client,
+    technician: enrol(admin, "{name}-technician", "technician").client,
+    adviser: enrol(admin, "{name}-adviser", "adviser").client,
   }
 
   (student, teammate) = (school.student(name), school.student("{name}-teammate"))

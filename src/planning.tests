@@ -3,7 +3,7 @@ import json
 import tasks
 import time
 import server/scenarios { Reply, anonymous, day, kill, start, wait }
-import ./school { days_spent, open_school, expect_own_pages, Rows, School, with_server, User }
+import ./school { days_spent, expect_own_pages, open_school, Rows, School, User, with_server }
 
 data Year { school: School, ann: User, pots: Text, prints: Text, film: Text, prints_work: Text }
 
@@ -142,7 +142,7 @@ test "an entry outlasts a crash, and goes silently with its project or its stude
 
     bob = year.add_bob()
     bob.plan(prints, `{}`)
-    expect school.admin.delete("/people/{bob.id}").status() == 204
+    expect school.remove(bob).status() == 204
   })
 }
 

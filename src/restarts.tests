@@ -3,7 +3,7 @@ import server/scenarios {
   checkpoint, kill, power_loss, run_command, send_sigterm, set_disk_fault, start, start_command,
   wait,
 }
-import ./school { open_school, School, with_server, set_clock, User }
+import ./school { open_school, School, set_clock, User, with_server }
 
 // It's 2027-01-13T03:00 in UTC, and Ann's work was due two hours ago in Tokyo. The scene is given
 // its path. `start` would pass the zone on to later starts, and `start_command` leaves it unset.

@@ -28,20 +28,20 @@ fn server_ms() -> Int {
 
 pub data User { id: Text, client: TestClient }
 
-pub fn log_in(name: Str) -> TestClient {
+pub fn logged_in(name: Str) -> TestClient {
   as_user(name)
     .with_login(anonymous().post("/login", "name={name}&password={name}+password", :form))
 }
 
-pub fn join(code: Str, name: Str) -> Int {
+pub fn accept_invitation(code: Str, name: Str) -> Int {
   anonymous().post("/join", "code={code}&password={name}+password", :form).status()
 }
 
 // Invites someone, who then chooses a password and logs in.
-pub fn invite(admin: TestClient, name: Str, role: Str) -> User {
+pub fn enrol(admin: TestClient, name: Str, role: Str) -> User {
   invited = admin.post("/people", json.object().put("name", name).put("role", role).finish())
-  expect join(invited.text_at("code"), name) == 204
-  User { id: invited.text_at("id"), client: log_in(name) }
+  expect accept_invitation(invited.text_at("code"), name) == 204
+  User { id: invited.text_at("id"), client: logged_in(name) }
 }
 
 pub data School {
@@ -52,16 +52,16 @@ pub data School {
 }
 
 pub fn open_school() -> School {
-  admin = log_in("admin")
+  admin = logged_in("admin")
   School {
     admin,
-    tutor: invite(admin, "tutor", "tutor").client,
-    technician: invite(admin, "technician", "technician").client,
-    adviser: invite(admin, "adviser", "adviser").client,
+    tutor: enrol(admin, "tutor", "tutor").client,
+    technician: enrol(admin, "technician", "technician").client,
+    adviser: enrol(admin, "adviser", "adviser").client,
   }
 }
 
-pub fn School.student(self, name: Str) -> User { invite(@admin, name, "student") }
+pub fn School.student(self, name: Str) -> User { enrol(@admin, name, "student") }
 
 pub fn School.student_with(self, name: Str, late_days: Int) -> User {
   student = @student(name)
@@ -73,6 +73,8 @@ pub fn School.allow(self, student: User, late_days: Int) {
   allowance = json.object().put("late_days", late_days).finish()
   expect @admin.patch("/people/{student.id}", allowance).status() == 200
 }
+
+pub fn School.remove(self, person: User) -> Reply { @admin.delete("/people/{person.id}") }
 
 pub fn School.add_workshop(self, name: Str) -> Text {
   @technician.post("/workshops", json.object().put("name", name).finish()).text_at("id")

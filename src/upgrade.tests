@@ -1,6 +1,6 @@
 // Starting the real server on data that an earlier build wrote.
 import server/scenarios { checkpoint, start, write_file }
-import ./school { join, log_in, User, with_server }
+import ./school { accept_invitation, logged_in, User, with_server }
 
 // The build at e846fc0 wrote this, with no zone and no table of deleted projects. Ann has no late
 // days. Her Pots came in a week late and got 60, and she has an extension and a plan for it.
@@ -17,10 +17,10 @@ test "old data opens in UTC with a warning, and keeps its marks, extension and p
     // A scene can't check a real password's hash, so a new administrator invites Ann again.
     start(["ADMIN_NAME=head", "ADMIN_PASSWORD=head password"])
     expect since.was_logged("SCHOOL_ZONE isn't set")
-    head = log_in("head")
+    head = logged_in("head")
     id = head.get("/people").text_at("items.2.id")
-    expect join(head.post("/people/{id}/invitation", "").text_at("code"), "ann") == 204
-    ann = User { id, client: log_in("ann") }
+    expect accept_invitation(head.post("/people/{id}/invitation", "").text_at("code"), "ann") == 204
+    ann = User { id, client: logged_in("ann") }
 
     expect ann.standing().body
       == `{"late_days":0,"late_days_left":0,"total":24.000000,"weight_marked":40.00,"projects":[{`

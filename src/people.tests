@@ -1,13 +1,71 @@
-// Removing a student, on the real server.
+// Inviting people, changing their late days and removing them, on the real server.
+import json
 import tasks
-import server/scenarios { anonymous, Reply }
-import ./school { open_school, School, with_server, User }
+import server/scenarios { anonymous }
+import ./school { enrol, logged_in, open_school, School, with_server }
+
+test "only the administrator invites, and each name only once" with scenarios {
+  with_server(() => {
+    admin = logged_in("admin")
+    tutor = enrol(admin, "tom", "tutor").client
+    bo = `{"name":"bo","role":"adviser"}`
+    expect anonymous().post("/people", bo).status() == 401
+    expect tutor.post("/people", bo).status() == 403
+    expect admin.post("/people", bo).status() == 201
+    for name in ["bo", "Tom", "admin"] {
+      expect admin.post("/people", bo.replace("bo", name)).status() == 409
+    }
+
+    expect admin.post("/people", `{"name":"cy","role":"tutor","late_days":2}`).status() == 400
+    expect admin.post("/people", `{"name":"cy","role":"student","late_days":-1}`).status() == 400
+  })
+}
+
+test "the administrator changes a student's allowance, and their days move" with scenarios {
+  with_server(() => {
+    school = open_school()
+    ann = school.student("ann")
+    drawing = school.set_work(school.add_project("2027-02-01T16:00", 10, [5]), [ann.id])
+    school.hand_in(drawing, "2027-02-05T12:00")
+    school.mark(drawing, 70)
+    expect ann.client.patch("/people/{ann.id}", `{"late_days":9}`).status() == 403
+    school.allow(ann, 2)
+    expect ann.placement() == [2]
+
+    for client in [school.admin, school.tutor, school.adviser] {
+      expect client.get("/people").int_at("items.3.late_days") == 2
+    }
+
+    for client in [ann.client, school.technician] { expect client.get("/people").status() == 403 }
+    tutor_id = school.admin.get("/people").text_at("items.0.id")
+    expect school.admin.patch("/people/{tutor_id}", `{"late_days":2}`).status() == 400
+  })
+}
 
 fn project_called(school: School, title: Str) -> Text {
   school.add_project("2026-11-02T16:00", 40, [5], title: title)
 }
 
-fn remove(school: School, student: User) -> Reply { school.admin.delete("/people/{student.id}") }
+test "a student who leaves is signed out, and their group keeps its mark" with scenarios {
+  with_server(() => {
+    school = open_school()
+    (ann, bo) = (school.student("ann"), school.student("bo"))
+    group = school.add_project("2027-02-01T16:00", 10, [5])
+    solo = school.add_project("2027-02-08T16:00", 10, [5])
+    mural = school.set_work(group, [ann.id, bo.id])
+    school.hand_in(mural, "2027-02-04T12:00")
+    school.mark(mural, 70)
+    _ = school.set_work(solo, [ann.id])
+    school.extend(ann, solo, 2)
+
+    bos_standing = bo.standing().body
+    expect school.remove(ann).status() == 204
+    expect ann.standing().status() == 401 and bo.standing().body == bos_standing
+    expect school.tutor.get("/projects/{group}/work").json_at("items.0.students")
+      == json.encode([bo.id])
+    expect school.tutor.get("/projects/{solo}/work").int_at("items.size") == 0
+  })
+}
 
 test "a student with solo work that's in can't be removed until a tutor deletes it" with scenarios {
   with_server(() => {
@@ -15,26 +73,26 @@ test "a student with solo work that's in can't be removed until a tutor deletes 
     (ann, pots) = (school.student_with("ann", late_days: 0), project_called(school, "Pots"))
     work = school.set_work(pots, [ann.id])
     school.hand_in(work, "2026-11-02T12:00")
-    refusal = remove(school, ann)
+    refusal = school.remove(ann)
     expect refusal.status() == 409
     expect refusal.text_at("message").contains("a tutor has to delete that work first")
     expect not refusal.contains(pots) and not refusal.contains("Pots")
 
     for mark in [30, 60] {
       school.mark(work, mark)
-      expect remove(school, ann).body == refusal.body
+      expect school.remove(ann).body == refusal.body
     }
 
     school.extend(ann, pots, 7, "ill")
     ann.plan(pots, `{"mark":70}`)
     (extensions, plan) = (ann.extensions().body, ann.plan_entries().body)
-    again = remove(school, ann)
+    again = school.remove(ann)
     expect again.status() == 409 and again.body == refusal.body
     expect ann.standing().json_at("total") == "24.000000"
     expect ann.extensions().body == extensions and ann.plan_entries().body == plan
 
     expect school.tutor.delete(work).status() == 204
-    expect remove(school, ann).status() == 204
+    expect school.remove(ann).status() == 204
   })
 }
 
@@ -53,7 +111,7 @@ test "a leaver's extensions go, even for a deleted project, and their group keep
     expect scenarios.stored_rows("extensions").size == 2
 
     bobs_standing = bob.standing().body
-    expect remove(school, ann).status() == 204
+    expect school.remove(ann).status() == 204
     expect school.tutor.get("/projects/{film}/work").int_at("items.size") == 0
     expect bob.standing().body == bobs_standing
     expect scenarios.stored_rows("extensions").is_empty()
@@ -61,7 +119,7 @@ test "a leaver's extensions go, even for a deleted project, and their group keep
       expect school.withdraw_extension(ann, project).status() == 404
     }
 
-    expect remove(school, bob).status() == 409
+    expect school.remove(bob).status() == 409
   })
 }
 
@@ -107,10 +165,10 @@ test "a removal is refused just if some solo work is in, and then it changes not
 
     (rows, bobs_standing) = (school_rows(), bob.standing().body)
     if pieces.any(it => it.is_solo and it.progress is not :set) {
-      expect remove(school, ann).status() == 409
+      expect school.remove(ann).status() == 409
       expect school_rows() == rows and ann.standing().status() == 200
     } else {
-      expect remove(school, ann).status() == 204
+      expect school.remove(ann).status() == 204
       expect ann.standing().status() == 401
     }
 
@@ -126,7 +184,7 @@ test "of a group's last two who are removed at once, one stays with the mark" wi
     school.hand_in(work, "2026-11-02T12:00")
     school.mark(work, 60)
 
-    statuses = simulate(only: [], () => tasks.map(pair, it => remove(school, it).status()))
+    statuses = simulate(only: [], () => tasks.map(pair, it => school.remove(it).status()))
     expect statuses.sorted() == [204, 409]
     expect school.tutor.get("/projects/{pots}/work").json_at("items.0.mark") == "60.00"
   })
