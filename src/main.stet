@@ -26,7 +26,7 @@ import ./work
 import ./workshops
 
 // An extension or a plan can only be read by way of `access.student`, whose claims say who gets
-// through. This doesn't hide that a row exists, which is left to privacy.stet and main.tests.
+// through. This doesn't hide that a row exists, which is left to privacy.stet and privacy.tests.
 claim never uses private_rows.read_as except [access.student]
 
 fn add_routes(edit router: http.Router<Text>) {

@@ -2,7 +2,90 @@
 import json { Json }
 import server/scenarios { Reply, TestClient, day, kill, start, wait }
 import ./model { Brief, date_text, Hundredths, Model, Overdue, Piece, Planned, Step, time_text }
-import ./school { open_school, School, User }
+import ./school { open_school, School, User, with_server }
+
+// A step often only matters after some others, so this takes an array, which is never short.
+test "every field of a standing, a forecast, a price or an overdue list agrees with a plain model" (
+  steps: [Step; 24],
+) with scenarios {
+  set_time_limit(2m)
+  with_server(() => compare_with_model(steps))
+}
+
+test "the server agrees with the model through a term that has every kind of step" with scenarios {
+  with_server(() => compare_with_model([
+    // Three projects tie for Ann's two days, and an extension changes which is due first.
+    :allow(0, 2),
+    :reopen(0),
+    :set_weight(0, :a_third),
+    :set_weight(1, :a_third),
+    :set_weight(2, :a_third),
+    :set_penalties(0, :half_of_five, none, none),
+    :set_penalties(1, :five, :zero, none),
+    :set_penalties(2, :half_of_five, none, none),
+    :hand_in(0, 0, 0, :after_four, :two_thirds),
+    :hand_in(0, 1, 3, :after_midnight, :a_third),
+    :hand_in(0, 2, 4, :half_past_nine, :ten),
+    :extend(0, 0, 4),
+    :hand_in(0, 0, 5, :four, :two_thirds),
+    :extend(0, 0, 0),
+
+    // Then one is due at the same time as the first, and one earlier on that day.
+    :set_due(1, 0, :four),
+    :set_due(2, 0, :half_past_nine),
+
+    // Deadlines at the end of a day stay in their own order, before one at the midnight after it.
+    :set_due(0, 1, :midnight),
+    :set_due(1, 0, :last_second),
+    :set_due(2, 0, :last_minute),
+    :hand_in(0, 1, 2, :midnight, :a_third),
+    :set_due(1, 0, :before_last_minute),
+
+    // Bo leaves a group, and has work that isn't in while days close, reopen and pass.
+    :move(1, 0, 1),
+    :take_back(0, 1),
+    :close(1, 9),
+    :wait_a_day,
+    :ask(3, none),
+    :set_workshops(0, [true, false]),
+    :ask(0, :half_of_five),
+    :set_due(0, 12, :before_midnight),
+    :reopen(0),
+    :crash,
+    :move(0, 0, 1),
+    :move(0, 2, none),
+
+    // Both plan the project that neither has now, and Ann's planned time passes. Then a tutor gives
+    // her work there, and marks it.
+    :set_due(2, 11, :last_minute),
+    :plan(1, 2, none, :four, none),
+    :plan(0, 2, 10, :four, :ten),
+    :plan(0, 1, 13, :midnight, none),
+    :wait_a_day,
+    :close(1, 12),
+    :extend(1, 2, 3),
+    :move(0, 2, 0),
+    :hand_in(0, 2, 8, :four, :full),
+    :unplan(1, 2),
+
+    // All of their work is overdue, over several pages. Extensions shorten that, and then end it.
+    :move(1, 2, 1),
+    :take_back(0, 0),
+    :take_back(0, 2),
+    :set_due(0, 8, :four),
+    :set_due(2, 5, :last_minute),
+    :extend(0, 0, 1),
+    :extend(0, 0, 4),
+
+    // Ann's extension stays in its place when its project is entered again, and her plan doesn't.
+    :extend(0, 1, 2),
+    :plan(0, 0, none, :four, :ten),
+    :rename(0),
+    :enter_again(0),
+    :extend(0, 2, 1),
+    :rename(2),
+  ]))
+}
 
 // Ann is in all three projects, and Bo shares the first two with her. They're short of late days,
 // so most steps move some.
@@ -27,7 +110,7 @@ type Mirror {
   model: Model = Model {},
 }
 
-pub fn compare_with_model(steps: [Step]) {
+fn compare_with_model(steps: [Step]) {
   var mirror = Mirror.open()
   for step in opening { mirror.apply(step) }
   mirror.compare()

@@ -1,7 +1,56 @@
-// What becomes of an extension when its project is deleted, on the real server.
-import json { Json }
+// Extensions, and what becomes of one when its project is deleted, on the real server.
 import server/scenarios { kill, start }
-import ./school { open_school, School, User, with_server }
+import ./school { expect_own_pages, open_school, Rows, School, User, with_server }
+
+test "an extension moves one student's deadline, and frees their late days" with scenarios {
+  with_server(() => {
+    school = open_school()
+    (ann, bo) = (school.student("ann"), school.student("bo"))
+    project = school.add_project("2027-02-01T16:00", 10, [5])
+    mural = school.set_work(project, [ann.id, bo.id])
+    school.hand_in(mural, "2027-02-04T12:00")
+    school.mark(mural, 70)
+
+    path = ann.extension_path(project)
+    for client in [ann.client, school.tutor, school.admin] {
+      expect client.put(path, `{"days":2}`).status() == 403
+    }
+
+    expect school.try_to_extend(ann, project, 0).status() == 400
+    expect school.try_to_extend(ann, "none", 2).status() == 404
+    school.extend(ann, project, 2, "flu")
+    expect ann.placement() == [1] and bo.placement() == [3]
+    expect ann.standing().text_at("projects.0.due") == "2027-02-03T16:00:00"
+    expect ann.extensions().text_at("items.0.reason") == "flu"
+
+    expect ann.client.delete(path).status() == 403
+    expect school.withdraw_extension(ann, project).status() == 204
+    expect ann.placement() == [3]
+
+    school.extend(ann, project, 365)
+    expect ann.placement() == [0]
+    expect school.tutor.delete(mural).status() == 204
+    expect school.tutor.delete("/projects/{project}").status() == 204
+    expect ann.extensions().int_at("items.0.days") == 365
+  })
+}
+
+test "a student's pages have each of their extensions once, and nobody else's changes a byte" (
+  rows: Rows,
+) with scenarios {
+  with_server(() => {
+    school = open_school()
+    project_ids = List.filled_by(3, _ => school.add_project("2027-02-01T16:00", 10, [5]))
+    expect_own_pages(
+      school,
+      school.student("ann"),
+      "extensions",
+      project_ids,
+      rows,
+      (student, project) => { school.extend(student, project, 2) },
+    )
+  })
+}
 
 data Granted { school: School, ann: User, pots: Text }
 
