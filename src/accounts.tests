@@ -1,6 +1,6 @@
 // Joining, logging in and passwords, on the real server.
 import server/scenarios { anonymous, day, kill, start, wait }
-import ./school { accept_invitation, enrol, logged_in, open_school, with_server }
+import ./helpers/school { accept_invitation, enrol, logged_in, open_school, with_server }
 
 test "an invited student has five late days, and can join once, even after a crash" with scenarios {
   with_server(() => {

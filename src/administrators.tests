@@ -6,7 +6,7 @@ import server/scenarios {
   Reply, TestClient, anonymous, as_user, power_loss, run_command, send_sigterm, set_disk_fault,
   start, wait,
 }
-import ./school { accept_invitation, enrol, logged_in, with_server }
+import ./helpers/school { accept_invitation, enrol, logged_in, with_server }
 import ./state { admin_role, database }
 
 // All that earlier versions did about administrators at a start.

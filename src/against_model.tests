@@ -1,8 +1,10 @@
 // Takes the same steps on the real server and on the plain model, and compares their replies.
 import json { Json }
 import server/scenarios { Reply, TestClient, day, kill, start, wait }
-import ./model { Brief, date_text, Hundredths, Model, Overdue, Piece, Planned, Step, time_text }
-import ./school { open_school, School, User, with_server }
+import ./helpers/model {
+  Brief, date_text, Hundredths, Model, Overdue, Piece, Planned, Step, time_text,
+}
+import ./helpers/school { open_school, School, User, with_server }
 
 // A step often only matters after some others, so this takes an array, which is never short.
 test "every field of a standing, a forecast, a price or an overdue list agrees with a plain model" (

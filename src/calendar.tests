@@ -1,7 +1,7 @@
 // How times are shown, and the school's clock on the real server, even as it goes back or forward.
 import json
 import server/scenarios { day, move_clock, start, wait }
-import ./school { open_school, with_server }
+import ./helpers/school { open_school, with_server }
 
 // A standing shows a hand-in by way of `shown`, and a tutor's list shows it as it's stored.
 test "a time is shown just as it's stored" (at: SchoolTime) { expect "{shown(at.ms())}" == "{at}" }

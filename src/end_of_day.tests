@@ -1,6 +1,6 @@
 // A deadline in the last minute of a day, on the real server.
 import server/scenarios { Reply }
-import ./school { open_school, School, User, with_server }
+import ./helpers/school { open_school, School, User, with_server }
 
 data Studio { school: School, ann: User, kiln: Text, project: Text, work: Text }
 

@@ -1,6 +1,6 @@
 // Extensions, and what becomes of one when its project is deleted, on the real server.
 import server/scenarios { kill, start }
-import ./school { expect_own_pages, open_school, Rows, School, User, with_server }
+import ./helpers/school { expect_own_pages, open_school, Rows, School, User, with_server }
 
 test "an extension moves one student's deadline, and frees their late days" with scenarios {
   with_server(() => {

@@ -4,7 +4,7 @@ import json
 import server/access_test { Customer }
 import server/request_search
 import server/scenarios
-import ./school { enrol, logged_in, School, with_server }
+import ./helpers/school { enrol, logged_in, School, with_server }
 
 // A student with late work in a project, a closure, an extension and a plan, and the staff who
 // entered them.

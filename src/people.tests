@@ -2,7 +2,7 @@
 import json
 import tasks
 import server/scenarios { anonymous }
-import ./school { enrol, logged_in, open_school, School, with_server }
+import ./helpers/school { enrol, logged_in, open_school, School, with_server }
 
 test "only the administrator invites, and each name only once" with scenarios {
   with_server(() => {

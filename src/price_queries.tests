@@ -1,6 +1,6 @@
 // The names that each price takes in its query, on the real server.
 import server/scenarios { anonymous, Reply }
-import ./school { open_school, School, User, with_server }
+import ./helpers/school { open_school, School, User, with_server }
 
 table Price | path: Str  | knows_mark: Bool {
   standing  | "projects" | true

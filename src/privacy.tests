@@ -1,7 +1,7 @@
 // That no route tells an outsider of an extension, a mark or a plan, on the real server.
 import server/scenarios { TestClient, anonymous, day }
 import server/two_worlds
-import ./school { open_school, School, with_server }
+import ./helpers/school { open_school, School, with_server }
 
 test "only a student and the advisers see that student's standing, prices and extensions"
     with scenarios {

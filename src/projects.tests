@@ -1,7 +1,7 @@
 // Entering, correcting and deleting a project, on the real server. What a deletion does to
 // extensions and plans is in extensions.tests and plans.tests.
 import server/scenarios
-import ./school { open_school, with_server }
+import ./helpers/school { open_school, with_server }
 
 test "a tutor enters a project, corrects it and deletes it" with scenarios {
   with_server(() => {

@@ -1,6 +1,6 @@
 // The standing's price for another day, on the real server.
 import server/scenarios { day, wait }
-import ./school { open_school, with_server }
+import ./helpers/school { open_school, with_server }
 
 test "another day costs what the student was told" with scenarios {
   with_server(() => {

@@ -1,6 +1,6 @@
 // A student's standing, on the real server.
 import server/scenarios { day, kill, start, wait }
-import ./school { open_school, with_server }
+import ./helpers/school { open_school, with_server }
 
 test "late days move as marks and closures arrive, and a crash loses nothing" with scenarios {
   with_server(() => {

@@ -1,6 +1,6 @@
 // Starting the real server on data that an earlier build wrote.
 import server/scenarios { checkpoint, start, write_file }
-import ./school { accept_invitation, logged_in, User, with_server }
+import ./helpers/school { accept_invitation, logged_in, User, with_server }
 
 // The build at e846fc0 wrote this, with no zone and no table of deleted projects. Ann has no late
 // days. Her Pots came in a week late and got 60, and she has an extension and a plan for it.

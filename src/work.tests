@@ -1,7 +1,7 @@
 // Entering work, hand-ins and marks, and a project's list of them, on the real server.
 import tasks
 import server/scenarios { TestClient }
-import ./school { enrol, open_school, with_server }
+import ./helpers/school { enrol, open_school, with_server }
 
 test "work is late only while all of its project's workshops are open" with scenarios {
   with_server(() => {

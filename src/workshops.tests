@@ -1,6 +1,6 @@
 // Workshops and their closures, on the real server.
 import server/scenarios
-import ./school { open_school, with_server }
+import ./helpers/school { open_school, with_server }
 
 test "a technician records closures, and everyone can see them" with scenarios {
   with_server(() => {

@@ -2,7 +2,7 @@
 import json { Json }
 import time
 import server/scenarios { Reply, TestClient, anonymous, as_user, move_clock }
-import ./main
+import ../main
 
 // Runs the scene on a new server, whose clock starts on Monday 2027-03-01 just after 09:00 UTC. The
 // other parameters are those of `scenarios.run`.

@@ -3,7 +3,7 @@ import server/scenarios {
   checkpoint, kill, power_loss, run_command, send_sigterm, set_disk_fault, start, start_command,
   wait,
 }
-import ./school { open_school, School, set_clock, User, with_server }
+import ./helpers/school { open_school, School, set_clock, User, with_server }
 
 // It's 2027-01-13T03:00 in UTC, and Ann's work was due two hours ago in Tokyo. The scene is given
 // its path. `start` would pass the zone on to later starts, and `start_command` leaves it unset.
@@ -62,10 +62,10 @@ test "a bad zone changes nothing, and a new one is remembered with a warning" wi
 }
 
 // `hour` is what the zone's clocks show as a scene begins.
-table Zone | typed: Text        | hour: Text {
-  utc      | "UTC"              | "2027-03-01T09"
-  tokyo    | "Asia/Tokyo"       | "2027-03-01T18"
-  honolulu | "Pacific/Honolulu" | "2027-02-28T23"
+table Place | typed: Text        | hour: Text {
+  utc       | "UTC"              | "2027-03-01T09"
+  tokyo     | "Asia/Tokyo"       | "2027-03-01T18"
+  honolulu  | "Pacific/Honolulu" | "2027-02-28T23"
 }
 
 // This student is overdue, so their forecast shows the time on the school's clock.
@@ -81,14 +81,14 @@ fn hour_seen_by(watcher: User) -> Text {
 }
 
 type Stop = sigterm | kill | power_loss
-type Given = no_zone | bad_zone | zone(Zone)
+type Given = no_zone | bad_zone | zone(Place)
 
 test "after any starts, the school is in the last zone that it was given, and was warned of a change" (
   restarts: [(Stop, Given); 6],
 ) with scenarios {
   with_server(() => {
     ann = clock_watcher()
-    var last: Zone? = none
+    var last: Place? = none
     for (stop, given) in restarts {
       match stop {
         :sigterm => send_sigterm()
@@ -102,7 +102,7 @@ test "after any starts, the school is in the last zone that it was given, and wa
 
       zone = if given is :zone(it) { some(it) } else { none }
       logged = start_in(zone?.typed else "")
-      expect hour_seen_by(ann) == (zone else last else Zone.utc).hour
+      expect hour_seen_by(ann) == (zone else last else Place.utc).hour
       match (last, zone) {
         (none, none) => expect_warning(logged, naming: ["SCHOOL_ZONE", "UTC"])
         (some(from), some(to)) if from != to =>
@@ -121,7 +121,7 @@ test "a zone that can't be saved is still used, with a warning" with scenarios {
     send_sigterm()
     set_disk_fault(:full)
     expect_warning(start_in("Asia/Tokyo"), naming: ["Asia/Tokyo", "couldn't be saved"])
-    expect hour_seen_by(ann) == Zone.tokyo.hour
+    expect hour_seen_by(ann) == Place.tokyo.hour
   })
 }
 
@@ -134,12 +134,12 @@ test "whatever fails in a start, its zone is used, and is only forgotten after a
     send_sigterm()
     since = checkpoint()
     simulate(() => start(["SCHOOL_ZONE=Pacific/Honolulu"]))
-    expect hour_seen_by(ann) == Zone.honolulu.hour
+    expect hour_seen_by(ann) == Place.honolulu.hour
 
     power_loss()
     _ = start_in("")
     hour = hour_seen_by(ann)
-    expect hour == Zone.honolulu.hour
-      or (hour == Zone.tokyo.hour and since.was_logged("couldn't be saved, so the next start"))
+    expect hour == Place.honolulu.hour
+      or (hour == Place.tokyo.hour and since.was_logged("couldn't be saved, so the next start"))
   })
 }

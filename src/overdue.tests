@@ -1,7 +1,7 @@
 // The list of overdue work, on the real server.
 import json { Json }
 import server/scenarios { anonymous, move_clock, TestClient }
-import ./school { open_school, School, set_clock, User, with_server }
+import ./helpers/school { open_school, School, set_clock, User, with_server }
 
 data Term {
   school: School,
