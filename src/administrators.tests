@@ -80,6 +80,20 @@ test "a new administrator shuts out the old one for good, and everyone else stay
   })
 }
 
+test "a student who takes a shut-out administrator's name stays a student" with scenarios {
+  with_server(() => {
+    start_as("head")
+    head = logged_in("head")
+    student = enrol(head, "admin", "student").client
+    expect try_login("admin").text_at("role") == "student"
+
+    start_as("admin")
+    expect try_login("admin").text_at("role") == "student"
+    expect student.get("/people").status() == 403
+    expect_working("head", head)
+  })
+}
+
 test "of two administrators in old data, only the one who is named stays" with scenarios {
   with_server(other_programs: _ => add_only(), () => {
     admin = logged_in("admin")

@@ -1,29 +1,17 @@
 // A deadline in the last minute of a day, on the real server.
-import server/scenarios { Reply }
-import ./helpers/school { open_school, School, User, with_server }
+import server/scenarios
+import ./helpers/studio { Studio, with_studio }
 
-data Studio { school: School, ann: User, kiln: Text, project: Text, work: Text }
-
-// Ann has no late days, and one project, which needs the Kiln. That's closed on one day.
+// The Kiln is closed on one day.
 fn with_deadline(due: Str, closed_on: Str, scene: fn(Studio)) {
-  with_server(() => {
-    school = open_school()
-    (ann, kiln) = (school.student_with("ann", late_days: 0), school.add_workshop("Kiln"))
-    school.close(kiln, closed_on)
-    project = school.add_project(due, 40, [5], [kiln])
-    scene(Studio { school, ann, kiln, project, work: school.set_work(project, [ann.id]) })
+  with_studio(due, studio => {
+    studio.school.close(studio.kiln, closed_on)
+    scene(studio)
   })
 }
 
-// Her work gets a mark of 60. This returns her standing.
-fn Studio.hand_in(self, at: Str) -> Reply {
-  @school.hand_in(@work, at)
-  @school.mark(@work, 60)
-  @ann.standing()
-}
-
 fn Studio.days_late_for_tutor(self) -> Int {
-  @school.tutor.get("/projects/{@project}/work").int_at("items.0.days_late")
+  @school.tutor.get("/projects/{@pots}/work").int_at("items.0.days_late")
 }
 
 test "work that's due by the end of a day isn't late on the closed day that follows"
@@ -33,7 +21,7 @@ test "work that's due by the end of a day isn't late on the closed day that foll
     standing = studio.hand_in("2026-11-03T12:00")
     expect standing.int_at("projects.0.days_late") == 0 and studio.days_late_for_tutor() == 0
     expect standing.json_at("total") == "24.000000" and standing.text_at("projects.0.due") == due
-    expect studio.school.tutor.get("/projects/{studio.project}").text_at("due") == due
+    expect studio.school.tutor.get("/projects/{studio.pots}").text_at("due") == due
 
     studio.school.allow(studio.ann, 5)
     expect studio.ann.standing().int_at("late_days_left") == 5
@@ -59,8 +47,7 @@ test "after a deadline at the end of a day, each late day runs to midnight" with
 test "with no closure, work that's due by the end of a day is on time until midnight"
     with scenarios {
   with_deadline("2026-11-02T23:59", "2026-11-03", studio => {
-    expect studio.school.tutor.patch("/projects/{studio.project}", `{"workshops":[]}`).status()
-      == 200
+    expect studio.school.tutor.patch("/projects/{studio.pots}", `{"workshops":[]}`).status() == 200
     for (at, days_late) in [
       ("2026-11-02T23:59:30", 0),
       ("2026-11-03T00:00", 0),
@@ -80,7 +67,7 @@ test "missing any earlier deadline is late, even if the next day is closed" with
 test "an extended deadline runs to the end of its day too" with scenarios {
   with_deadline("2026-11-02T23:59", "2026-11-03", studio => {
     studio.school.close(studio.kiln, "2026-11-05")
-    studio.school.extend(studio.ann, studio.project, 2)
+    studio.school.extend(studio.ann, studio.pots, 2)
     standing = studio.hand_in("2026-11-05T12:00")
     expect standing.text_at("projects.0.due") == "2026-11-04T23:59:00"
     expect standing.int_at("projects.0.days_late") == 0 and studio.days_late_for_tutor() == 1
@@ -90,10 +77,10 @@ test "an extended deadline runs to the end of its day too" with scenarios {
 test "a quote doesn't charge for the closed day after a deadline at the end of a day"
     with scenarios {
   with_deadline("2098-03-02T23:59", "2098-03-03", studio => {
-    quote = studio.ann.another_day(studio.project, "?mark=60")
+    quote = studio.ann.another_day(studio.pots, "?mark=60")
     expect quote.json_at("cost") == "0.000000" and quote.int_at("after.days_late") == 0
     expect quote.text_at("before.handed_in") == "2098-03-02T23:59:00"
     expect quote.text_at("after.handed_in") == "2098-03-03T23:59:00"
-    expect studio.ann.another_day(studio.project, "?mark=60&days=2").json_at("cost") == "2.000000"
+    expect studio.ann.another_day(studio.pots, "?mark=60&days=2").json_at("cost") == "2.000000"
   })
 }

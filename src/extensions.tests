@@ -1,6 +1,15 @@
 // Extensions, and what becomes of one when its project is deleted, on the real server.
 import server/scenarios { kill, start }
 import ./helpers/school { expect_own_pages, open_school, Rows, School, User, with_server }
+import ./helpers/studio { Studio, with_studio }
+
+data Item is Json {
+  project: Text,
+  title: Text,
+  days: Int = 7,
+  reason: Text = "ill",
+  project_deleted: Bool,
+}
 
 test "an extension moves one student's deadline, and frees their late days" with scenarios {
   with_server(() => {
@@ -35,6 +44,30 @@ test "an extension moves one student's deadline, and frees their late days" with
   })
 }
 
+test "a second extension replaces the first and its reason, unless it's over a limit"
+    with scenarios {
+  with_studio(studio => {
+    Studio { school, ann, pots, .. } = studio
+    school.extend(ann, pots, 7, "ill")
+    expect studio.hand_in("2026-11-09T12:00").json_at("total") == "24.000000"
+
+    school.extend(ann, pots, 2)
+    second = Item { project: pots, title: "Pots", days: 2, reason: "", project_deleted: false }
+    expect ann.extensions().json_at("items") == json.encode([second])
+    expect ann.standing().json_at("projects.0.final_mark") == "35.00"
+    expect ann.standing().json_at("total") == "14.000000"
+
+    longest = "é".repeat(1_000)  // 2,000 bytes
+    expect school.try_to_extend(ann, pots, 366).status() == 400
+    expect school.try_to_extend(ann, pots, 365, longest + "a").status() == 400
+    expect ann.extensions().json_at("items") == json.encode([second])
+
+    school.extend(ann, pots, 365, longest)
+    expect ann.extensions().json_at("items")
+      == json.encode([Item { ..second, days: 365, reason: longest }])
+  })
+}
+
 test "a student's pages have each of their extensions once, and nobody else's changes a byte" (
   rows: Rows,
 ) with scenarios {
@@ -63,14 +96,6 @@ fn with_extension(scene: fn(Granted)) {
     school.extend(ann, pots, 7, "ill")
     scene(Granted { school, ann, pots })
   })
-}
-
-data Item is Json {
-  project: Text,
-  title: Text,
-  days: Int = 7,
-  reason: Text = "ill",
-  project_deleted: Bool,
 }
 
 fn Granted.expect_list(self, items: [Item]) {

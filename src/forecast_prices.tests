@@ -2,8 +2,9 @@
 import json
 import time
 import server/scenarios { day, wait }
-import ./helpers/school { days_spent }
+import ./helpers/school { days_spent, open_school, with_server }
 import ./helpers/year { with_year, Year }
+import ./helpers/studio { Studio, with_studio }
 
 test "a price starts from the deadline if the plan is earlier, and uses the forecast's mark"
     with scenarios {
@@ -59,5 +60,52 @@ test "a forecast comes true, and work is free at free_until but not a millisecon
       school.hand_in(film_work, "2027-03-05T{at}")
       expect ann.standing().json_at("total") == total
     }
+  })
+}
+
+test "two projects' free time can rely on the same days, which go to the one that's due first"
+    with scenarios {
+  with_server(() => {
+    school = open_school()
+    ann = school.student_with("ann", late_days: 2)
+    film = school.add_project("2098-03-03T16:00", 40, [5], title: "Film")
+    prints = school.add_project("2098-03-03T16:00", 40, [5], title: "Prints")
+    for project in [film, prints] { ann.plan(project, `{"mark":60}`) }
+    expect ann.forecast().json_at("total") == "48.000000"
+    for project in [film, prints] {
+      expect ann.forecast_price(project).text_at("free_until") == "2098-03-05T16:00:00"
+    }
+
+    for project in [film, prints] {
+      ann.plan(project, `{"handed_in":"2098-03-05T16:00","mark":60}`)
+    }
+
+    tied = ann.forecast()
+    expect tied.json_at("total") == "44.000000"
+    expect tied.text_at("projects.0.title") == "Film" and days_spent(tied) == [2, 0]
+
+    school.extend(ann, film, 1)
+    extended = ann.forecast()
+    expect extended.json_at("total") == "46.000000" and days_spent(extended) == [2, 0]
+    for at, (title, days_late) in [("Prints", 2), ("Film", 1)] {
+      expect extended.text_at("projects.{at}.title") == title
+      expect extended.int_at("projects.{at}.days_late") == days_late
+    }
+  })
+}
+
+test "free_until can be in the past for work that's in, and a closure moves it" with scenarios {
+  with_studio(studio => {
+    Studio { school, ann, kiln, pots, .. } = studio
+    school.allow(ann, 2)
+    _ = studio.hand_in("2026-11-02T12:00")
+    open = ann.forecast_price(pots, "?days=3")
+    expect open.json_at("cost") == "2.000000"
+      and open.text_at("free_until") == "2026-11-04T16:00:00"
+
+    school.close(kiln, "2026-11-04")
+    closed = ann.forecast_price(pots, "?days=3")
+    expect closed.json_at("cost") == "0.000000"
+    expect closed.text_at("free_until") == "2026-11-05T16:00:00"
   })
 }

@@ -2,7 +2,8 @@
 import json
 import tasks
 import server/scenarios { anonymous }
-import ./helpers/school { enrol, logged_in, open_school, School, with_server }
+import ./helpers/school { enrol, logged_in, open_school, School, User, with_server }
+import ./helpers/studio { Studio, with_studio }
 
 test "only the administrator invites, and each name only once" with scenarios {
   with_server(() => {
@@ -18,6 +19,18 @@ test "only the administrator invites, and each name only once" with scenarios {
 
     expect admin.post("/people", `{"name":"cy","role":"tutor","late_days":2}`).status() == 400
     expect admin.post("/people", `{"name":"cy","role":"student","late_days":-1}`).status() == 400
+  })
+}
+
+test "a name is taken whatever its case, but one that only looks the same isn't" with scenarios {
+  with_server(() => {
+    admin = logged_in("admin")
+
+    // The last one starts with a Cyrillic letter.
+    for (name, status) in [("Zoë", 201), ("ZOË", 409), ("ann", 201), ("\u{430}nn", 201)] {
+      person = json.object().put("name", name).put("role", "student").finish()
+      expect admin.post("/people", person).status() == status
+    }
   })
 }
 
@@ -39,6 +52,24 @@ test "the administrator changes a student's allowance, and their days move" with
     for client in [ann.client, school.technician] { expect client.get("/people").status() == 403 }
     tutor_id = school.admin.get("/people").text_at("items.0.id")
     expect school.admin.patch("/people/{tutor_id}", `{"late_days":2}`).status() == 400
+  })
+}
+
+test "staff who are removed are signed out, and what they entered stays" with scenarios {
+  with_studio(studio => {
+    Studio { school, ann, kiln, pots, .. } = studio
+    school.extend(ann, pots, 2)
+    school.close(kiln, "2026-11-05")
+    standing = studio.hand_in("2026-11-09T12:00")
+    expect standing.json_at("total") == "16.000000"
+
+    (extensions, people) = (ann.extensions().body, school.admin.get("/people"))
+    for at, client in [school.tutor, school.technician, school.adviser] {
+      expect school.remove(User { id: people.text_at("items.{at}.id"), client }).status() == 204
+      expect client.get("/projects").status() == 401
+    }
+
+    expect ann.standing().body == standing.body and ann.extensions().body == extensions
   })
 }
 

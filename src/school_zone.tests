@@ -61,6 +61,14 @@ test "a bad zone changes nothing, and a new one is remembered with a warning" wi
   })
 }
 
+test "another name for the same zone is warned of once" with scenarios {
+  with_server(autostart: false, () => {
+    _ = start_in("Asia/Calcutta")
+    expect_warning(start_in("Asia/Kolkata"), naming: ["Asia/Calcutta", "Asia/Kolkata"])
+    expect start_in("Asia/Kolkata").is_empty()
+  })
+}
+
 // `hour` is what the zone's clocks show as a scene begins.
 table Place | typed: Text        | hour: Text {
   utc       | "UTC"              | "2027-03-01T09"
