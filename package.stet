@@ -6,5 +6,5 @@ limits src/main.stet
   may read $BACKUP_SENT
   // `including` lets an operator link a subfolder to another disk, which they name in MORE_DATA.
   may edit ($DATA or data) including $MORE_DATA
-  // Every change has to prove the rules in src/state.stet that use `keeps_rule`.
+  // Every change has to prove the rules in src/state/rules.stet that use `keeps_rule`.
   nobody may use saved_state.Tx.skip_proof

@@ -7,7 +7,7 @@ import server/http { Created, Reply, Request, Response, SignedIn }
 import server/verbs { Verbs }
 import ./access
 import ./paging { Listing, Wanted }
-import ./state { database, DeletedProject, Project, State }
+import ./state { database, Project, State }
 
 pub fn add_routes(edit router: http.Router<Text>) {
   router.read("GET /projects", list)
@@ -75,15 +75,7 @@ fn save(edit state: State, id: Str, project: Project) {
 fn delete(caller: SignedIn<Text>, request: Request, project: Str) -> Response {
   database.write(request, caller, (state, tx) => {
     access.permit(state, tx.user_id, :keep_projects)
-    title = error.found(state.projects.get(project)).title
-    state.projects.remove(project)
-    state.deleted_projects.insert(project, DeletedProject { title })
-
-    // Refusing because of a plan would tell the tutor that there is one.
-    for key in state.plans.all_with_key(it => it.project, project).keys() {
-      state.plans.remove(key)
-    }
-
+    state.remove_project(project)
     http.empty(204)
   })
 }

@@ -48,8 +48,7 @@ fn delete(caller: SignedIn<Text>, request: Request, workshop: Str) -> Response {
   database.write(request, caller, (state, tx) => {
     access.permit(state, tx.user_id, :keep_workshops)
     require_workshop(state, workshop)
-    state.workshops.remove(workshop)
-    _ = state.closures.remove_range(:under(workshop))
+    state.remove_workshop(workshop)
     http.empty(204)
   })
 }
