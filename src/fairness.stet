@@ -9,9 +9,9 @@ import server/http { SignedIn }
 import ./access { granted, planned }
 import ./calendar { ms_of }
 import ./forecast_prices { ForecastPrice, is_free, is_free_until, is_price }
-import ./forecasts { are_expected, are_known, Expected, follow_from, Forecast, is_known, Known }
+import ./forecasts { are_expected, are_known, Expected, follow_from, Forecast, is_known }
 import ./gathering {
-  are_assignments, has_terms, has_work, is_due_before, is_lateness, misses_no_work,
+  are_assignments, has_terms, has_work, is_due_before, is_lateness, Known, misses_no_work,
 }
 import ./lateness { day_length, Days, real_days_late, relief_never_hurts, Time }
 import ./marks { Mark, Marked }

@@ -128,8 +128,8 @@ fn last_free_time(
   claim is_free_until(state, list, at, allowance, before, result)
 
   asked = list[at]
-  project = state.projects.get(asked.project) else panic("no work or plan outlasts its project")
-  (due, closed) = (calendar.time_of(asked.due), state.closed_days(project))
+  project = state.project_in_use(asked.project)
+  (due, closed) = (asked.deadline(), state.closed_days(project))
   from = calendar.time_of(before.handed_in)
   to = from + longest_delay * day_length
   limit = lateness.days_late(due, to, closed)

@@ -3,24 +3,15 @@
 import format
 import json { Json }
 import ./access { planned, Student }
-import ./calendar { ms_of, SchoolTime }
-import ./gathering { assignment, days_granted, deadline, has_terms }
-import ./lateness { day_length, Time }
+import ./calendar { ms_of }
+import ./gathering { assignment, by_deadline, has_own_deadline, has_terms, Known, look_up }
+import ./lateness { Time }
 import ./marks { Hundredths, Mark, Total }
 import ./placement { Allowance }
 import ./standing { Assignment, Line, Standing }
 import ./state { PlanEntry, State, Work }
 
 pub type Source = tutor | plan | assumed
-
-// What the tables say of one of a student's projects. The hand-in and the mark are a tutor's.
-pub data Known {
-  project: Text,
-  due: Time,  // with any extension
-  handed_in: SchoolTime?,
-  mark: Mark?,
-  plan: PlanEntry?,
-}
 
 // The same project with the hand-in and the mark that are forecast for it.
 pub data Expected { assignment: Assignment, handed_in_from: Source, mark_from: Source }
@@ -60,7 +51,7 @@ pub spec fn are_known(state: State, student: Text, list: [Known]) -> Bool {
   every it in list { is_known(state, student, it) }
     and every key: (Text, Text) {
       if state.own_work(student, key) is some(work) {
-        any it in list { it.shows(key, work) }
+        any it in list { is_from(it, key, work) }
       }
     }
     and every project: Text {
@@ -72,20 +63,16 @@ pub spec fn are_known(state: State, student: Text, list: [Known]) -> Bool {
 }
 
 pub spec fn is_known(state: State, student: Text, it: Known) -> Bool {
-  has_own_terms(state, student, it)
+  has_own_deadline(state, student, it)
     and if has_work_in(state, student, it.project) {
       any key: (Text, Text) {
-        state.own_work(student, key) is some(work) and it.shows(key, work)
+        state.own_work(student, key) is some(work) and is_from(it, key, work)
       }
     } else {
-      it.plan is not none and it.handed_in is none and it.mark is none
+      planned(state.plans, student, it.project) is not none
+        and it.handed_in is none
+        and it.mark is none
     }
-}
-
-spec fn has_own_terms(state: State, student: Text, it: Known) -> Bool {
-  project = state.projects.row(it.project) else return false
-  it.due == project.due.ms() + days_granted(state, student, it.project) * day_length
-    and it.plan == planned(state.plans, student, it.project)
 }
 
 pub spec fn has_work_in(state: State, student: Text, project: Text) -> Bool {
@@ -94,12 +81,8 @@ pub spec fn has_work_in(state: State, student: Text, project: Text) -> Bool {
   }
 }
 
-spec fn Known.shows(self, key: (Text, Text), work: Work) -> Bool {
-  @project == key.0 and @handed_in == work.handed_in and @mark == work.mark
-}
-
-pub spec fn Known.is_due_before(self, other: Known) -> Bool {
-  @due < other.due or (@due == other.due and @project < other.project)
+spec fn is_from(it: Known, key: (Text, Text), work: Work) -> Bool {
+  it.project == key.0 and it.handed_in == work.handed_in and it.mark == work.mark
 }
 
 // This is what's forecast for the student.
@@ -117,15 +100,19 @@ pub spec fn follow_from(
   are_known(state, student, known) and list.size == known.size and every at in 0..list.size {
     list[at].assignment.project == known[at].project
       and has_terms(state, student, now, list[at].assignment)
-      and list[at].has_hand_in_for(known[at], now)
-      and list[at].has_mark_for(known[at], mean_mark(known))
+      and list[at].has_hand_in_for(known[at], planned(state.plans, student, known[at].project), now)
+      and list[at].has_mark_for(
+        known[at],
+        planned(state.plans, student, known[at].project),
+        mean_mark(known),
+      )
   }
 }
 
-spec fn Expected.has_hand_in_for(self, known: Known, now: Int) -> Bool {
+spec fn Expected.has_hand_in_for(self, known: Known, plan: PlanEntry?, now: Int) -> Bool {
   handed_in = @assignment.handed_in else return false
   at = ms_of(handed_in)
-  match (known.handed_in, known.plan?.handed_in) {
+  match (known.handed_in, plan?.handed_in) {
     (some(entered), _) => @handed_in_from == :tutor and at == entered.ms()
     (none, some(hoped)) if hoped.ms() >= now => @handed_in_from == :plan and at == hoped.ms()
     (none, none) if known.due >= now => @handed_in_from == :assumed and at == known.due
@@ -133,9 +120,9 @@ spec fn Expected.has_hand_in_for(self, known: Known, now: Int) -> Bool {
   }
 }
 
-spec fn Expected.has_mark_for(self, known: Known, mean: Int) -> Bool {
+spec fn Expected.has_mark_for(self, known: Known, plan: PlanEntry?, mean: Int) -> Bool {
   mark = @assignment.mark else return false
-  match (known.mark, known.plan?.mark) {
+  match (known.mark, plan?.mark) {
     (some(given), _) => @mark_from == :tutor and mark == given
     (none, some(hoped)) => @mark_from == :plan and mark == hoped
     (none, none) => @mark_from == :assumed and mark.units == mean
@@ -169,13 +156,10 @@ pub fn expected_of(state: State, student: Student, now: Time) -> List<Expected> 
   known = known_of(state, student)
   usual = usual_mark(known)
   known.map(it => {
-    (handed_in, handed_in_from) = it.expected_hand_in(now)
-    (mark, mark_from) = it.expected_mark(usual)
-    Expected {
-      assignment: assignment(state, student, it.project, handed_in, mark, now),
-      handed_in_from,
-      mark_from,
-    }
+    plan = student.plan_entry(state.plans, it.project)
+    (handed_in, handed_in_from) = expected_hand_in(it, plan, now)
+    (mark, mark_from) = expected_mark(it, plan, usual)
+    Expected { assignment: assignment(state, it, handed_in, mark, now), handed_in_from, mark_from }
   })
 }
 
@@ -196,35 +180,15 @@ fn known_of(state: State, student: Student) -> List<Known> {
   by_deadline(with_work + only_planned)
 }
 
-fn by_deadline(known: [Known]) -> List<Known> {
-  proved require every i in 0..known.size {
-    every j in 0..i { known[i].project != known[j].project }
-  }
-
-  claim is_permutation(result, known)
-  claim result.strictly_sorted((a, b) => a.is_due_before(b))
-
-  known.sorted_by(it => (it.due, it.project[..]))
-}
-
-fn look_up(state: State, student: Student, id: Text, handed_in: SchoolTime?, mark: Mark?) -> Known {
-  claim result.project == id and result.handed_in == handed_in and result.mark == mark
-  claim has_own_terms(state, student.id, result)
-
-  project = state.projects.get(id) else panic("no work or plan outlasts its project")
-  due = deadline(project, student.extension(state.extensions, id)?.days else 0)
-  Known { project: id, due, handed_in, mark, plan: student.plan_entry(state.plans, id) }
-}
-
-fn Known.expected_hand_in(self, now: Time) -> (Time, Source) {
-  if @handed_in is some(at) { return (at.ms(), :tutor) }
-  planned = @plan?.handed_in else return (max(@due, now), :assumed)
+fn expected_hand_in(known: Known, plan: PlanEntry?, now: Time) -> (Time, Source) {
+  if known.handed_in is some(at) { return (at.ms(), :tutor) }
+  planned = plan?.handed_in else return (max(known.due, now), :assumed)
   if planned.ms() < now { (now, :assumed) } else { (planned.ms(), :plan) }
 }
 
-fn Known.expected_mark(self, usual: Mark) -> (Mark, Source) {
-  if @mark is some(mark) { return (mark, :tutor) }
-  if @plan?.mark is some(mark) { (mark, :plan) } else { (usual, :assumed) }
+fn expected_mark(known: Known, plan: PlanEntry?, usual: Mark) -> (Mark, Source) {
+  if known.mark is some(mark) { return (mark, :tutor) }
+  if plan?.mark is some(mark) { (mark, :plan) } else { (usual, :assumed) }
 }
 
 // The mean of the marks that tutors have given, rounded down, or full marks if there are none yet.

@@ -1,7 +1,7 @@
 // Gathers what the tables say about one student's projects. The spec functions say what that is in
 // terms of the stored rows, and the claims on a standing and a price start from them.
 import ./access { granted, Student }
-import ./calendar { ms_of }
+import ./calendar { ms_of, SchoolTime }
 import ./lateness { closed_days_are_free, day_length, real_days_late, relief_never_hurts, Time }
 import ./marks { Mark }
 import ./standing { Assignment }
@@ -113,58 +113,87 @@ pub spec fn is_due_before(a: Assignment, b: Assignment) -> Bool {
   ms_of(a.due) < ms_of(b.due) or (ms_of(a.due) == ms_of(b.due) and a.project < b.project)
 }
 
+// What the tables say of one of a student's projects. The hand-in and the mark are a tutor's.
+pub data Known {
+  project: Text,
+  extension_days: Int,
+  due: Time,  // with the extension
+  handed_in: SchoolTime?,
+  mark: Mark?,
+}
+
+pub spec fn has_own_deadline(state: State, student: Text, it: Known) -> Bool {
+  project = state.projects.row(it.project) else return false
+  it.extension_days == days_granted(state, student, it.project)
+    and it.due == project.due.ms() + it.extension_days * day_length
+}
+
+pub spec fn Known.is_due_before(self, other: Known) -> Bool {
+  @due < other.due or (@due == other.due and @project < other.project)
+}
+
 pub fn assignments_of(state: State, student: Student, now: Time) -> List<Assignment> {
   claim are_assignments(state, student.id, now, result)
 
   rows = state.work_of(student.id)
-  assignments = rows.map((((id, _), work)) => {
-    assignment(state, student, id, work.handed_in?.ms(), work.mark, now)
-  })
-
-  prove every at in 0..rows.size { shows(assignments[at], rows[at].0, rows[at].1) }
-  prove every it in assignments {
-    has_work(state, student.id, it) and has_terms(state, student.id, now, it)
-  }
-
-  by_deadline(assignments)
+  known = rows.map((((id, _), work)) => look_up(state, student, id, work.handed_in, work.mark))
+  by_deadline(known).map(it => assignment(state, it, it.handed_in?.ms(), it.mark, now))
 }
 
-fn by_deadline(assignments: [Assignment]) -> List<Assignment> {
-  proved require assignments.strictly_sorted((a, b) => a.project < b.project)
-  claim is_permutation(result, assignments)
-  claim result.strictly_sorted((a, b) => is_due_before(a, b))
-
-  assignments.sorted_by(it => (it.due.date, it.due.time))
-}
-
-// The project as it stands for the student, given this hand-in and this mark.
-pub fn assignment(
+// Every standing, forecast and price gets the student's own deadline from here.
+pub fn look_up(
   state: State,
   student: Student,
   id: Text,
-  handed_in: Time?,
+  handed_in: SchoolTime?,
   mark: Mark?,
-  now: Time,
-) -> Assignment {
-  claim result.project == id and result.has_entry(handed_in, mark)
-  claim has_terms(state, student.id, now, result)
+) -> Known {
+  claim result.project == id and result.handed_in == handed_in and result.mark == mark
+  claim has_own_deadline(state, student.id, result)
 
-  project = state.projects.get(id) else panic("no work or plan outlasts its project")
   extension_days: Int = student.extension(state.extensions, id)?.days else 0
-  due = deadline(project, extension_days)
-  Assignment {
-    project: id,
-    title: project.title,
-    weight: project.weight,
-    penalties: project.penalties,
-    due: calendar.shown(due),
-    extension_days,
-    handed_in: handed_in.map(at => calendar.shown(at)),
-    days_late: lateness.days_late(due, handed_in else now, state.closed_days(project)),
-    mark,
-  }
+  due = deadline(state.project_in_use(id), extension_days)
+  Known { project: id, extension_days, due, handed_in, mark }
 }
 
 pub fn deadline(project: Project, extension_days: Int) -> Time {
   project.due.ms() + extension_days * day_length
+}
+
+pub fn by_deadline(known: [Known]) -> List<Known> {
+  proved require every i in 0..known.size {
+    every j in 0..i { known[i].project != known[j].project }
+  }
+
+  claim is_permutation(result, known)
+  claim result.strictly_sorted((a, b) => a.is_due_before(b))
+
+  known.sorted_by(it => (it.due, it.project[..]))
+}
+
+// The project as it stands for its student, given this hand-in and this mark.
+pub fn assignment(
+  state: State,
+  known: Known,
+  handed_in: Time?,
+  mark: Mark?,
+  now: Time,
+) -> Assignment {
+  claim result.project == known.project and result.has_entry(handed_in, mark)
+  claim every student: Text {
+    if has_own_deadline(state, student, known) { has_terms(state, student, now, result) }
+  }
+
+  project = state.project_in_use(known.project)
+  Assignment {
+    project: known.project,
+    title: project.title,
+    weight: project.weight,
+    penalties: project.penalties,
+    due: calendar.shown(known.due),
+    extension_days: known.extension_days,
+    handed_in: handed_in.map(at => calendar.shown(at)),
+    days_late: lateness.days_late(known.due, handed_in else now, state.closed_days(project)),
+    mark,
+  }
 }

@@ -215,7 +215,7 @@ fn overdue_in(
   owing = state.yet_to_hand_in(id)
   if owing.is_empty() { return [] }
 
-  project = state.projects.get(id) else panic("no work outlasts its project")
+  project = state.project_in_use(id)
   closed = state.closed_days(project)
   usual_days_late = lateness.days_late(project.due.ms(), now, closed)
   if usual_days_late == 0 {

@@ -5,7 +5,7 @@ import zone
 import server/http
 import ./access { Student }
 import ./calendar { ms_of }
-import ./gathering { assignments_of, deadline, has_terms, is_lateness }
+import ./gathering { assignments_of, has_terms, is_lateness }
 import ./lateness { day_length, Days, Time }
 import ./marks { Mark, Marked, Total }
 import ./placement { Placement }
@@ -131,13 +131,12 @@ pub fn quote_at(
   }
 
   asked = assignments[at]
-  project = state.projects.get(asked.project) else panic("no work or plan outlasts its project")
+  (due, closed) = (asked.deadline(), state.closed_days(state.project_in_use(asked.project)))
 
   // The days before the deadline are free anyway, so the question is about one after it.
-  due = deadline(project, asked.extension_days)
   from = max(due, asked.handed_in.map(local => calendar.time_of(local)) else now)
   to = from + question.days * day_length
-  days_late = lateness.days_late(due, to, state.closed_days(project))
+  days_late = lateness.days_late(due, to, closed)
 
   // With no mark to go on, this supposes full marks, which have the most to lose.
   mark = question.mark else asked.mark else 100

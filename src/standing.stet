@@ -25,6 +25,9 @@ pub data Assignment {
 
 pub Assignment is Json { writes_null = true }
 
+// `due` is kept as it's shown, since an assignment is sent in a reply. This is for arithmetic.
+pub fn Assignment.deadline(self) -> Time { calendar.time_of(@due) }
+
 pub spec fn Assignment.clock_stops(self, now: Int) -> Int {
   if @handed_in is some(at) { ms_of(at) } else { now }
 }

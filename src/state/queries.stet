@@ -3,6 +3,11 @@ part of state
 
 pub fn State.role_of(self, id: Str) -> Role? { @people.get(id)?.role }
 
+// The project that a piece of work or a plan's entry is for.
+pub fn State.project_in_use(self, id: Str) -> Project {
+  @projects.get(id) else panic("no work or plan outlasts its project")
+}
+
 // Whether a technician has recorded that one of these workshops was closed on this day.
 pub spec fn State.was_closed(self, workshops: [Text], day: Int) -> Bool {
   any workshop in workshops { @has_closure(workshop, day) }
