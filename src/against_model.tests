@@ -254,7 +254,10 @@ fn Mirror.compare(self) {
     expect student.extensions().json_at("items") == json.encode(@model.extensions(number))
     expect with_now_rounded_up(student.forecast().body) == json.encode(@model.forecast(number))
     for project, brief in @model.briefs {
-      expect_price(student.another_day(brief.id, "?{query}"), @model.quote(number, project))
+      expect_price(
+        student.standing_price(brief.id, "?{query}"),
+        @model.standing_price(number, project),
+      )
       expect_price(
         student.forecast_price(brief.id, "?{delay else ""}"),
         @model.forecast_price(number, project),

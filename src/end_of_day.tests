@@ -74,13 +74,13 @@ test "an extended deadline runs to the end of its day too" with scenarios {
   })
 }
 
-test "a quote doesn't charge for the closed day after a deadline at the end of a day"
+test "the standing's price doesn't charge for the closed day after a deadline at the end of a day"
     with scenarios {
   with_deadline("2098-03-02T23:59", "2098-03-03", studio => {
-    quote = studio.ann.another_day(studio.pots, "?mark=60")
-    expect quote.json_at("cost") == "0.000000" and quote.int_at("after.days_late") == 0
-    expect quote.text_at("before.handed_in") == "2098-03-02T23:59:00"
-    expect quote.text_at("after.handed_in") == "2098-03-03T23:59:00"
-    expect studio.ann.another_day(studio.pots, "?mark=60&days=2").json_at("cost") == "2.000000"
+    price = studio.ann.standing_price(studio.pots, "?mark=60")
+    expect price.json_at("cost") == "0.000000" and price.int_at("after.days_late") == 0
+    expect price.text_at("before.handed_in") == "2098-03-02T23:59:00"
+    expect price.text_at("after.handed_in") == "2098-03-03T23:59:00"
+    expect studio.ann.standing_price(studio.pots, "?mark=60&days=2").json_at("cost") == "2.000000"
   })
 }

@@ -1,5 +1,5 @@
 // Proves the rules that compare the replies from different states of the tables: that nothing of
-// anyone else's changes a student's marks, and that a quote, a forecast and its `free_until` come
+// anyone else's changes a student's marks, and that a price, a forecast and its `free_until` come
 // true. Nothing calls this code.
 part proofs/fairness, proofs/forecasts
 
@@ -8,19 +8,20 @@ import zone
 import server/http { SignedIn }
 import ./access { granted, planned }
 import ./calendar { ms_of }
-import ./forecast_prices { ForecastPrice, is_free, is_free_until, is_price }
+import ./delay_cost { can_keep, delayed, sooner_keeps_too }
+import ./forecast_prices { ForecastPrice, is_forecast_price, is_free, is_free_until }
 import ./forecasts { are_expected, are_known, Expected, follow_from, Forecast, is_known }
 import ./gathering {
   are_assignments, has_terms, has_work, is_due_before, is_lateness, Known, misses_no_work,
 }
 import ./lateness { day_length, Days, real_days_late, relief_never_hurts, Time }
-import ./marks { Mark, Marked }
-import ./placement { Placement }
-import ./price { can_keep, delayed, is_best, sooner_keeps_too }
-import ./quotes { Delay, is_best_for, is_outcome, is_quote, Outcome, Question, Quote }
+import ./marks { Mark }
 import ./standing { Assignment, has_best_total, Standing }
-import ./state { Project, State, Work }
-import ./students { forecast_of, forecast_price_of, quote_of, standing_of }
+import ./standing_prices {
+  Delay, is_best_for, is_outcome, is_standing_price, Outcome, Question, StandingPrice,
+}
+import ./state { Project, State }
+import ./students { forecast_of, forecast_price_of, standing_of, standing_price_of }
 
 // The two states have the same projects and closures, and give this student the same allowance and
 // extensions.
@@ -74,8 +75,8 @@ pub proof fn others_change_no_standing(
   }
 }
 
-// Nor does it change any part of a quote.
-pub proof fn others_change_no_quote(
+// Nor does it change any part of their standing's price.
+pub proof fn others_change_no_standing_price(
   a: State,
   b: State,
   caller: SignedIn<Text>,
@@ -85,36 +86,39 @@ pub proof fn others_change_no_quote(
   now: Time,
 ) {
   require differ_only_for_others(a, b, student)
-  claim if quote_of(a, caller, student, project, question, now) returns first
-      and quote_of(b, caller, student, project, question, now) returns second {
+  claim if standing_price_of(a, caller, student, project, question, now) returns first
+      and standing_price_of(b, caller, student, project, question, now) returns second {
     first == second
   }
 
-  if quote_of(a, caller, student, project, question, now) returns first
-      and quote_of(b, caller, student, project, question, now) returns second
+  if standing_price_of(a, caller, student, project, question, now) returns first
+      and standing_price_of(b, caller, student, project, question, now) returns second
       and a.people.row(student) is some(person) {
     prove every one: List<Assignment> {
       if are_assignments(a, student, now, one)
-          and is_quote(a, one, person.late_days, project, question, now, first) {
+          and is_standing_price(a, one, person.late_days, project, question, now, first) {
         first == second
       }
     } by {
       prove every other: List<Assignment> {
         if are_assignments(b, student, now, other)
-            and is_quote(b, other, person.late_days, project, question, now, second) {
+            and is_standing_price(b, other, person.late_days, project, question, now, second) {
           first == second
         }
       } by {
         same_assignments(a, b, student, now, one, other)
-        same_quote(a, b, student, one, person.late_days, project, question, now, first, second)
+        same_standing_price(
+          a, b, student, one, person.late_days, project, question, now, first, second,
+        )
       }
     }
   }
 }
 
-// Say that a student gets a quote in state `a`, and then a tutor enters one of its two times and
-// its mark, which makes state `b`. Whenever the student looks, their standing is as they were told.
-pub proof fn quote_comes_true(
+// Say that a student gets the standing's price in state `a`, and then a tutor enters one of its two
+// times and its mark, which makes state `b`. Whenever the student looks, their standing is as they
+// were told.
+pub proof fn standing_price_comes_true(
   a: State,
   b: State,
   caller: SignedIn<Text>,
@@ -126,20 +130,20 @@ pub proof fn quote_comes_true(
   outcome: Outcome,
 ) {
   require differ_only_in(a, b, student, key.0)
-  claim if quote_of(a, caller, student, key.0, question, now) returns quote
-      and (outcome == quote.before or outcome == quote.after)
-      and was_entered(b, student, key, outcome, quote.mark_assumed)
+  claim if standing_price_of(a, caller, student, key.0, question, now) returns price
+      and (outcome == price.before or outcome == price.after)
+      and was_entered(b, student, key, outcome, price.mark_assumed)
       and standing_of(b, caller, student, later) returns standing {
     standing.total == outcome.total and standing.late_days_left == outcome.late_days_left
   }
 
-  if quote_of(a, caller, student, key.0, question, now) returns quote
-      and (outcome == quote.before or outcome == quote.after)
-      and was_entered(b, student, key, outcome, quote.mark_assumed)
+  if standing_price_of(a, caller, student, key.0, question, now) returns price
+      and (outcome == price.before or outcome == price.after)
+      and was_entered(b, student, key, outcome, price.mark_assumed)
       and standing_of(b, caller, student, later) returns standing {
     prove every list: List<Assignment> {
       if are_assignments(a, student, now, list)
-          and is_quote(a, list, standing.late_days, key.0, question, now, quote) {
+          and is_standing_price(a, list, standing.late_days, key.0, question, now, price) {
         is_best_for(standing.assignments().map(it => it.so_far()), standing.late_days, outcome)
       }
     } by {
@@ -155,7 +159,7 @@ pub proof fn quote_comes_true(
           standing.assignments(),
           at,
           standing.late_days,
-          quote.mark_assumed,
+          price.mark_assumed,
           outcome,
         )
       }
@@ -208,7 +212,7 @@ pub proof fn others_change_no_forecast(
 }
 
 // Nor does it change any part of its price.
-pub proof fn others_change_no_price(
+pub proof fn others_change_no_forecast_price(
   a: State,
   b: State,
   caller: SignedIn<Text>,
@@ -228,7 +232,7 @@ pub proof fn others_change_no_price(
       and a.people.row(student) is some(person) {
     prove every one: List<Expected> {
       if are_expected(a, student, now, one)
-          and is_price(
+          and is_forecast_price(
             a,
             one.map(it => it.assignment),
             person.late_days,
@@ -241,8 +245,8 @@ pub proof fn others_change_no_price(
       }
     } by {
       spec list = one.map(it => it.assignment)
-      price_is_for(b, a, student, one, person.late_days, project, days, now, second)
-      same_price(a, b, student, list, person.late_days, project, days, now, first, second)
+      forecast_price_is_for(b, a, student, one, person.late_days, project, days, now, second)
+      same_forecast_price(a, b, student, list, person.late_days, project, days, now, first, second)
     }
   }
 }
@@ -321,7 +325,7 @@ pub proof fn free_until_comes_true(
     spec list = forecast.assignments()
     spec allowance = forecast.late_days
     spec total = price.before.total.units
-    price_is_for(a, a, student, forecast.expected(), allowance, project, days, now, price)
+    forecast_price_is_for(a, a, student, forecast.expected(), allowance, project, days, now, price)
     prove forecast.total.units == total
 
     stays_as_expected(a, b, student, now, later, forecast.expected())

@@ -1,17 +1,20 @@
-// What a delay to one project would cost with the rest as forecast, and how late is free.
+// The forecast's price: what a delay to one project would cost with the rest as forecast, and how
+// late is free. It starts as the standing's price would if the forecast had come true.
 import error
 import json { Json }
 import zone
 import server/http
 import ./access { Student }
 import ./calendar { ms_of }
+import ./delay_cost { can_keep }
 import ./gathering { has_terms, is_lateness, lateness_is_settled }
 import ./lateness { day_length, Days, real_days_late, Time }
 import ./marks { Mark, Total }
 import ./placement { Allowance }
-import ./price { can_keep }
-import ./quotes { Delay, is_best_for, is_outcome, longest_delay, Outcome, Question, Quote }
 import ./standing { Assignment }
+import ./standing_prices {
+  Delay, is_best_for, is_outcome, longest_delay, Outcome, Question, StandingPrice,
+}
 import ./state { State }
 
 pub data Wait is http.Query { days: Delay = 1 }
@@ -28,7 +31,7 @@ pub data ForecastPrice {
 pub ForecastPrice is Json { writes_null = true }
 
 // The price is that of a delay of this many days, for a student who has these projects.
-pub spec fn is_price(
+pub spec fn is_forecast_price(
   state: State,
   list: [Assignment],
   allowance: Int,
@@ -97,7 +100,7 @@ pub fn forecast_price(
 
   claim succeeds == list.any(it => it.project == id)
   claim if succeeds {
-    is_price(state, list, student.allowance, id, days, now, result)
+    is_forecast_price(state, list, student.allowance, id, days, now, result)
   }
 
   // It starts from the forecast's total.
@@ -106,8 +109,8 @@ pub fn forecast_price(
   }
 
   at = error.found(list.find_where(it => it.project == id))
-  Quote { cost, mark_assumed, before, after, .. } =
-    quotes.quote_at(state, student, list, at, Question { days, mark: none }, now)
+  StandingPrice { cost, mark_assumed, before, after, .. } =
+    standing_prices.price_at(state, student, list, at, Question { days, mark: none }, now)
   free_until = last_free_time(state, list, at, student.allowance, before)
   ForecastPrice { cost, mark_assumed, before, after, free_until }
 }
@@ -135,7 +138,7 @@ fn last_free_time(
   limit = lateness.days_late(due, to, closed)
   works = list.map(it => it.so_far())
   proof lateness_is_settled(state, project, due, from, closed)
-  days = try price.most_free_days(works, at, limit, allowance, before.total)
+  days = try delay_cost.most_free_days(works, at, limit, allowance, before.total)
 
   last = lateness.last_time_within(days, due, from, to, closed)
   proof lateness_is_settled(state, project, due, last + 1, closed)

@@ -3,8 +3,8 @@ import json
 import time
 import server/scenarios { day, wait }
 import ./helpers/school { days_spent, open_school, with_server }
-import ./helpers/year { with_year, Year }
 import ./helpers/studio { Studio, with_studio }
+import ./helpers/year { with_year, Year }
 
 test "a price starts from the deadline if the plan is earlier, and uses the forecast's mark"
     with scenarios {

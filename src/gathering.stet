@@ -2,7 +2,7 @@
 // terms of the stored rows, and the claims on a standing and a price start from them.
 import ./access { granted, Student }
 import ./calendar { ms_of, SchoolTime }
-import ./lateness { closed_days_are_free, day_length, real_days_late, relief_never_hurts, Time }
+import ./lateness { closed_days_are_free, day_length, real_days_late, Time }
 import ./marks { Mark }
 import ./standing { Assignment }
 import ./state { Project, State, Work }
@@ -83,7 +83,7 @@ pub proof fn lateness_is_settled(
 }
 
 // Work that was due by the end of a day isn't late, if a workshop that it needs was closed on every
-// day from then until it came in. A standing, a quote and a tutor's list all claim `is_lateness`.
+// day from then until it came in. A standing, a price and a tutor's list all claim `is_lateness`.
 pub proof fn closed_since_due_is_on_time(
   state: State,
   project: Project,

@@ -33,7 +33,7 @@ fn set_up_student(name: Str) -> Customer {
   work = school.tutor.post("/projects/{project}/work", entry).text_at("id")
   expect school.tutor.patch("/projects/{project}/work/{work}", entry).status() == 200
   school.extend(student, project, 1, "{name} has flu")
-  expect student.another_day(project).status() == 200
+  expect student.standing_price(project).status() == 200
   student.plan(project, `{"mark":65}`)
   expect student.forecast_price(project).status() == 200
   Customer {
@@ -51,7 +51,7 @@ fn set_up_student(name: Str) -> Customer {
 }
 
 // This fails if one student can see or change another's data, or use a route that's for staff.
-// It knows a leak by a name, and a quote has only numbers, so the tests in privacy.tests look
+// It knows a leak by a name, and a price has only numbers, so the tests in privacy.tests look
 // for a leak in one.
 test "each route keeps students apart" with scenarios {
   set_time_limit(10m)

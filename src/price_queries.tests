@@ -2,13 +2,13 @@
 import server/scenarios { anonymous, Reply }
 import ./helpers/school { open_school, School, User, with_server }
 
-table Price | path: Str  | knows_mark: Bool {
-  standing  | "projects" | true
-  forecast  | "forecast" | false
+table PriceRoute | path: Str  | knows_mark: Bool {
+  standing       | "projects" | true
+  forecast       | "forecast" | false
 }
 
 // Ann has one late day, and her work isn't in. The scene is given the path of her price for it.
-fn with_price(price: Price, scene: fn(School, User, Text)) {
+fn with_price(price: PriceRoute, scene: fn(School, User, Text)) {
   with_server(() => {
     school = open_school()
     ann = school.student_with("ann", late_days: 1)
@@ -28,7 +28,7 @@ fn expect_refused(reply: Reply, name: Str) {
 }
 
 test "a price refuses a mistyped name just as it does a bad value" with scenarios {
-  price = each(Price.all)
+  price = each(PriceRoute.all)
   with_price(price, (school, ann, path) => {
     expect ann.client.get(path).json_at("cost") == "0.000000"
     expect ann.client.get("{path}?days=3").json_at("cost") == "4.000000"
@@ -74,7 +74,7 @@ fn with_every_byte_escaped(name: Str) -> Text {
 }
 
 test "a price uses every name in its query, or refuses the first that it doesn't know" (
-  price: Price,
+  price: PriceRoute,
   drawn: [Name?; 3],
   escapes_all: Bool,
 ) with scenarios {
@@ -94,7 +94,7 @@ test "a price uses every name in its query, or refuses the first that it doesn't
 }
 
 test "a name counts even with no value, and a stray & doesn't" with scenarios {
-  with_price(each(Price.all), (_, ann, path) => {
+  with_price(each(PriceRoute.all), (_, ann, path) => {
     for query in ["day", "day=", "&day&"] {
       expect_refused(ann.client.get("{path}?{query}"), "day")
     }
@@ -109,7 +109,7 @@ test "a name counts even with no value, and a stray & doesn't" with scenarios {
 }
 
 test "a long name is refused by name, unless the request is too long to be read" with scenarios {
-  with_price(each(Price.all), (_, ann, path) => {
+  with_price(each(PriceRoute.all), (_, ann, path) => {
     name = "a".repeat(30_000)
     expect_refused(ann.client.get("{path}?{name}=3"), name)
     expect ann.client.get("{path}?{"a".repeat(33_000)}=3").status() == 414

@@ -14,7 +14,7 @@ import ./paging { Wanted }
 import ./people
 import ./plans
 import ./projects
-import ./quotes { Delay, Question }
+import ./standing_prices { Delay, Question }
 import ./state { Extension, PlanEntry, State, Work }
 import ./students
 import ./work
@@ -32,7 +32,7 @@ pub type Get =
   | extensions(student: Text, wanted: Wanted)
   | plan(student: Text, wanted: Wanted)
   | standing(student: Text, now: Time)
-  | another_day(student: Text, project: Text, question: Question, now: Time)
+  | standing_price(student: Text, project: Text, question: Question, now: Time)
   | forecast(student: Text, now: Time)
   | forecast_price(student: Text, project: Text, days: Delay, now: Time)
 
@@ -57,8 +57,8 @@ fn reply_to(state: State, caller: SignedIn<Text>, get: Get) -> Text {
     :extensions(student, wanted) => json.encode(extensions.listing(state, caller, student, wanted))
     :plan(student, wanted) => json.encode(plans.listing(state, caller, student, wanted))
     :standing(student, now) => json.encode(students.standing_of(state, caller, student, now))
-    :another_day(student, project, question, now) =>
-      json.encode(students.quote_of(state, caller, student, project, question, now))
+    :standing_price(student, project, question, now) =>
+      json.encode(students.standing_price_of(state, caller, student, project, question, now))
     :forecast(student, now) => json.encode(students.forecast_of(state, caller, student, now))
     :forecast_price(student, project, days, now) =>
       json.encode(students.forecast_price_of(state, caller, student, project, days, now))
@@ -194,7 +194,7 @@ proof fn others_are_hidden(a: State, b: State, caller: SignedIn<Text>, get: Get)
     fairness.have_same_plan(a, b, caller.id),
     a.people.row(caller.id)?.role != :adviser
   claim if get is :standing(_, _)
-        | :another_day(_, _, _, _)
+        | :standing_price(_, _, _, _)
         | :forecast(_, _)
         | :forecast_price(_, _, _, _)
       and answer_to(a, caller, get) returns first
@@ -206,8 +206,8 @@ proof fn others_are_hidden(a: State, b: State, caller: SignedIn<Text>, get: Get)
     fairness.others_change_no_standing(a, b, caller, caller.id, now)
   }
 
-  if get is :another_day(_, project, question, now) {
-    fairness.others_change_no_quote(a, b, caller, caller.id, project, question, now)
+  if get is :standing_price(_, project, question, now) {
+    fairness.others_change_no_standing_price(a, b, caller, caller.id, project, question, now)
   }
 
   if get is :forecast(_, now) {
@@ -215,6 +215,6 @@ proof fn others_are_hidden(a: State, b: State, caller: SignedIn<Text>, get: Get)
   }
 
   if get is :forecast_price(_, project, days, now) {
-    fairness.others_change_no_price(a, b, caller, caller.id, project, days, now)
+    fairness.others_change_no_forecast_price(a, b, caller, caller.id, project, days, now)
   }
 }

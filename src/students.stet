@@ -5,12 +5,12 @@ import server/http { Request, SignedIn }
 import server/verbs { Verbs }
 import ./access { may_ask_about, planned }
 import ./calendar
-import ./forecast_prices { forecast_price, ForecastPrice, is_price, Wait }
+import ./forecast_prices { forecast_price, ForecastPrice, is_forecast_price, Wait }
 import ./forecasts { are_expected, Expected, expected_of, Forecast, has_work_in }
 import ./gathering { are_assignments, assignments_of }
 import ./lateness { Time }
-import ./quotes { Delay, is_quote, Question, Quote }
 import ./standing { Assignment, has_best_total, Standing }
+import ./standing_prices { Delay, is_standing_price, Question, StandingPrice }
 import ./state { database, State }
 
 pub fn add_routes(edit router: http.Router<Text>) {
@@ -18,9 +18,9 @@ pub fn add_routes(edit router: http.Router<Text>) {
   // cut off.
   router.with(http.Options { slow: :finish }, group => {
     group.read("GET /students/:student/standing", show_standing)
-    group.read("GET /students/:student/projects/:project/another-day", price_another_day)
+    group.read("GET /students/:student/projects/:project/another-day", show_standing_price)
     group.read("GET /students/:student/forecast", show_forecast)
-    group.read("GET /students/:student/forecast/:project/another-day", price_in_forecast)
+    group.read("GET /students/:student/forecast/:project/another-day", show_forecast_price)
   })
 }
 
@@ -57,15 +57,15 @@ pub fn standing_of(state: State, caller: SignedIn<Text>, id: Str, now: Time) -> 
   standing.standing(assignments_of(state, student, now), student.allowance)
 }
 
-fn price_another_day(
+fn show_standing_price(
   caller: SignedIn<Text>,
   request: Request,
   student: Str,
   project: Str,
   question: Question,
-) -> Quote {
+) -> StandingPrice {
   claim if succeeds {
-    any quote_of(_, asker, id, about, asked, at) returned reply {
+    any standing_price_of(_, asker, id, about, asked, at) returned reply {
       asker.id == caller.id
         and id == student
         and about == project
@@ -77,7 +77,7 @@ fn price_another_day(
 
   refuse_other_names(request, ["days", "mark"])
   now = calendar.now().ms()
-  database.read(request, state => quote_of(state, caller, student, project, question, now))
+  database.read(request, state => standing_price_of(state, caller, student, project, question, now))
 }
 
 // The library ignores a query's unknown names, so `?day=3` would get the price of one day.
@@ -91,27 +91,27 @@ fn refuse_other_names(request: Request, known: [Str]) {
   }
 }
 
-pub fn quote_of(
+pub fn standing_price_of(
   state: State,
   caller: SignedIn<Text>,
   id: Str,
   project: Str,
   question: Question,
   now: Time,
-) -> Quote {
+) -> StandingPrice {
   claim succeeds
     == (may_ask_about(state, caller.id, id)
       and any key: (Text, Text) { key.0 == project and state.own_work(id, key) is not none })
 
-  // It's the right quote for that student's own projects and allowance.
+  // It's the right price for that student's own projects and allowance.
   claim if succeeds {
     state.people.row(id) is some(person) and any list: List<Assignment> {
       are_assignments(state, id, now, list)
-        and is_quote(state, list, person.late_days, project, question, now, result)
+        and is_standing_price(state, list, person.late_days, project, question, now, result)
     }
   }
 
-  quotes.quote(state, access.student(state, caller, id), project, question, now)
+  standing_prices.standing_price(state, access.student(state, caller, id), project, question, now)
 }
 
 fn show_forecast(caller: SignedIn<Text>, request: Request, student: Str) -> Forecast {
@@ -143,7 +143,7 @@ pub fn forecast_of(state: State, caller: SignedIn<Text>, id: Str, now: Time) -> 
   forecasts.forecast(expected_of(state, student, now), student.allowance)
 }
 
-fn price_in_forecast(
+fn show_forecast_price(
   caller: SignedIn<Text>,
   request: Request,
   student: Str,
@@ -185,7 +185,7 @@ pub fn forecast_price_of(
   claim if succeeds {
     state.people.row(id) is some(person) and any list: List<Expected> {
       are_expected(state, id, now, list)
-        and is_price(
+        and is_forecast_price(
           state,
           list.map(it => it.assignment),
           person.late_days,

@@ -13,7 +13,7 @@ data Added is Json { id: Text }
 
 type Total = Decimal(6)
 data Standing is Json { total: Total, late_days_left: Int }
-data Quote is Json { cost: Total }
+data StandingPrice is Json { cost: Total }
 data ForecastPrice is Json { cost: Total, free_until: Text }
 data Overdue is Json { student: Text, project: Text }
 data Extension is Json { project: Text, project_deleted: Bool }
@@ -156,20 +156,20 @@ fn main() {
   // Each project keeps 45.03 marks, and the late days win back one mark between them.
   standing = timed("standing", () => student.get_json<Standing>("/students/{id}/standing"))
   if standing != Standing { total: 9_007, late_days_left: 0 } { panic("the standing is wrong") }
-  quote = timed("another day", () => {
-    student.get_json<Quote>("/students/{id}/projects/{projects[0]}/another-day?days=365")
+  standing_price = timed("another day", () => {
+    student.get_json<StandingPrice>("/students/{id}/projects/{projects[0]}/another-day?days=365")
   })
 
-  if quote.cost != 3.65 { panic("the price is wrong") }
+  if standing_price.cost != 3.65 { panic("the standing's price is wrong") }
 
   // Each planned project adds 99.01 marks, and no late day can help it.
   forecast = timed("forecast", () => student.get_json<Standing>("/students/{id}/forecast"))
   if forecast != Standing { total: 28_809, late_days_left: 0 } { panic("the forecast is wrong") }
-  price = timed("its price", () => {
+  forecast_price = timed("its price", () => {
     student.get_json<ForecastPrice>("/students/{id}/forecast/{projects[0]}/another-day?days=365")
   })
 
-  if price != ForecastPrice { cost: 3.65, free_until: "2026-01-01T00:00:00" } {
+  if forecast_price != ForecastPrice { cost: 3.65, free_until: "2026-01-01T00:00:00" } {
     panic("the forecast's price is wrong")
   }
 

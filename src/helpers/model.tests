@@ -64,7 +64,7 @@ pub type Step =
   | allow(StudentNumber, Few)
   | plan(StudentNumber, ProjectNumber, PlannedDay?, Hour, Amount?)
   | unplan(StudentNumber, ProjectNumber)
-  | ask(Few, Amount?)  // the ?days= and ?mark= of later quotes, where 0 and none leave them out
+  | ask(Few, Amount?)  // the ?days= and ?mark= of later prices, where 0 and none leave them out
   | wait_a_day
   | crash
 
@@ -314,7 +314,7 @@ pub fn Model.without_extensions(self) -> Model {
 
 pub data Outcome { handed_in: Text, days_late: Int, total: Millionths, late_days_left: Int }
 
-pub data Quote is Json {
+pub data StandingPrice is Json {
   cost: Millionths,
   mark_assumed: Hundredths,
   before: Outcome,
@@ -323,7 +323,7 @@ pub data Quote is Json {
 }
 
 // This is none if the student has no work in the project.
-pub fn Model.quote(self, student: Int, project: Int) -> Quote? {
+pub fn Model.standing_price(self, student: Int, project: Int) -> StandingPrice? {
   brief = @briefs[project]
   piece = brief.pieces[try brief.piece_of(student)]
   mark = @asked_mark else piece.mark else 100
@@ -331,7 +331,7 @@ pub fn Model.quote(self, student: Int, project: Int) -> Quote? {
   before = @outcome(student, project, from, mark)
   after = @outcome(student, project, from + (@asked_days else 1) * ticks_a_day, mark)
   others = @standing(student).projects.filter(line => line.project != brief.id)
-  Quote {
+  StandingPrice {
     cost: before.total - after.total,
     mark_assumed: mark,
     before,
@@ -414,7 +414,8 @@ pub ForecastPrice is Json { writes_null = true }
 // This is none if the project isn't in the student's forecast.
 pub fn Model.forecast_price(self, student: Int, project: Int) -> ForecastPrice? {
   supposed = Model { ..@as_forecast(student), asked_mark: none }
-  Quote { cost, mark_assumed, before, after, .. } = try supposed.quote(student, project)
+  StandingPrice { cost, mark_assumed, before, after, .. } =
+    try supposed.standing_price(student, project)
   free_until = supposed.free_until(student, project, mark_assumed).map(at => time_text(at))
   ForecastPrice { cost, mark_assumed, before, after, free_until }
 }

@@ -163,7 +163,7 @@ pub fn User.plan_entries(self, query: Str = "") -> Reply {
   @client.get("/students/{@id}/plan{query}")
 }
 
-pub fn User.another_day(self, project: Str, query: Str = "") -> Reply {
+pub fn User.standing_price(self, project: Str, query: Str = "") -> Reply {
   @client.get("/students/{@id}/projects/{project}/another-day{query}")
 }
 

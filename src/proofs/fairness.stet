@@ -1,5 +1,5 @@
-// Lemmas for fairness.stet. They show that `are_assignments` and `is_quote` each allow only one
-// answer, and read nothing of anyone else's.
+// Lemmas for fairness.stet. They show that `are_assignments` and `is_standing_price` each allow
+// only one answer, and read nothing of anyone else's.
 part of fairness
 
 // The work that the outcome supposed is the work that the student then has.
@@ -48,7 +48,7 @@ proof fn same_marked_work(
   }
 }
 
-proof fn same_quote(
+proof fn same_standing_price(
   a: State,
   b: State,
   student: Text,
@@ -57,12 +57,12 @@ proof fn same_quote(
   project: Text,
   question: Question,
   now: Int,
-  first: Quote,
-  second: Quote,
+  first: StandingPrice,
+  second: StandingPrice,
 ) {
   require have_same_terms(a, b, student)
-  require is_quote(a, list, allowance, project, question, now, first)
-  require is_quote(b, list, allowance, project, question, now, second)
+  require is_standing_price(a, list, allowance, project, question, now, first)
+  require is_standing_price(b, list, allowance, project, question, now, second)
   claim first == second
 
   if list.find_where(it => it.project == project) is some(at) {

@@ -1,5 +1,6 @@
-// Lemmas for what fairness.stet proves of forecasts. They show that `are_expected` and `is_price`
-// each allow only one answer, which holds in any state that gives the student the same terms.
+// Lemmas for what fairness.stet proves of forecasts. They show that `are_expected` and
+// `is_forecast_price` each allow only one answer, which holds in any state that gives the student
+// the same terms.
 part of fairness
 
 proof fn same_known(a: State, b: State, student: Text, first: [Known], second: [Known]) {
@@ -52,7 +53,7 @@ proof fn same_forecast(first: Forecast, second: Forecast, shown: Standing) {
 }
 
 // A price that's right for some forecast in one state is right for this one, from the other.
-proof fn price_is_for(
+proof fn forecast_price_is_for(
   a: State,
   b: State,
   student: Text,
@@ -67,10 +68,10 @@ proof fn price_is_for(
   require are_expected(b, student, now, list),
     any own: List<Expected> {
       are_expected(a, student, now, own)
-        and is_price(a, own.map(it => it.assignment), allowance, project, days, now, price)
+        and is_forecast_price(a, own.map(it => it.assignment), allowance, project, days, now, price)
     }
 
-  claim is_price(a, list.map(it => it.assignment), allowance, project, days, now, price)
+  claim is_forecast_price(a, list.map(it => it.assignment), allowance, project, days, now, price)
 
   prove every own: List<Expected> {
     if are_expected(a, student, now, own) { own == list }
@@ -79,7 +80,7 @@ proof fn price_is_for(
   }
 }
 
-proof fn same_price(
+proof fn same_forecast_price(
   a: State,
   b: State,
   student: Text,
@@ -92,8 +93,8 @@ proof fn same_price(
   second: ForecastPrice,
 ) {
   require have_same_terms(a, b, student)
-  require is_price(a, list, allowance, project, days, now, first)
-  require is_price(b, list, allowance, project, days, now, second)
+  require is_forecast_price(a, list, allowance, project, days, now, first)
+  require is_forecast_price(b, list, allowance, project, days, now, second)
   claim first == second
 
   if list.find_where(it => it.project == project) is some(at) {

@@ -5,7 +5,7 @@ const drawing = Marked { weight: 10, mark: 70, penalties: [5], days_late: 2 }
 // The cost of a second late day on some pots, when the drawing is two days late too.
 fn second_day(pots_weight: marks.Weight, allowance: Allowance) -> Total {
   pots = Marked { weight: pots_weight, mark: 60, penalties: [5], days_late: 1 }
-  price_of_delay([drawing, pots], 1, 2, allowance).cost
+  cost_of_delay([drawing, pots], 1, 2, allowance).cost
 }
 
 test second_day {

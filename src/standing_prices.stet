@@ -1,15 +1,16 @@
-// The answer to "what would another day on this project cost me?"
+// The standing's price, which answers "what would another day on this project cost me?" from the
+// marks so far. A price is a whole reply, and its cost is the fall in the total.
 import error
 import json { Json }
 import zone
 import server/http
 import ./access { Student }
 import ./calendar { ms_of }
+import ./delay_cost { is_best }
 import ./gathering { assignments_of, has_terms, is_lateness }
 import ./lateness { day_length, Days, Time }
 import ./marks { Mark, Marked, Total }
 import ./placement { Placement }
-import ./price { is_best }
 import ./standing { Assignment }
 import ./state { State }
 
@@ -21,7 +22,7 @@ pub data Question is http.Query { days: Delay = 1, mark: Mark? }
 pub data Outcome { handed_in: zone.LocalTime, days_late: Days, total: Total, late_days_left: Int }
 
 // `other_late_work_unmarked` counts the projects that may yet want the days that seem to be left.
-pub data Quote is Json {
+pub data StandingPrice is Json {
   cost: Total,
   mark_assumed: Mark,
   before: Outcome,
@@ -29,37 +30,37 @@ pub data Quote is Json {
   other_late_work_unmarked: Int,
 }
 
-// The quote answers the question, for a student who has these projects and this allowance.
-pub spec fn is_quote(
+// The price answers the question, for a student who has these projects and this allowance.
+pub spec fn is_standing_price(
   state: State,
   list: [Assignment],
   allowance: Int,
   project: Text,
   question: Question,
   now: Int,
-  quote: Quote,
+  price: StandingPrice,
 ) -> Bool {
   at = list.find_where(it => it.project == project) else return false
-  is_quote_at(state, list, at, allowance, question, now, quote)
+  is_price_at(state, list, at, allowance, question, now, price)
 }
 
-spec fn is_quote_at(
+spec fn is_price_at(
   state: State,
   list: [Assignment],
   at: Int,
   allowance: Int,
   question: Question,
   now: Int,
-  quote: Quote,
+  price: StandingPrice,
 ) -> Bool {
   asked = list.get(at) else return false
-  ms_of(quote.before.handed_in) == max(ms_of(asked.due), asked.clock_stops(now))
-    and ms_of(quote.after.handed_in) == ms_of(quote.before.handed_in) + question.days * day_length
-    and quote.mark_assumed == (question.mark else asked.mark else 100)
-    and is_outcome(state, list, at, allowance, quote.mark_assumed, quote.before)
-    and is_outcome(state, list, at, allowance, quote.mark_assumed, quote.after)
-    and quote.cost.units == quote.before.total.units - quote.after.total.units
-    and quote.other_late_work_unmarked
+  ms_of(price.before.handed_in) == max(ms_of(asked.due), asked.clock_stops(now))
+    and ms_of(price.after.handed_in) == ms_of(price.before.handed_in) + question.days * day_length
+    and price.mark_assumed == (question.mark else asked.mark else 100)
+    and is_outcome(state, list, at, allowance, price.mark_assumed, price.before)
+    and is_outcome(state, list, at, allowance, price.mark_assumed, price.after)
+    and price.cost.units == price.before.total.units - price.after.total.units
+    and price.other_late_work_unmarked
       == list.count(it => it.project != asked.project and it.days_late > 0 and it.mark is none)
 }
 
@@ -94,11 +95,17 @@ pub spec fn is_best_for(works: [Marked], allowance: Int, outcome: Outcome) -> Bo
   }
 }
 
-pub fn quote(state: State, student: Student, id: Str, question: Question, now: Time) -> Quote {
+pub fn standing_price(
+  state: State,
+  student: Student,
+  id: Str,
+  question: Question,
+  now: Time,
+) -> StandingPrice {
   spec list = assignments_of(state, student, now)
   claim succeeds == list.any(it => it.project == id)
   claim if succeeds {
-    is_quote(state, list, student.allowance, id, question, now, result)
+    is_standing_price(state, list, student.allowance, id, question, now, result)
   }
 
   // With the tutor's mark, it starts from the total in the student's standing.
@@ -110,20 +117,20 @@ pub fn quote(state: State, student: Student, id: Str, question: Question, now: T
 
   assignments = assignments_of(state, student, now)
   at = error.found(assignments.find_where(it => it.project == id))
-  quote_at(state, student, assignments, at, question, now)
+  price_at(state, student, assignments, at, question, now)
 }
 
-// The quote for `assignments[at]`, which may be a standing's or a forecast's.
-pub fn quote_at(
+// The price for `assignments[at]`, which may be a standing's or a forecast's.
+pub fn price_at(
   state: State,
   student: Student,
   assignments: [Assignment],
   at: Size,
   question: Question,
   now: Time,
-) -> Quote {
+) -> StandingPrice {
   proved require at < assignments.size and has_terms(state, student.id, now, assignments[at])
-  claim is_quote_at(state, assignments, at, student.allowance, question, now, result)
+  claim is_price_at(state, assignments, at, student.allowance, question, now, result)
 
   // With the mark that the work has, it starts from the best total for all of the work as it is.
   claim if question.mark is none and assignments[at].mark is not none {
@@ -143,9 +150,9 @@ pub fn quote_at(
   var works = assignments.map(it => it.so_far())
   works[at] = Assignment { ..asked, mark }.so_far()
   prove if asked.mark == mark { works == assignments.map(it => it.so_far()) }
-  price.Price { before, after, cost } =
-    price.price_of_delay(works, at, days_late, student.allowance)
-  Quote {
+  delay_cost.DelayCost { before, after, cost } =
+    delay_cost.cost_of_delay(works, at, days_late, student.allowance)
+  StandingPrice {
     cost,
     mark_assumed: mark,
     before: Outcome {

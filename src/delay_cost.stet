@@ -1,12 +1,12 @@
 // What it costs a student to be later with one piece of work.
 import ./lateness { Days }
-import ./marks { Marked, penalty_for, Penalties, Total, worth }
+import ./marks { Marked, Total, worth }
 import ./placement {
   Allowance, best_placement, is_allowed, is_sound, is_unbeaten, Placement, total_with,
 }
 
 // The best placement without the delay, the best with it, and the fall in the total between them.
-pub data Price { before: Placement, after: Placement, cost: Total }
+pub data DelayCost { before: Placement, after: Placement, cost: Total }
 
 pub spec fn is_best(works: [Marked], allowance: Int, placement: Placement) -> Bool {
   is_sound(works, allowance, placement) and is_unbeaten(works, allowance, placement)
@@ -19,9 +19,14 @@ pub spec fn delayed(works: [Marked], at: Int, days_late: Days) -> [Marked] {
   works.with_item_at(at, Marked { ..works[at], days_late })
 }
 
-// The price of having `works[at]` be this late. The days are placed afresh, so the cost may be that
+// The cost of having `works[at]` be this late. The days are placed afresh, so the cost may be that
 // of taking a day away from other work.
-pub fn price_of_delay(works: [Marked], at: Size, days_late: Days, allowance: Allowance) -> Price {
+pub fn cost_of_delay(
+  works: [Marked],
+  at: Size,
+  days_late: Days,
+  allowance: Allowance,
+) -> DelayCost {
   require at < works.size and days_late >= works[at].days_late
   claim is_best(works, allowance, result.before)
   claim is_best(delayed(works, at, days_late), allowance, result.after)
@@ -38,7 +43,7 @@ pub fn price_of_delay(works: [Marked], at: Size, days_late: Days, allowance: All
   // Each placement is a rival to the other: `after` as it is, and `before` with the delay covered.
   proof delay_never_gains(works, at, days_late, after.days)
   proof delay_can_be_covered(works, at, days_late, allowance, before.days)
-  Price { before, after, cost: before.total - after.total }
+  DelayCost { before, after, cost: before.total - after.total }
 }
 
 // Some placement still gives this total, in millionths of a mark, if `works[at]` is this late.
