@@ -40,6 +40,11 @@ pub fn now() -> SchoolTime {
   school_time(settings.Given<zone.Zone>.get().to_local(Clock.now()))
 }
 
+// For a handler's claim, that this is a time that the handler read from the school's clock.
+pub spec fn is_now(at: Time) -> Bool {
+  any now() returned present { present.ms() == at }
+}
+
 // The latest time that the school's clock has shown, which is ahead of it just after it goes back.
 pub fn latest_so_far() -> SchoolTime {
   (school_zone, moment) = (settings.Given<zone.Zone>.get(), Clock.now())

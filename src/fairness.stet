@@ -16,12 +16,12 @@ import ./gathering {
 }
 import ./lateness { day_length, Days, real_days_late, relief_never_hurts, Time }
 import ./marks { Mark }
+import ./price_queries { Delay, StandingQuery }
+import ./price_routes { forecast_price_of, standing_price_of }
 import ./standing { Assignment, has_best_total, Standing }
-import ./standing_prices {
-  Delay, is_best_for, is_outcome, is_standing_price, Outcome, Question, StandingPrice,
-}
+import ./standing_prices { is_best_for, is_outcome, is_standing_price, Outcome, StandingPrice }
+import ./standing_routes { forecast_of, standing_of }
 import ./state { Project, State }
-import ./students { forecast_of, forecast_price_of, standing_of, standing_price_of }
 
 // The two states have the same projects and closures, and give this student the same allowance and
 // extensions.
@@ -82,33 +82,33 @@ pub proof fn others_change_no_standing_price(
   caller: SignedIn<Text>,
   student: Text,
   project: Text,
-  question: Question,
+  query: StandingQuery,
   now: Time,
 ) {
   require differ_only_for_others(a, b, student)
-  claim if standing_price_of(a, caller, student, project, question, now) returns first
-      and standing_price_of(b, caller, student, project, question, now) returns second {
+  claim if standing_price_of(a, caller, student, project, query, now) returns first
+      and standing_price_of(b, caller, student, project, query, now) returns second {
     first == second
   }
 
-  if standing_price_of(a, caller, student, project, question, now) returns first
-      and standing_price_of(b, caller, student, project, question, now) returns second
+  if standing_price_of(a, caller, student, project, query, now) returns first
+      and standing_price_of(b, caller, student, project, query, now) returns second
       and a.people.row(student) is some(person) {
     prove every one: List<Assignment> {
       if are_assignments(a, student, now, one)
-          and is_standing_price(a, one, person.late_days, project, question, now, first) {
+          and is_standing_price(a, one, person.late_days, project, query, now, first) {
         first == second
       }
     } by {
       prove every other: List<Assignment> {
         if are_assignments(b, student, now, other)
-            and is_standing_price(b, other, person.late_days, project, question, now, second) {
+            and is_standing_price(b, other, person.late_days, project, query, now, second) {
           first == second
         }
       } by {
         same_assignments(a, b, student, now, one, other)
         same_standing_price(
-          a, b, student, one, person.late_days, project, question, now, first, second,
+          a, b, student, one, person.late_days, project, query, now, first, second,
         )
       }
     }
@@ -124,26 +124,26 @@ pub proof fn standing_price_comes_true(
   caller: SignedIn<Text>,
   student: Text,
   key: (Text, Text),
-  question: Question,
+  query: StandingQuery,
   now: Time,
   later: Time,
   outcome: Outcome,
 ) {
   require differ_only_in(a, b, student, key.0)
-  claim if standing_price_of(a, caller, student, key.0, question, now) returns price
+  claim if standing_price_of(a, caller, student, key.0, query, now) returns price
       and (outcome == price.before or outcome == price.after)
       and was_entered(b, student, key, outcome, price.mark_assumed)
       and standing_of(b, caller, student, later) returns standing {
     standing.total == outcome.total and standing.late_days_left == outcome.late_days_left
   }
 
-  if standing_price_of(a, caller, student, key.0, question, now) returns price
+  if standing_price_of(a, caller, student, key.0, query, now) returns price
       and (outcome == price.before or outcome == price.after)
       and was_entered(b, student, key, outcome, price.mark_assumed)
       and standing_of(b, caller, student, later) returns standing {
     prove every list: List<Assignment> {
       if are_assignments(a, student, now, list)
-          and is_standing_price(a, list, standing.late_days, key.0, question, now, price) {
+          and is_standing_price(a, list, standing.late_days, key.0, query, now, price) {
         is_best_for(standing.assignments().map(it => it.so_far()), standing.late_days, outcome)
       }
     } by {

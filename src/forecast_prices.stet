@@ -3,7 +3,6 @@
 import error
 import json { Json }
 import zone
-import server/http
 import ./access { Student }
 import ./calendar { ms_of }
 import ./delay_cost { can_keep }
@@ -11,13 +10,10 @@ import ./gathering { has_terms, is_lateness, lateness_is_settled }
 import ./lateness { day_length, Days, real_days_late, Time }
 import ./marks { Mark, Total }
 import ./placement { Allowance }
+import ./price_queries { Delay, longest_delay, StandingQuery }
 import ./standing { Assignment }
-import ./standing_prices {
-  Delay, is_best_for, is_outcome, longest_delay, Outcome, Question, StandingPrice,
-}
+import ./standing_prices { is_best_for, is_outcome, Outcome, StandingPrice }
 import ./state { State }
-
-pub data Wait is http.Query { days: Delay = 1 }
 
 // `free_until` is none if even the longest delay would cost nothing.
 pub data ForecastPrice {
@@ -110,7 +106,7 @@ pub fn forecast_price(
 
   at = error.found(list.find_where(it => it.project == id))
   StandingPrice { cost, mark_assumed, before, after, .. } =
-    standing_prices.price_at(state, student, list, at, Question { days, mark: none }, now)
+    standing_prices.price_at(state, student, list, at, StandingQuery { days, mark: none }, now)
   free_until = last_free_time(state, list, at, student.allowance, before)
   ForecastPrice { cost, mark_assumed, before, after, free_until }
 }

@@ -17,11 +17,12 @@ import ./fairness
 import ./overdue
 import ./people
 import ./plans
+import ./price_routes
 import ./privacy
 import ./projects
 import ./school_zone
+import ./standing_routes
 import ./state { admin_role, database }
-import ./students
 import ./work
 import ./workshops
 
@@ -41,7 +42,8 @@ fn add_routes(edit router: http.Router<Text>) {
   projects.add_routes(edit router)
   work.add_routes(edit router)
   overdue.add_routes(edit router)
-  students.add_routes(edit router)
+  standing_routes.add_routes(edit router)
+  price_routes.add_routes(edit router)
   extensions.add_routes(edit router)
   plans.add_routes(edit router)
   router.health("/healthz", () => true)

@@ -7,13 +7,12 @@ import zone
 import server/http { Request, SignedIn }
 import server/verbs { Verbs }
 import ./access { Extensions, granted }
-import ./calendar { ms_of }
+import ./calendar { is_now, ms_of }
 import ./gathering { are_assignments, deadline, is_lateness }
 import ./lateness { day_length, Days, real_days_late, relief_never_hurts, Time }
 import ./paging { Listing, Wanted }
 import ./standing { Assignment }
 import ./state { database, State }
-import ./students
 
 pub fn add_routes(edit router: http.Router<Text>) {
   // A page may have to look through every project, which a busy server would cut off.
@@ -101,7 +100,7 @@ spec fn lists(items: [Overdue], project: Text, student: Text) -> Bool {
 fn list(caller: SignedIn<Text>, request: Request, wanted: Wanted) -> Listing<Overdue> {
   claim if succeeds {
     any listing(_, asker, asked, at) returned reply {
-      asker.id == caller.id and asked == wanted and students.is_now(at) and reply == result
+      asker.id == caller.id and asked == wanted and is_now(at) and reply == result
     }
   }
 

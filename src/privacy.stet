@@ -13,10 +13,11 @@ import ./overdue
 import ./paging { Wanted }
 import ./people
 import ./plans
+import ./price_queries { Delay, StandingQuery }
+import ./price_routes
 import ./projects
-import ./standing_prices { Delay, Question }
+import ./standing_routes
 import ./state { Extension, PlanEntry, State, Work }
-import ./students
 import ./work
 import ./workshops
 
@@ -32,7 +33,7 @@ pub type Get =
   | extensions(student: Text, wanted: Wanted)
   | plan(student: Text, wanted: Wanted)
   | standing(student: Text, now: Time)
-  | standing_price(student: Text, project: Text, question: Question, now: Time)
+  | standing_price(student: Text, project: Text, query: StandingQuery, now: Time)
   | forecast(student: Text, now: Time)
   | forecast_price(student: Text, project: Text, days: Delay, now: Time)
 
@@ -56,12 +57,12 @@ fn reply_to(state: State, caller: SignedIn<Text>, get: Get) -> Text {
     :overdue(wanted, now) => json.encode(overdue.listing(state, caller, wanted, now))
     :extensions(student, wanted) => json.encode(extensions.listing(state, caller, student, wanted))
     :plan(student, wanted) => json.encode(plans.listing(state, caller, student, wanted))
-    :standing(student, now) => json.encode(students.standing_of(state, caller, student, now))
-    :standing_price(student, project, question, now) =>
-      json.encode(students.standing_price_of(state, caller, student, project, question, now))
-    :forecast(student, now) => json.encode(students.forecast_of(state, caller, student, now))
+    :standing(student, now) => json.encode(standing_routes.standing_of(state, caller, student, now))
+    :standing_price(student, project, query, now) =>
+      json.encode(price_routes.standing_price_of(state, caller, student, project, query, now))
+    :forecast(student, now) => json.encode(standing_routes.forecast_of(state, caller, student, now))
     :forecast_price(student, project, days, now) =>
-      json.encode(students.forecast_price_of(state, caller, student, project, days, now))
+      json.encode(price_routes.forecast_price_of(state, caller, student, project, days, now))
   }
 }
 
@@ -206,8 +207,8 @@ proof fn others_are_hidden(a: State, b: State, caller: SignedIn<Text>, get: Get)
     fairness.others_change_no_standing(a, b, caller, caller.id, now)
   }
 
-  if get is :standing_price(_, project, question, now) {
-    fairness.others_change_no_standing_price(a, b, caller, caller.id, project, question, now)
+  if get is :standing_price(_, project, query, now) {
+    fairness.others_change_no_standing_price(a, b, caller, caller.id, project, query, now)
   }
 
   if get is :forecast(_, now) {

@@ -3,7 +3,6 @@
 import error
 import json { Json }
 import zone
-import server/http
 import ./access { Student }
 import ./calendar { ms_of }
 import ./delay_cost { is_best }
@@ -11,13 +10,9 @@ import ./gathering { assignments_of, has_terms, is_lateness }
 import ./lateness { day_length, Days, Time }
 import ./marks { Mark, Marked, Total }
 import ./placement { Placement }
+import ./price_queries { StandingQuery }
 import ./standing { Assignment }
 import ./state { State }
-
-pub const longest_delay = 365
-pub type Delay = Int where 1 <= it <= longest_delay
-
-pub data Question is http.Query { days: Delay = 1, mark: Mark? }
 
 pub data Outcome { handed_in: zone.LocalTime, days_late: Days, total: Total, late_days_left: Int }
 
@@ -30,18 +25,18 @@ pub data StandingPrice is Json {
   other_late_work_unmarked: Int,
 }
 
-// The price answers the question, for a student who has these projects and this allowance.
+// The price answers the query, for a student who has these projects and this allowance.
 pub spec fn is_standing_price(
   state: State,
   list: [Assignment],
   allowance: Int,
   project: Text,
-  question: Question,
+  query: StandingQuery,
   now: Int,
   price: StandingPrice,
 ) -> Bool {
   at = list.find_where(it => it.project == project) else return false
-  is_price_at(state, list, at, allowance, question, now, price)
+  is_price_at(state, list, at, allowance, query, now, price)
 }
 
 spec fn is_price_at(
@@ -49,14 +44,14 @@ spec fn is_price_at(
   list: [Assignment],
   at: Int,
   allowance: Int,
-  question: Question,
+  query: StandingQuery,
   now: Int,
   price: StandingPrice,
 ) -> Bool {
   asked = list.get(at) else return false
   ms_of(price.before.handed_in) == max(ms_of(asked.due), asked.clock_stops(now))
-    and ms_of(price.after.handed_in) == ms_of(price.before.handed_in) + question.days * day_length
-    and price.mark_assumed == (question.mark else asked.mark else 100)
+    and ms_of(price.after.handed_in) == ms_of(price.before.handed_in) + query.days * day_length
+    and price.mark_assumed == (query.mark else asked.mark else 100)
     and is_outcome(state, list, at, allowance, price.mark_assumed, price.before)
     and is_outcome(state, list, at, allowance, price.mark_assumed, price.after)
     and price.cost.units == price.before.total.units - price.after.total.units
@@ -99,25 +94,25 @@ pub fn standing_price(
   state: State,
   student: Student,
   id: Str,
-  question: Question,
+  query: StandingQuery,
   now: Time,
 ) -> StandingPrice {
   spec list = assignments_of(state, student, now)
   claim succeeds == list.any(it => it.project == id)
   claim if succeeds {
-    is_standing_price(state, list, student.allowance, id, question, now, result)
+    is_standing_price(state, list, student.allowance, id, query, now, result)
   }
 
   // With the tutor's mark, it starts from the total in the student's standing.
   claim if succeeds
-      and question.mark is none
+      and query.mark is none
       and list.first_where(it => it.project == id)?.mark is not none {
     result.before.total == standing.standing(list, student.allowance).total
   }
 
   assignments = assignments_of(state, student, now)
   at = error.found(assignments.find_where(it => it.project == id))
-  price_at(state, student, assignments, at, question, now)
+  price_at(state, student, assignments, at, query, now)
 }
 
 // The price for `assignments[at]`, which may be a standing's or a forecast's.
@@ -126,14 +121,14 @@ pub fn price_at(
   student: Student,
   assignments: [Assignment],
   at: Size,
-  question: Question,
+  query: StandingQuery,
   now: Time,
 ) -> StandingPrice {
   proved require at < assignments.size and has_terms(state, student.id, now, assignments[at])
-  claim is_price_at(state, assignments, at, student.allowance, question, now, result)
+  claim is_price_at(state, assignments, at, student.allowance, query, now, result)
 
   // With the mark that the work has, it starts from the best total for all of the work as it is.
-  claim if question.mark is none and assignments[at].mark is not none {
+  claim if query.mark is none and assignments[at].mark is not none {
     is_best_for(assignments.map(it => it.so_far()), student.allowance, result.before)
   }
 
@@ -142,11 +137,11 @@ pub fn price_at(
 
   // The days before the deadline are free anyway, so the question is about one after it.
   from = max(due, asked.handed_in.map(local => calendar.time_of(local)) else now)
-  to = from + question.days * day_length
+  to = from + query.days * day_length
   days_late = lateness.days_late(due, to, closed)
 
   // With no mark to go on, this supposes full marks, which have the most to lose.
-  mark = question.mark else asked.mark else 100
+  mark = query.mark else asked.mark else 100
   var works = assignments.map(it => it.so_far())
   works[at] = Assignment { ..asked, mark }.so_far()
   prove if asked.mark == mark { works == assignments.map(it => it.so_far()) }

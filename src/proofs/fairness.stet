@@ -55,14 +55,14 @@ proof fn same_standing_price(
   list: [Assignment],
   allowance: Int,
   project: Text,
-  question: Question,
+  query: StandingQuery,
   now: Int,
   first: StandingPrice,
   second: StandingPrice,
 ) {
   require have_same_terms(a, b, student)
-  require is_standing_price(a, list, allowance, project, question, now, first)
-  require is_standing_price(b, list, allowance, project, question, now, second)
+  require is_standing_price(a, list, allowance, project, query, now, first)
+  require is_standing_price(b, list, allowance, project, query, now, second)
   claim first == second
 
   if list.find_where(it => it.project == project) is some(at) {
