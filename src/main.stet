@@ -13,7 +13,6 @@ import server/saved_state
 import ./access
 import ./accounts
 import ./extensions
-import ./fairness
 import ./overdue
 import ./people
 import ./plans
@@ -25,6 +24,10 @@ import ./standing_routes
 import ./state { admin_role, database }
 import ./work
 import ./workshops
+
+// These have only proofs, and are imported so that they're proved with the program.
+import ./fairness
+import ./predictions
 
 // An extension or a plan can only be read by way of `access.student`, whose claims say who gets
 // through. This doesn't hide that a row exists, which is left to privacy.stet and privacy.tests.

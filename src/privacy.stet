@@ -18,6 +18,7 @@ import ./price_routes
 import ./projects
 import ./standing_routes
 import ./state { Extension, PlanEntry, State, Work }
+import ./two_states
 import ./work
 import ./workshops
 
@@ -191,8 +192,8 @@ fn set_entry(edit state: State, student: Text, project: Text, entry: PlanEntry?)
 // The caller's own standing, forecast and prices are the same in both states, and anyone else's are
 // refused.
 proof fn others_are_hidden(a: State, b: State, caller: SignedIn<Text>, get: Get) {
-  require fairness.differ_only_for_others(a, b, caller.id),
-    fairness.have_same_plan(a, b, caller.id),
+  require two_states.differ_only_for_others(a, b, caller.id),
+    two_states.have_same_plan(a, b, caller.id),
     a.people.row(caller.id)?.role != :adviser
   claim if get is :standing(_, _)
         | :standing_price(_, _, _, _)

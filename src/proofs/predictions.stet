@@ -1,149 +1,50 @@
-// Lemmas for what fairness.stet proves of forecasts. They show that `are_expected` and
-// `is_forecast_price` each allow only one answer, which holds in any state that gives the student
-// the same terms.
-part of fairness
+// Lemmas for predictions.stet. They carry what was supposed in one state over to the state in which
+// tutors have entered it.
+part of predictions
 
-proof fn same_known(a: State, b: State, student: Text, first: [Known], second: [Known]) {
-  require differ_only_for_others(a, b, student), have_same_plan(a, b, student)
-  require are_known(a, student, first), are_known(b, student, second)
-  claim first == second
-
-  // Each list has all of the other's projects, and those have only one sorted order.
-  prove every it in first { second.has(it) } by { is_also_known(a, b, student, it, second) }
-  prove every it in second { first.has(it) } by { is_also_known(b, a, student, it, first) }
-
-  same_members_sorted(first, second, (x, y) => x.is_due_before(y))
-}
-
-proof fn is_also_known(a: State, b: State, student: Text, it: Known, list: [Known]) {
-  require differ_only_for_others(a, b, student), have_same_plan(a, b, student)
-  require is_known(a, student, it), are_known(b, student, list)
-  claim list.has(it)
-}
-
-proof fn same_expected(
+// The work that the outcome supposed is the work that the student then has.
+proof fn same_marked_work(
   a: State,
   b: State,
   student: Text,
+  key: (Text, Text),
   now: Int,
-  first: [Expected],
-  second: [Expected],
-) {
-  require differ_only_for_others(a, b, student), have_same_plan(a, b, student)
-  require are_expected(a, student, now, first), are_expected(b, student, now, second)
-  claim first == second
-
-  prove every one: List<Known> {
-    if follow_from(a, student, now, one, first) { first == second }
-  } by {
-    prove every other: List<Known> {
-      if follow_from(b, student, now, other, second) { first == second }
-    } by {
-      same_known(a, b, student, one, other)
-      prove every at in 0..first.size { first[at] == second[at] } by {
-        same_terms(a, b, student, now, now, first[at].assignment, second[at].assignment)
-      }
-    }
-  }
-}
-
-proof fn same_forecast(first: Forecast, second: Forecast, shown: Standing) {
-  require first.expected() == second.expected(), first.shows(shown), second.shows(shown)
-  claim first == second
-}
-
-// A price that's right for some forecast in one state is right for this one, from the other.
-proof fn forecast_price_is_for(
-  a: State,
-  b: State,
-  student: Text,
-  list: [Expected],
-  allowance: Int,
-  project: Text,
-  days: Int,
-  now: Int,
-  price: ForecastPrice,
-) {
-  require differ_only_for_others(a, b, student), have_same_plan(a, b, student)
-  require are_expected(b, student, now, list),
-    any own: List<Expected> {
-      are_expected(a, student, now, own)
-        and is_forecast_price(a, own.map(it => it.assignment), allowance, project, days, now, price)
-    }
-
-  claim is_forecast_price(a, list.map(it => it.assignment), allowance, project, days, now, price)
-
-  prove every own: List<Expected> {
-    if are_expected(a, student, now, own) { own == list }
-  } by {
-    same_expected(a, b, student, now, own, list)
-  }
-}
-
-proof fn same_forecast_price(
-  a: State,
-  b: State,
-  student: Text,
-  list: [Assignment],
-  allowance: Int,
-  project: Text,
-  days: Int,
-  now: Int,
-  first: ForecastPrice,
-  second: ForecastPrice,
-) {
-  require have_same_terms(a, b, student)
-  require is_forecast_price(a, list, allowance, project, days, now, first)
-  require is_forecast_price(b, list, allowance, project, days, now, second)
-  claim first == second
-
-  if list.find_where(it => it.project == project) is some(at) {
-    same_outcome(
-      a, b, student, list, at, allowance, first.mark_assumed, first.before, second.before,
-    )
-    same_outcome(a, b, student, list, at, allowance, first.mark_assumed, first.after, second.after)
-
-    // Neither can be free for longer than the other.
-    spec total = first.before.total.units
-    spec limit = ms_of(first.before.handed_in) + 365 * day_length
-    spec one = if first.free_until is some(last) { ms_of(last) } else { limit }
-    spec other = if second.free_until is some(last) { ms_of(last) } else { limit }
-    sooner_is_free_too(a, b, student, list, at, allowance, total, other + 1, one)
-    sooner_is_free_too(b, a, student, list, at, allowance, total, one + 1, other)
-  }
-}
-
-proof fn sooner_is_free_too(
-  a: State,
-  b: State,
-  student: Text,
-  list: [Assignment],
+  later: Int,
+  first: [Assignment],
+  second: [Assignment],
   at: Int,
   allowance: Int,
-  total: Int,
-  sooner: Int,
-  later: Int,
+  mark: Mark,
+  outcome: Outcome,
 ) {
-  require have_same_school(a, b, student), is_free(a, list, at, allowance, total, later)
-  claim if sooner <= later { is_free(b, list, at, allowance, total, sooner) }
+  require differ_only_in(a, b, student, key.0), was_entered(b, student, key, outcome, mark)
+  require are_assignments(a, student, now, first), are_assignments(b, student, later, second)
+  require 0 <= at < first.size,
+    first[at].project == key.0,
+    is_outcome(a, first, at, allowance, mark, outcome)
+  claim is_best_for(second.map(it => it.so_far()), allowance, outcome)
 
-  if sooner <= later
-      and list.get(at) is some(asked)
-      and a.projects.row(asked.project) is some(project) {
-    spec due = ms_of(asked.due)
-    spec works = list.map(it => it.so_far())
-    prove every closed: Set<Int> {
-      if a.are_closed_days(project, closed)
-          and real_days_late(due, later, closed) <= 100_000
-          and can_keep(works, at, real_days_late(due, later, closed), allowance, total) {
-        is_free(b, list, at, allowance, total, sooner)
-      }
-    } by {
-      relief_never_hurts(due, later, closed, due, sooner, closed)
-      spec days = real_days_late(due, sooner, closed)
-      sooner_keeps_too(works, at, days, real_days_late(due, later, closed), allowance, total)
-      prove b.are_closed_days(project, closed)
-    }
+  same_order(a, b, student, now, later, first, second)
+  prove every other in 0..first.size {
+    if other != at { first[other].so_far() == second[other].so_far() }
+  } by {
+    is_listed_once(a, student, now, first, at)
+    same_work(a, b, student, later, first[other], second, other)
+    same_terms(a, b, student, now, later, first[other], second[other])
+  }
+
+  is_listed_once(b, student, later, second, at)
+  prove second[at].mark == mark and second[at].clock_stops(later) == ms_of(outcome.handed_in)
+  if a.projects.row(key.0) is some(project) {
+    same_lateness(
+      a,
+      b,
+      project,
+      ms_of(first[at].due),
+      ms_of(outcome.handed_in),
+      outcome.days_late,
+      second[at].days_late,
+    )
   }
 }
 
