@@ -240,6 +240,8 @@ fn overdue_in(
   items.filter(it => it.days_late > 0)
 }
 
+// Having the table only shows whether a row exists. To read one takes the student's own `Reader`,
+// and main.stet claims that only `access.student` makes those, so this has to ask it too.
 fn extension_days(
   state: State,
   caller: SignedIn<Text>,
@@ -251,6 +253,9 @@ fn extension_days(
 
   extensions = known else return 0
   if not extensions.has((student, project)) { return 0 }
+
+  // A refusal here would be a bug, and passing it on would tell an adviser that they may not see
+  // the list, or that it doesn't exist.
   found = access.student(state, caller, student) catch _ {
     panic("only a student has an extension, and only an adviser knows of it")
   }
