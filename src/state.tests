@@ -203,3 +203,15 @@ test "no plan's entry outlasts its project or its student" {
     state.extensions.remove(("student", "print"))
   }).is_empty()
 }
+
+fn plan_more(edit state: State, count: Int) {
+  for n in 0..count { plan(edit state, "student", "project {n}") }
+}
+
+test "a plan has at most 200 projects" {
+  var before = school()
+  print = before.projects.get("print") else panic("the school has that project")
+  for n in 0..200 { before.projects.put("project {n}", print) }
+  expect who_may_in(before, state => plan_more(edit state, 199)) == ["student"]
+  expect who_may_in(before, state => plan_more(edit state, 200)).is_empty()
+}
